@@ -1,0 +1,65 @@
+// The state of the interface, and what the user can do to it. There are no ports here.
+import ./ground { Spot }
+import ./plot { Millimetres, Plot, Refusal, Stem, Year }
+
+pub type Notice = quiet | news(Text) | warning(Text)
+
+pub type App {
+  current: Frozen<Plot>,
+  pub readonly cursor: Spot = Spot { x: 0, y: 0 },
+  // Neighbours tend to be alike, so a new stem starts from the last one that was mapped.
+  last_stem: Stem,
+  pub notice: Notice = :quiet,
+}
+
+pub fn App.new(take start: Plot) -> App {
+  last_stem = Stem { year: start.year, thickness: 50 }
+  App { current: Frozen.of(start), last_stem }
+}
+
+pub fn App.plot(self) -> read Plot { @current.value }
+
+// Every change to the map goes through here. One that's refused leaves only a warning.
+fn App.change(edit self, apply: fn(edit Plot) fails Refusal) -> ignorable Bool {
+  var changed = copy @plot()
+  apply(edit changed) catch refusal {
+    @notice = :warning(refusal.message)
+    return false
+  }
+
+  @current = Frozen.of(changed)
+  true
+}
+
+// Stops at the edge of the plot.
+pub fn App.move(edit self, east: Int, south: Int, squares: Int) {
+  for _ in 0..squares {
+    next = @cursor.moved(east, south)
+    if not @plot().contains(next) { return }
+    @cursor = next
+  }
+}
+
+// The stem under the cursor, or else the last one that was mapped.
+pub fn App.likely_stem(self) -> Stem { @plot().stems.get(@cursor) else @last_stem }
+
+fn App.put_stem(edit self, stem: Stem) -> ignorable Bool {
+  spot = @cursor
+  is_done = @change((edit changed) => changed.put_stem(spot, stem))
+  if is_done { @last_stem = stem }
+  is_done
+}
+
+pub fn App.put_stem_aged(edit self, age: Int) {
+  year = Year.of(@plot().year - age) else {
+    @notice = :warning("That's before the year 1.")
+    return
+  }
+
+  @put_stem(Stem { ..@likely_stem(), year })
+}
+
+pub fn App.erase(edit self) {
+  spot = @cursor
+  @change((edit changed) => changed.erase(spot))
+}

@@ -1,0 +1,14 @@
+// Places on the ground, which is divided into squares half a metre across.
+
+// Counts squares east and south from the plot's north-west corner.
+pub data Spot { x: Int, y: Int }
+
+pub const squares_per_metre = 2
+
+pub fn Spot.moved(self, east: Int, south: Int) -> Spot { Spot { x: @x + east, y: @y + south } }
+
+pub fn Spot.describe(self) -> Text { "{metres(@x)} m E, {metres(@y)} m S" }
+
+pub fn metres(squares: Int) -> Text { "{F64(squares) / F64(squares_per_metre)}" }
+
+expect Spot { x: 7, y: 4 }.describe() == "3.5 m E, 2 m S"

@@ -1,0 +1,20 @@
+const here = Spot { x: 3, y: 4 }
+
+fn stem_from(year: Year) -> Stem { Stem { year, thickness: 60 } }
+
+test "a square holds one stem, which can be corrected or erased" {
+  var plot = Plot.new(2027, 10, 5)
+  plot.put_stem(here, stem_from(2020))
+  plot.put_stem(here, stem_from(2022))
+  expect plot.stems.size == 1 and plot.age(plot.stems[here]) == 5
+  plot.erase(here)
+  expect plot.stems.is_empty()
+}
+
+test "a stem has to be inside the plot, and to have come up already" {
+  var plot = Plot.new(2027, 10, 5)
+  plot.put_stem(Spot { x: 19, y: 9 }, stem_from(2027))
+  outside = each(Spot { x: 20, y: 9 }, Spot { x: 19, y: 10 }, Spot { x: -1, y: 0 })
+  expect plot.put_stem(outside, stem_from(2027)) fails :outside
+  expect plot.put_stem(here, stem_from(2028)) fails :future_year
+}

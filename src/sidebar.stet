@@ -1,0 +1,27 @@
+// The figures beside the map.
+import extra/term_ui as ui
+import ./app { App }
+
+const width = 30
+
+pub fn show(state: App) {
+  ui.column(width: :fixed(width), () => {
+    ui.panel("Stems", () => totals(state))
+    ui.panel(state.cursor.describe(), height: :fill, () => under_cursor(state))
+  })
+}
+
+fn figure(name: Str, value: Str) {
+  ui.row(() => {
+    ui.label(name, width: :fill)
+    ui.label(value)
+  })
+}
+
+fn totals(state: App) { figure("Standing", "{state.plot().stems.size}") }
+
+fn under_cursor(state: App) {
+  map = state.plot()
+  stem = map.stems.get(state.cursor) else return ui.label("Open ground")
+  ui.label("{stem.year}, age {map.age(stem)}, {stem.thickness} mm")
+}

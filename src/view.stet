@@ -1,0 +1,61 @@
+// What the screen shows, and what each key does.
+import extra/term_ui as ui
+import extra/tui { Key, Style }
+import ./app { App }
+import ./ground
+import ./map_view
+import ./sidebar
+
+const stride = 5 * ground.squares_per_metre
+
+table Move | arrow: Key | letter: Char | capital: Char | dx: Int | dy: Int {
+  west     | :left      | 'h'          | 'H'           | -1      | 0
+  south    | :down      | 'j'          | 'J'           | 0       | 1
+  north    | :up        | 'k'          | 'K'           | 0       | -1
+  east     | :right     | 'l'          | 'L'           | 1       | 0
+}
+
+// This runs again after every key or timer, so change the state only inside a handler.
+pub fn show(edit state: App) {
+  // A notice stays until the next key.
+  ui.intercept_keys(_ => {
+    state.notice = :quiet
+    false
+  })
+
+  map_keys(edit state)
+  ui.row(height: :fill, () => {
+    title = "Plan for {state.plot().year}, {state.plot().width} × {state.plot().depth} m"
+    ui.panel(title, width: :fill, () => ui.canvas((edit frame) => map_view.draw(edit frame, state)))
+    sidebar.show(state)
+  })
+
+  status_line(state)
+}
+
+fn map_keys(edit state: App) {
+  for move in Move.all {
+    if ui.is_pressed(move.arrow) or ui.is_pressed(:char(move.letter)) {
+      state.move(move.dx, move.dy, 1)
+    }
+
+    if ui.is_pressed(move.arrow, mods: :shift) or ui.is_pressed(:char(move.capital)) {
+      state.move(move.dx, move.dy, stride)
+    }
+  }
+
+  for age, digit in "0123456789".char_list() {
+    if ui.is_pressed(:char(digit)) { state.put_stem_aged(age) }
+  }
+
+  if ui.is_pressed(:char('x')) or ui.is_pressed(:delete) { state.erase() }
+  if ui.is_pressed(:char('q'), help: "quit") { ui.quit() }
+}
+
+fn status_line(state: App) {
+  match state.notice {
+    :quiet => ui.key_help()
+    :news(text) => ui.label(text, style: Style { bold: true })
+    :warning(text) => ui.label(text, style: Style { color: :red, bold: true })
+  }
+}

@@ -1,0 +1,55 @@
+// A Session runs the view with no terminal.
+import ./ground { Spot }
+import ./plot { Plot, Stem }
+
+const right = "\x1b[C"
+const down = "\x1b[B"
+
+type Screen { state: App, session: ui.Session, text: Text = "" }
+
+fn Screen.new(take map: Plot) -> Screen {
+  var screen = Screen { state: App.new(map), session: ui.Session.new((80, 24)) }
+  screen.press("")
+  screen
+}
+
+fn Screen.press(edit self, keys: Str) {
+  @session.send_keys(keys, uses_alt: false)
+  frame = @session.render((edit provider) => with ui.View = edit provider { show(edit @state) })
+  @text = frame.text()
+}
+
+// Types the keys on an empty plot.
+fn after(keys: Str) -> Screen {
+  var screen = Screen.new(Plot.new(2027, 30, 20))
+  screen.press(keys)
+  screen
+}
+
+// Ignores how many spaces there are between words.
+fn Screen.shows(self, words: Str) -> Bool { @text.words().list().join(" ").contains(words) }
+
+test "the cursor moves by a square or by five metres, and stops at the edge" {
+  expect after("{right}{down}lj").state.cursor == Spot { x: 2, y: 2 }
+  expect after("LJkh").state.cursor == Spot { x: 9, y: 9 }
+  expect after("lHK").state.cursor == Spot { x: 0, y: 0 }
+  expect after("LLLLLLLJJJJJ").state.cursor == Spot { x: 59, y: 39 }
+}
+
+test "a digit maps a stem of that age, and x erases it" {
+  screen = after("l4")
+  expect screen.state.plot().stems[Spot { x: 1, y: 0 }] == Stem { year: 2023, thickness: 50 }
+  expect screen.shows("· o4") and screen.shows("2023, age 4, 50 mm") and screen.shows("Standing 1")
+  expect after("4l5x").shows("Standing 1")
+}
+
+test "the map scrolls to the cursor" {
+  screen = after("1LLLLLLJJJJ7")
+  expect screen.shows("o7") and not screen.shows("o1") and screen.shows("29.5 m E, 19.5 m S")
+}
+
+test "a screen of any size can be drawn" (columns: u8, rows: u8) {
+  var screen = after("4L5")
+  screen.session.resize((Int(columns), Int(rows)))
+  screen.press("j")
+}
