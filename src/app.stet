@@ -1,8 +1,10 @@
 // The state of the interface, and what the user can do to it. There are no ports here.
 import ./ground { Spot }
 import ./plot { Millimetres, Plot, Refusal, Stem, Year }
+import ./stem_form { StemForm }
 
 pub type Notice = quiet | news(Text) | warning(Text)
+pub type Dialog = closed | stem(StemForm)
 
 pub type App {
   current: Frozen<Plot>,
@@ -10,6 +12,7 @@ pub type App {
   // Neighbours tend to be alike, so a new stem starts from the last one that was mapped.
   last_stem: Stem,
   pub notice: Notice = :quiet,
+  pub dialog: Dialog = :closed,
 }
 
 pub fn App.new(take start: Plot) -> App {
@@ -57,6 +60,16 @@ pub fn App.put_stem_aged(edit self, age: Int) {
   }
 
   @put_stem(Stem { ..@likely_stem(), year })
+}
+
+// The form stays open if it has a mistake.
+pub fn App.submit_stem(edit self, form: StemForm) {
+  stem = form.to_stem(@likely_stem()) catch mistake {
+    @notice = :warning(mistake.message)
+    return
+  }
+
+  if @put_stem(stem) { @dialog = :closed }
 }
 
 pub fn App.erase(edit self) {

@@ -2,9 +2,11 @@
 import extra/term_ui as ui
 import extra/tui { Key, Style }
 import ./app { App }
+import ./dialogs
 import ./ground
 import ./map_view
 import ./sidebar
+import ./stem_form { StemForm }
 
 const stride = 5 * ground.squares_per_metre
 
@@ -31,6 +33,7 @@ pub fn show(edit state: App) {
   })
 
   status_line(state)
+  dialogs.show(edit state)
 }
 
 fn map_keys(edit state: App) {
@@ -48,6 +51,7 @@ fn map_keys(edit state: App) {
     if ui.is_pressed(:char(digit)) { state.put_stem_aged(age) }
   }
 
+  if ui.is_pressed(:enter, help: "stem") { state.dialog = :stem(StemForm {}) }
   if ui.is_pressed(:char('x')) or ui.is_pressed(:delete) { state.erase() }
   if ui.is_pressed(:char('q'), help: "quit") { ui.quit() }
 }

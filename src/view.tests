@@ -43,6 +43,24 @@ test "a digit maps a stem of that age, and x erases it" {
   expect after("4l5x").shows("Standing 1")
 }
 
+test "Enter asks for a stem's year and thickness, and the next stem starts from them" {
+  expect after("\r2021\r85\r").shows("2021, age 6, 85 mm")
+  expect after("\r2021\r85\rl\r\r30\r").shows("2021, age 6, 30 mm")
+  expect after("\r2021\r85\rl2").shows("O6O2")
+}
+
+test "a stem is corrected one field at a time" {
+  expect after("\r2021\r85\rl\r2025\r20\rh\r2022\r\r").shows("2022, age 5, 85 mm")
+}
+
+test "a mistake keeps the form open, and Esc leaves the map as it was" {
+  var screen = after("\r2030\r\r")
+  expect screen.shows("later year than the plan") and screen.shows("Year it came up 2030")
+  screen.press("\x1b")
+  expect screen.state.dialog is :closed and screen.shows("Standing 0")
+  expect after("\r\rq\r").shows("whole millimetres")
+}
+
 test "the map scrolls to the cursor" {
   screen = after("1LLLLLLJJJJ7")
   expect screen.shows("o7") and not screen.shows("o1") and screen.shows("29.5 m E, 19.5 m S")
