@@ -9,6 +9,8 @@ pub type Dialog = closed | stem(StemForm)
 pub type App {
   current: Frozen<Plot>,
   pub readonly cursor: Spot = Spot { x: 0, y: 0 },
+  // While this is set, the cursor lays path wherever it goes.
+  pub readonly is_drawing: Bool = false,
   // Neighbours tend to be alike, so a new stem starts from the last one that was mapped.
   last_stem: Stem,
   pub notice: Notice = :quiet,
@@ -36,11 +38,31 @@ fn App.change(edit self, apply: fn(edit Plot) fails Refusal) -> ignorable Bool {
 
 // Stops at the edge of the plot.
 pub fn App.move(edit self, east: Int, south: Int, squares: Int) {
+  var passed = List<Spot>()
   for _ in 0..squares {
     next = @cursor.moved(east, south)
-    if not @plot().contains(next) { return }
+    if not @plot().contains(next) { break }
     @cursor = next
+    passed.push(next)
   }
+
+  if @is_drawing { @lay_path(passed) }
+}
+
+pub fn App.toggle_drawing(edit self) {
+  @is_drawing = not @is_drawing
+  if @is_drawing { @lay_path([@cursor]) }
+}
+
+fn App.lay_path(edit self, spots: [Spot]) {
+  free = spots.filter(spot => not @plot().stems.has(spot))
+  if free.size < spots.size {
+    @notice = :warning("The path skips a square where a stem stands.")
+  }
+
+  @change((edit changed) => {
+    for spot in free { changed.lay_path(spot) }
+  })
 }
 
 // The stem under the cursor, or else the last one that was mapped.

@@ -8,6 +8,7 @@ import ./plot { Plot, Stem }
 data Cell { text: Text, style: Style }
 
 const stem_style = Style { color: :green }
+const path_style = Style { color: :cyan }
 const ground_style = Style { dim: true }
 
 pub fn draw(edit frame: Frame, state: App) {
@@ -35,6 +36,7 @@ fn first_shown(cursor: Int, shown: Int, total: Int) -> Int {
 
 fn cell_at(map: Plot, spot: Spot) -> Cell {
   if map.stems.get(spot) is some(stem) { return stem_cell(map, stem) }
+  if map.path.has(spot) { return Cell { text: "▒▒", style: path_style } }
   is_whole_metre = spot.x % ground.squares_per_metre == 0 and spot.y % ground.squares_per_metre == 0
   Cell { text: if is_whole_metre { "· " } else { "  " }, style: ground_style }
 }

@@ -1,4 +1,4 @@
-// The grower's map: the stems that stand in the plot.
+// The grower's map: the stems that stand in the plot, and the hauling path.
 import ./ground { Spot, squares_per_metre }
 
 pub type Year = Int where 1 <= it <= 9999
@@ -11,6 +11,8 @@ pub data Stem { year: Year, thickness: Millimetres }
 pub table Refusal | message: Str {
   outside         | "That's outside the plot."
   future_year     | "A stem can't be from a later year than the plan."
+  on_path         | "That's on the hauling path. Erase it first, with x."
+  stem_in_path    | "A stem stands there."
 }
 
 pub type Plot {
@@ -18,15 +20,17 @@ pub type Plot {
   pub readonly width: Metres,
   pub readonly depth: Metres,
   pub readonly stems: Map<Spot, Stem>,
+  pub readonly path: Set<Spot>,
 }
   claim every spot, stem in @stems { is_within(spot, @width, @depth) and stem.year <= @year }
+  claim every spot in @path { is_within(spot, @width, @depth) and not @stems.has(spot) }
 
 fn is_within(spot: Spot, width: Metres, depth: Metres) -> Bool {
   0 <= spot.x < width * squares_per_metre and 0 <= spot.y < depth * squares_per_metre
 }
 
 pub fn Plot.new(year: Year, width: Metres, depth: Metres) -> Plot {
-  Plot { year, width, depth, stems: Map() }
+  Plot { year, width, depth, stems: Map(), path: Set() }
 }
 
 pub fn Plot.columns(self) -> Int { @width * squares_per_metre }
@@ -42,8 +46,15 @@ pub fn Plot.put_stem(edit self, spot: Spot, stem: Stem) {
   }
 
   if not @contains(spot) { fail Refusal.outside }
+  if @path.has(spot) { fail Refusal.on_path }
   if stem.year > @year { fail Refusal.future_year }
   @stems[spot] = stem
+}
+
+pub fn Plot.lay_path(edit self, spot: Spot) {
+  if not @contains(spot) { fail Refusal.outside }
+  if @stems.has(spot) { fail Refusal.stem_in_path }
+  @path.add(spot)
 }
 
 // Takes back something that was mapped by mistake.
@@ -54,4 +65,5 @@ pub fn Plot.erase(edit self, spot: Spot) {
   }
 
   @stems.swap_remove(spot)
+  @path.swap_remove(spot)
 }

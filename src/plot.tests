@@ -18,3 +18,13 @@ test "a stem has to be inside the plot, and to have come up already" {
   expect plot.put_stem(outside, stem_from(2027)) fails :outside
   expect plot.put_stem(here, stem_from(2028)) fails :future_year
 }
+
+test "a stem and the path never share a square" {
+  var plot = Plot.new(2027, 10, 5)
+  plot.lay_path(here)
+  expect plot.put_stem(here, stem_from(2020)) fails :on_path
+  plot.erase(here)
+  plot.put_stem(here, stem_from(2020))
+  expect plot.lay_path(here) fails :stem_in_path
+  expect plot.path.is_empty()
+}

@@ -22,6 +22,7 @@ fn totals(state: App) { figure("Standing", "{state.plot().stems.size}") }
 
 fn under_cursor(state: App) {
   map = state.plot()
+  if map.path.has(state.cursor) { return ui.label("Hauling path") }
   stem = map.stems.get(state.cursor) else return ui.label("Open ground")
   ui.label("{stem.year}, age {map.age(stem)}, {stem.thickness} mm")
 }

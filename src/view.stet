@@ -52,12 +52,16 @@ fn map_keys(edit state: App) {
   }
 
   if ui.is_pressed(:enter, help: "stem") { state.dialog = :stem(StemForm {}) }
+  if ui.is_pressed(:char('d'), help: "path") { state.toggle_drawing() }
+  if state.is_drawing and ui.is_pressed(:escape) { state.toggle_drawing() }
   if ui.is_pressed(:char('x')) or ui.is_pressed(:delete) { state.erase() }
   if ui.is_pressed(:char('q'), help: "quit") { ui.quit() }
 }
 
 fn status_line(state: App) {
   match state.notice {
+    :quiet if state.is_drawing =>
+      ui.label("Drawing the hauling path. Move to lay it, and press d to stop.")
     :quiet => ui.key_help()
     :news(text) => ui.label(text, style: Style { bold: true })
     :warning(text) => ui.label(text, style: Style { color: :red, bold: true })

@@ -61,6 +61,18 @@ test "a mistake keeps the form open, and Esc leaves the map as it was" {
   expect after("\r\rq\r").shows("whole millimetres")
 }
 
+test "d draws the path wherever the cursor goes, until d or Esc" {
+  expect after("dllj").shows("Drawing the hauling path") and after("dllj").shows("▒▒▒▒▒▒")
+  expect after("dLjdll").state.plot().path.size == 12
+  expect after("dl\x1bll").state.plot().path.size == 2
+  expect after("dldx").state.plot().path.size == 1
+}
+
+test "the path skips a stem, and says so" {
+  screen = after("ll4HdL")
+  expect screen.shows("▒▒▒▒o4▒▒") and screen.shows("skips a square")
+}
+
 test "the map scrolls to the cursor" {
   screen = after("1LLLLLLJJJJ7")
   expect screen.shows("o7") and not screen.shows("o1") and screen.shows("29.5 m E, 19.5 m S")
