@@ -1,6 +1,6 @@
 // The state of the interface, and what the user can do to it. There are no ports here.
 import ./ground { Spot }
-import ./plot { Millimetres, Plot, Refusal, Stem, Year }
+import ./plot { CuttingAge, Plot, Refusal, Stem, Year }
 import ./stem_form { StemForm }
 
 pub type Notice = quiet | news(Text) | warning(Text)
@@ -70,8 +70,10 @@ pub fn App.likely_stem(self) -> Stem { @plot().stems.get(@cursor) else @last_ste
 
 fn App.put_stem(edit self, stem: Stem) -> ignorable Bool {
   spot = @cursor
+  marks = @plot().marked.size
   is_done = @change((edit changed) => changed.put_stem(spot, stem))
   if is_done { @last_stem = stem }
+  @warn_of_lost_marks(marks)
   is_done
 }
 
@@ -97,4 +99,33 @@ pub fn App.submit_stem(edit self, form: StemForm) {
 pub fn App.erase(edit self) {
   spot = @cursor
   @change((edit changed) => changed.erase(spot))
+}
+
+pub fn App.toggle_mark(edit self) {
+  spot = @cursor
+  @change((edit changed) => if changed.marked.has(spot) {
+    changed.unmark(spot)
+  } else {
+    changed.mark(spot)
+  })
+}
+
+pub fn App.clear_marks(edit self) { @change((edit changed) => changed.clear_marks()) }
+
+pub fn App.shift_cutting_age(edit self, years: Int) {
+  age = CuttingAge.of(@plot().cutting_age + years) else {
+    @notice = :warning("The cutting age can be from 1 to 99 years.")
+    return
+  }
+
+  marks = @plot().marked.size
+  @change((edit changed) => changed.set_cutting_age(age))
+  @warn_of_lost_marks(marks)
+}
+
+fn App.warn_of_lost_marks(edit self, marks_before: Int) {
+  lost = marks_before - @plot().marked.size
+  if lost > 0 {
+    @notice = :warning("Unmarked {lost.with_noun("stem", "stems")} below the cutting age.")
+  }
 }

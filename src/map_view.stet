@@ -7,7 +7,9 @@ import ./plot { Plot, Stem }
 
 data Cell { text: Text, style: Style }
 
-const stem_style = Style { color: :green }
+const young_style = Style { color: :green }
+const mature_style = Style { color: :yellow }
+const marked_style = Style { color: :black, background: :yellow }
 const path_style = Style { color: :cyan }
 const ground_style = Style { dim: true }
 
@@ -35,6 +37,7 @@ fn first_shown(cursor: Int, shown: Int, total: Int) -> Int {
 }
 
 fn cell_at(map: Plot, spot: Spot) -> Cell {
+  if map.marked.has(spot) { return Cell { text: "><", style: marked_style } }
   if map.stems.get(spot) is some(stem) { return stem_cell(map, stem) }
   if map.path.has(spot) { return Cell { text: "▒▒", style: path_style } }
   is_whole_metre = spot.x % ground.squares_per_metre == 0 and spot.y % ground.squares_per_metre == 0
@@ -44,7 +47,8 @@ fn cell_at(map: Plot, spot: Spot) -> Cell {
 fn stem_cell(map: Plot, stem: Stem) -> Cell {
   age = map.age(stem)
   digit = if age <= 9 { "{age}" } else { "+" }
-  Cell { text: "{thickness_mark(stem.thickness)}{digit}", style: stem_style }
+  style = if map.is_old_enough(stem) { mature_style } else { young_style }
+  Cell { text: "{thickness_mark(stem.thickness)}{digit}", style }
 }
 
 table thickness_mark(thickness: plot.Millimetres) -> Str {

@@ -1,9 +1,12 @@
-// The grower's map: the stems that stand in the plot, and the hauling path.
+// The grower's map: the stems that stand in the plot, the hauling path and the harvest marks.
 import ./ground { Spot, squares_per_metre }
 
 pub type Year = Int where 1 <= it <= 9999
 pub type Millimetres = Int where 1 <= it <= 400  // The thickest bamboo reaches about 360.
 pub type Metres = Int where 1 <= it <= 10_000
+pub type CuttingAge = Int where 1 <= it <= 99
+
+const usual_cutting_age = 3
 
 // `year` is when it came up as a shoot.
 pub data Stem { year: Year, thickness: Millimetres }
@@ -13,6 +16,8 @@ pub table Refusal | message: Str {
   future_year     | "A stem can't be from a later year than the plan."
   on_path         | "That's on the hauling path. Erase it first, with x."
   stem_in_path    | "A stem stands there."
+  no_stem         | "There's no stem here to mark."
+  too_young       | "That stem is below the cutting age."
 }
 
 pub type Plot {
@@ -21,16 +26,30 @@ pub type Plot {
   pub readonly depth: Metres,
   pub readonly stems: Map<Spot, Stem>,
   pub readonly path: Set<Spot>,
+  pub readonly cutting_age: CuttingAge,
+  pub readonly marked: Set<Spot>,
 }
   claim every spot, stem in @stems { is_within(spot, @width, @depth) and stem.year <= @year }
   claim every spot in @path { is_within(spot, @width, @depth) and not @stems.has(spot) }
+  // **Age.** Only a standing stem that has reached the cutting age is ever marked.
+  claim every spot in @marked {
+    @stems.get(spot) is some(stem) and stem.year + @cutting_age <= @year
+  }
 
 fn is_within(spot: Spot, width: Metres, depth: Metres) -> Bool {
   0 <= spot.x < width * squares_per_metre and 0 <= spot.y < depth * squares_per_metre
 }
 
 pub fn Plot.new(year: Year, width: Metres, depth: Metres) -> Plot {
-  Plot { year, width, depth, stems: Map(), path: Set() }
+  Plot {
+    year,
+    width,
+    depth,
+    stems: Map(),
+    path: Set(),
+    cutting_age: usual_cutting_age,
+    marked: Set(),
+  }
 }
 
 pub fn Plot.columns(self) -> Int { @width * squares_per_metre }
@@ -38,7 +57,10 @@ pub fn Plot.rows(self) -> Int { @depth * squares_per_metre }
 pub fn Plot.contains(self, spot: Spot) -> Bool { is_within(spot, @width, @depth) }
 pub fn Plot.age(self, stem: Stem) -> Int { @year - stem.year }
 
-// Maps a new stem, or corrects the one that's there.
+pub fn Plot.is_old_enough(self, stem: Stem) -> Bool { @age(stem) >= @cutting_age }
+
+// Maps a new stem, or corrects the one that's there. One that turns out to be too young loses its
+// mark.
 pub fn Plot.put_stem(edit self, spot: Spot, stem: Stem) {
   claim if succeeds { @stems.get(spot) == some(stem) } else { identical(self, old self) }
   claim every other: Spot {
@@ -48,6 +70,7 @@ pub fn Plot.put_stem(edit self, spot: Spot, stem: Stem) {
   if not @contains(spot) { fail Refusal.outside }
   if @path.has(spot) { fail Refusal.on_path }
   if stem.year > @year { fail Refusal.future_year }
+  if not @is_old_enough(stem) { @marked.swap_remove(spot) }
   @stems[spot] = stem
 }
 
@@ -66,4 +89,27 @@ pub fn Plot.erase(edit self, spot: Spot) {
 
   @stems.swap_remove(spot)
   @path.swap_remove(spot)
+  @marked.swap_remove(spot)
+}
+
+pub fn Plot.mark(edit self, spot: Spot) {
+  claim succeeds == (@stems.get(spot) is some(stem) and stem.year + @cutting_age <= @year)
+  claim if succeeds { @marked.has(spot) }
+  claim identical(self, Plot { ..old self, marked: @marked })
+
+  found = @stems.get(spot) else fail Refusal.no_stem
+  if not @is_old_enough(found) { fail Refusal.too_young }
+  @marked.add(spot)
+}
+
+pub fn Plot.unmark(edit self, spot: Spot) { @marked.swap_remove(spot) }
+
+pub fn Plot.clear_marks(edit self) { @marked.clear() }
+
+// Stems that are now too young lose their marks.
+pub fn Plot.set_cutting_age(edit self, age: CuttingAge) {
+  claim @cutting_age == age
+
+  @marked.retain(spot => @year - @stems[spot].year >= age)
+  @cutting_age = age
 }

@@ -28,3 +28,30 @@ test "a stem and the path never share a square" {
   expect plot.lay_path(here) fails :stem_in_path
   expect plot.path.is_empty()
 }
+
+test "a stem can be marked from the year that it reaches the cutting age" {
+  var plot = Plot.new(2027, 10, 5)
+  expect plot.mark(here) fails :no_stem
+  plot.put_stem(here, stem_from(2025))
+  expect plot.mark(here) fails :too_young
+  plot.put_stem(here, stem_from(2024))
+  plot.mark(here)
+  expect plot.marked.has(here)
+}
+
+test "a mark goes when its stem is erased or turns out to be too young" {
+  var plot = Plot.new(2027, 10, 5)
+  plot.put_stem(here, stem_from(2022))
+  plot.mark(here)
+  plot.put_stem(here, stem_from(2023))
+  plot.set_cutting_age(4)
+  expect plot.marked.has(here)
+
+  match each(0..3) {
+    0 => plot.erase(here)
+    1 => plot.put_stem(here, stem_from(2024))
+    else => plot.set_cutting_age(5)
+  }
+
+  expect plot.marked.is_empty()
+}

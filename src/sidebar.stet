@@ -7,6 +7,7 @@ const width = 30
 pub fn show(state: App) {
   ui.column(width: :fixed(width), () => {
     ui.panel("Stems", () => totals(state))
+    ui.panel("Harvest at age {state.plot().cutting_age} and up", () => harvest(state))
     ui.panel(state.cursor.describe(), height: :fill, () => under_cursor(state))
   })
 }
@@ -19,6 +20,12 @@ fn figure(name: Str, value: Str) {
 }
 
 fn totals(state: App) { figure("Standing", "{state.plot().stems.size}") }
+
+fn harvest(state: App) {
+  map = state.plot()
+  figure("Old enough", "{map.stems.count((_, stem) => map.is_old_enough(stem))}")
+  figure("Marked", "{map.marked.size}")
+}
 
 fn under_cursor(state: App) {
   map = state.plot()

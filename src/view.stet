@@ -26,6 +26,8 @@ pub fn show(edit state: App) {
   })
 
   map_keys(edit state)
+  harvest_keys(edit state)
+  if ui.is_pressed(:char('q'), help: "quit") { ui.quit() }
   ui.row(height: :fill, () => {
     title = "Plan for {state.plot().year}, {state.plot().width} × {state.plot().depth} m"
     ui.panel(title, width: :fill, () => ui.canvas((edit frame) => map_view.draw(edit frame, state)))
@@ -55,7 +57,13 @@ fn map_keys(edit state: App) {
   if ui.is_pressed(:char('d'), help: "path") { state.toggle_drawing() }
   if state.is_drawing and ui.is_pressed(:escape) { state.toggle_drawing() }
   if ui.is_pressed(:char('x')) or ui.is_pressed(:delete) { state.erase() }
-  if ui.is_pressed(:char('q'), help: "quit") { ui.quit() }
+}
+
+fn harvest_keys(edit state: App) {
+  if ui.is_pressed(:char('m'), help: "mark") or ui.is_pressed(:char(' ')) { state.toggle_mark() }
+  if ui.is_pressed(:char('c')) { state.clear_marks() }
+  if ui.is_pressed(:char('+')) or ui.is_pressed(:char('=')) { state.shift_cutting_age(1) }
+  if ui.is_pressed(:char('-')) { state.shift_cutting_age(-1) }
 }
 
 fn status_line(state: App) {

@@ -73,6 +73,23 @@ test "the path skips a stem, and says so" {
   expect screen.shows("▒▒▒▒o4▒▒") and screen.shows("skips a square")
 }
 
+test "m marks and unmarks an old stem, and c clears every mark" {
+  expect after("4ml5 ").state.plot().marked.size == 2
+  expect after("4ml5mm").state.plot().marked.size == 1
+  expect after("4ml5mc").state.plot().marked.is_empty()
+}
+
+test "a young stem can't be marked until the cutting age is lowered" {
+  expect after("2m").shows("below the cutting age") and after("2m").state.plot().marked.is_empty()
+  expect after("2-m").state.plot().marked.size == 1
+  expect after("---").shows("from 1 to 99") and after("---").shows("Harvest at age 1")
+}
+
+test "the grower is told when a stem loses its mark" {
+  expect after("3ml4m+").shows("Unmarked 1 stem below the cutting age.")
+  expect after("3m2").shows("Unmarked 1 stem below the cutting age.")
+}
+
 test "the map scrolls to the cursor" {
   screen = after("1LLLLLLJJJJ7")
   expect screen.shows("o7") and not screen.shows("o1") and screen.shows("29.5 m E, 19.5 m S")
