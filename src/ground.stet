@@ -1,7 +1,8 @@
 // Places on the ground, which is divided into squares half a metre across.
+import json { Json }
 
 // Counts squares east and south from the plot's north-west corner.
-pub data Spot { x: Int, y: Int }
+pub data Spot is Json { x: Int, y: Int }
 
 pub const squares_per_metre = 2
 

@@ -1,53 +1,118 @@
-// bamboo
+// bamboo FILE
 //
-// Maps a bamboo plot and plans its harvest.
+// Maps a bamboo plot and plans its harvest. The map is saved in FILE as it changes.
 import cli
 import io
+import json
 import screen_io { ScreenIo }
 import terminal
 import time
 import extra/term_ui as ui
+import extra/tui { Style }
 import ./app { App }
 import ./plot { Metres, Plot, Year }
+import ./plot_file { PlotFile }
 import ./view
 
-// Maps a bamboo plot and plans its harvest.
-data Options is cli.Cli {
-  width: Metres = 30,  // metres from west to east
-  depth: Metres = 20,  // metres from north to south
-  year: Year?,         // the year of the plan, if it isn't this year
+// Maps a bamboo plot and plans its harvest. The map is kept in FILE.
+data Options {
+  file: cli.File,
+  width: Metres?,  // metres from west to east, which is 30 for a new plot
+  depth: Metres?,  // metres from north to south, which is 20 for a new plot
+  year: Year?,     // the year of a new plot's first plan, if it isn't this year
 }
+
+Options is cli.Cli { file as "FILE" }
 
 // How long the program has to finish after a signal such as SIGTERM.
 const time_to_stop = 5s
-
+const save_interval = 250ms
 const ui_options = ui.Options { uses_mouse: false, uses_alt: false }
 
-// Takes over the terminal, runs the view until it ends, and then puts the terminal back.
-fn run_on_screen(edit app: App) -> ui.Ending {
-  (ending, received) = terminal.full_screen(time_to_stop, screen => with ScreenIo = screen.io() {
-    ui.run(edit app, ui_options, (edit draft, edit provider) => with ui.View = edit provider {
-      view.show(edit draft)
-    })
-  })
+type Failure { message: LogLine }
 
-  // If a signal stopped the program, it exits by that signal once main has returned.
+// `saved` is the plot that the file holds, if that's known.
+type State { app: App, file: PlotFile, saved: Frozen<Plot>?, save_problem: Text? = none }
+
+fn new_plot(options: Options) -> Plot {
+  year = options.year
+    else Year.of(time.date(Clock.now()).year)
+    else fail Failure { message: "the clock is wrong, so give --year" }
+
+  Plot.new(year, options.width else 30, options.depth else 20)
+}
+
+fn resumed_plot(take map: Plot, options: Options) -> Plot {
+  if options.year is some(year) and year != map.year {
+    fail Failure { message: "that plan is for {map.year}, and --year is only for a new plot" }
+  }
+
+  map.resize(options.width else map.width, options.depth else map.depth) catch _ {
+    fail Failure { message: "a stem or the path would be outside a plot of that size" }
+  }
+
+  map
+}
+
+fn open(options: Options) -> State {
+  var file = PlotFile.new(options.file.path())
+  loaded = file.load() catch e {
+    fail Failure {
+      message: match e {
+        io.Error(reason) => "can't read the map: {reason}"
+        json.Error(reason) => "that file doesn't hold a valid map: {reason}"
+      },
+    }
+  }
+
+  start = if loaded is some(map) { resumed_plot(map, options) } else { new_plot(options) }
+  State { app: App.new(start), file, saved: loaded.map(map => Frozen.of(map)) }
+}
+
+fn save_changes(edit state: State) {
+  if state.saved is some(saved) and saved.value == state.app.plot() { return }
+  state.saved = none
+  state.file.save(state.app.plot())
+  state.saved = Frozen.of(state.app.plot())
+  state.save_problem = none
+}
+
+// After a failure the work goes on under a warning, and the save is tried again.
+fn autosave(edit state: State) {
+  if ui.every("save", save_interval) {
+    save_changes(edit state) catch e { state.save_problem = "Not saved: {e}" }
+  }
+
+  if state.save_problem is some(problem) {
+    ui.label(problem, style: Style { color: :red, bold: true, reverse: true })
+  }
+}
+
+fn run(options: Options) -> ui.Ending {
+  var state = open(options)
+  (ending, received) = terminal.full_screen(time_to_stop, screen => with ScreenIo = screen.io() {
+    ui.run(edit state, ui_options, (edit draft, edit provider) => with ui.View = edit provider {
+      view.show(edit draft.app)
+      autosave(edit draft)
+    })
+  }) catch e {
+    fail Failure { message: "can't use the terminal: {e}" }
+  }
+
+  // This takes effect when main returns.
   if received is some(signal) { Signals.exit_with_signal(signal) }
+
+  save_changes(edit state) catch e {
+    Console.print(json.encode(state.app.plot()))
+    fail Failure { message: "can't save the map, so it's printed above: {e}" }
+  }
+
   ending
 }
 
 fn main() -> u8 {
   options = cli.read<Options>("bamboo") catch e { return cli.report(e) }
-  year = options.year
-    else Year.of(time.date(Clock.now()).year)
-    else return io.report(1, "bamboo: the clock is wrong, so give --year")
-
-  var app = App.new(Plot.new(year, options.width, options.depth))
-  ending = run_on_screen(edit app) catch e {
-    return io.report(1, "bamboo: can't use the terminal: {e}")
-  }
-
-  // Save the user's work however it ended, but act on what they chose only after a quit.
+  ending = run(options) catch failure { return io.report(1, "bamboo: {failure.message}") }
   match ending {
     :quit => 0
     :interrupted => 130  // as a shell reports Ctrl-C

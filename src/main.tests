@@ -1,38 +1,129 @@
-// These tests run the real main on a fake terminal. Time is simulated, so waiting takes no time.
-import sockets { FakeSignals }
-import system { FakeEnv, FakeLog, FakeStdin, FakeStdout }
-import unix { FakeTerminal }
-
-with Env = FakeEnv.new(),
-  Log = FakeLog.new(),
-  Signals = FakeSignals.new(),
-  Stdin = FakeStdin { input: [], stays_open: true },
-  Stdout, Console = FakeStdout.new(),
-  Terminal = FakeTerminal.new()
-
-test "q quits, and the terminal is put back" {
-  // If the q were lost, the program would rightly keep running.
-  run_as_written()
-  Stdin.after(1s, "4")
-  Stdin.after(2s, "q")
-  expect main() == 0 and Terminal.mode is :normal
-  expect Stdout.out.contains("Standing")
+// These tests run the real main on a simulated machine.
+import sim
+import tasks
+import extra/tui
+import server/scenarios {
+  HostProcess, becomes_true, main_host, read_file, run_command, start_command, write_file,
 }
 
-test "Ctrl-C isn't a success" {
-  run_as_written()
-  Stdin.after(1s, "\x03")
-  expect main() == 130
+fn screen(process: HostProcess) -> Text {
+  var pane = tui.Pane.new(80, 24, 0)
+  _ = pane.push(process.terminal_output().bytes)
+  pane.frame(0).text().words().list().join(" ")
 }
 
-test "the terminal is put back after SIGTERM" {
-  run_as_written()  // If the signal were lost, the program would rightly keep running.
-  Signals.after(1s, :term)
-  _ = main()
-  expect Terminal.mode is :normal and Signals.exit_signal == :term
+// Types the keys, and waits for the screen to show the text.
+fn press(process: HostProcess, keys: Str, expected: Str) {
+  process.type_text(keys)
+  expect becomes_true(5s, () => screen(process).contains(expected))
 }
 
-test "it says so if there's no terminal" {
-  Terminal.attached = false
-  expect main() == 1 and Log.lines.any(line => line.contains("can't use the terminal"))
+fn start(arguments: Str) -> HostProcess {
+  process = start_command(arguments, has_terminal: true)
+  press(process, "", "Plan for")
+  process
+}
+
+fn quit_after(arguments: Str, keys: Str) {
+  process = start(arguments)
+  process.type_text("{keys}q")
+  expect process.wait_for_exit(5s) == 0
+}
+
+fn saved_plot() -> Plot {
+  json.decode<Plot>(read_file("grove.json") else panic("nothing is saved"))
+}
+
+test "the map is there again in the next run" with scenarios {
+  scenarios.run(main, autostart: false, () => {
+    quit_after("grove.json --year 2031 --width 12", "4ml1jdlld+")
+    press(start("grove.json"), "", "Plan for 2031, 12 × 20 m")
+    map = saved_plot()
+    expect (map.stems.size, map.marked.size, map.path.size, map.cutting_age) == (2, 1, 3, 4)
+  })
+}
+
+test "the last key is saved after Ctrl-C, SIGTERM or a hangup" with scenarios {
+  way = each(0..3)
+  scenarios.run(main, autostart: false, () => {
+    process = start("grove.json")
+    press(process, "4", "Standing 1")
+    match way {
+      0 => process.type_text("\x03")
+      1 => process.signal(:term)
+      else => process.signal(:hup)
+    }
+
+    expect process.wait_for_exit(10s) == [130, 143, 129][way]
+    expect saved_plot().stems.size == 1
+  })
+}
+
+test "a change is saved within a second, so a kill doesn't lose it" with scenarios {
+  scenarios.run(main, autostart: false, () => {
+    process = start("grove.json")
+    press(process, "4", "Standing 1")
+    _ = tasks.sleep(1s)
+    process.signal(:kill)
+    expect saved_plot().stems.size == 1
+  })
+}
+
+test "a second copy doesn't overwrite the first one's work" with scenarios {
+  scenarios.run(main, autostart: false, () => {
+    quit_after("grove.json", "")
+    (first, second) = (start("grove.json"), start("grove.json"))
+    press(first, "4l4", "Standing 2")
+    expect becomes_true(5s, () => saved_plot().stems.size == 2)
+    press(second, "7", "Not saved: something else has changed the file")
+    second.type_text("q")
+    expect second.wait_for_exit(5s) == 1 and second.terminal_output().contains(`"stems":[[`)
+    expect saved_plot().stems.size == 2
+  })
+}
+
+test "a save is tried again once the disk has room" with scenarios {
+  scenarios.run(main, autostart: false, () => {
+    process = start("grove.json")
+    main_host().edit_disk(disk => disk.free_bytes = 0)
+    press(process, "4", "Not saved")
+    main_host().edit_disk(disk => disk.free_bytes = 1_000_000)
+    expect becomes_true(5s, () => not screen(process).contains("Not saved"))
+    expect saved_plot().stems.size == 1
+  })
+}
+
+test "a file that isn't a valid map is refused and left alone" with scenarios {
+  (good, bad) = each(
+    ("\{", "shopping list"),
+    (`"cutting_age":3`, `"cutting_age":5`),
+    (`"thickness":50`, `"thickness":0`),
+    (`"x":0`, `"x":60`),
+    (`"width"`, `"owner":"Mei","width"`),
+  )
+  scenarios.run(main, autostart: false, () => {
+    quit_after("grove.json", "4m")
+    damaged = json.encode(saved_plot()).replace(good, bad)
+    write_file("grove.json", damaged)
+    result = run_command("grove.json")
+    expect result.exit_code == 1 and result.stderr.contains("doesn't hold a valid map")
+    expect read_file("grove.json") == damaged
+  })
+}
+
+test "a plot can be resized around its stems, but keeps its year" with scenarios {
+  scenarios.run(main, autostart: false, () => {
+    quit_after("grove.json --year 2027", "L4")
+    expect run_command("grove.json --width 5").stderr.contains("would be outside")
+    expect run_command("grove.json --year 2028").stderr.contains("that plan is for 2027")
+    quit_after("grove.json --width 6 --depth 50", "")
+    expect (saved_plot().width, saved_plot().depth) == (6, 50)
+  })
+}
+
+test "it says so if there's no terminal" with scenarios {
+  scenarios.run(main, autostart: false, () => {
+    result = run_command("grove.json")
+    expect result.exit_code == 1 and result.stderr.contains("can't use the terminal")
+  })
 }

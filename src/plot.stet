@@ -1,4 +1,5 @@
 // The grower's map: the stems that stand in the plot, the hauling path and the harvest marks.
+import json { Json }
 import ./ground { Spot, squares_per_metre }
 
 pub type Year = Int where 1 <= it <= 9999
@@ -36,6 +37,11 @@ pub type Plot {
     @stems.get(spot) is some(stem) and stem.year + @cutting_age <= @year
   }
 
+pub Plot is Json { is_saved = true }
+
+// **Saving.** A map reads back just as it was written.
+claim every map: Plot { json.try_decode<Plot>(json.encode(map)) == map }
+
 fn is_within(spot: Spot, width: Metres, depth: Metres) -> Bool {
   0 <= spot.x < width * squares_per_metre and 0 <= spot.y < depth * squares_per_metre
 }
@@ -72,6 +78,13 @@ pub fn Plot.put_stem(edit self, spot: Spot, stem: Stem) {
   if stem.year > @year { fail Refusal.future_year }
   if not @is_old_enough(stem) { @marked.swap_remove(spot) }
   @stems[spot] = stem
+}
+
+// The north-west corner stays where it is.
+pub fn Plot.resize(edit self, width: Metres, depth: Metres) {
+  if not @stems.all((spot, _) => is_within(spot, width, depth)) { fail Refusal.outside }
+  if not @path.all(spot => is_within(spot, width, depth)) { fail Refusal.outside }
+  (@width, @depth) = (width, depth)
 }
 
 pub fn Plot.lay_path(edit self, spot: Spot) {
