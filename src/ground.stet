@@ -8,6 +8,10 @@ pub const squares_per_metre = 2
 
 pub fn Spot.moved(self, east: Int, south: Int) -> Spot { Spot { x: @x + east, y: @y + south } }
 
+pub fn Spot.squared_distance(self, other: Spot) -> Int {
+  (@x - other.x) * (@x - other.x) + (@y - other.y) * (@y - other.y)
+}
+
 pub fn Spot.describe(self) -> Text { "{metres(@x)} m E, {metres(@y)} m S" }
 
 pub fn metres(squares: Int) -> Text { "{F64(squares) / F64(squares_per_metre)}" }

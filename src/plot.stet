@@ -29,6 +29,8 @@ pub type Plot {
   pub readonly path: Set<Spot>,
   pub readonly cutting_age: CuttingAge,
   pub readonly marked: Set<Spot>,
+  // Whether the ground all around the plot is clear, so that stems may fall onto it.
+  pub readonly has_open_edges: Bool,
 }
   claim every spot, stem in @stems { is_within(spot, @width, @depth) and stem.year <= @year }
   claim every spot in @path { is_within(spot, @width, @depth) and not @stems.has(spot) }
@@ -55,6 +57,7 @@ pub fn Plot.new(year: Year, width: Metres, depth: Metres) -> Plot {
     path: Set(),
     cutting_age: usual_cutting_age,
     marked: Set(),
+    has_open_edges: false,
   }
 }
 
@@ -64,6 +67,16 @@ pub fn Plot.contains(self, spot: Spot) -> Bool { is_within(spot, @width, @depth)
 pub fn Plot.age(self, stem: Stem) -> Int { @year - stem.year }
 
 pub fn Plot.is_old_enough(self, stem: Stem) -> Bool { @age(stem) >= @cutting_age }
+
+pub fn Plot.nearest_path(self, from: Spot) -> Spot? {
+  var nearest: Spot? = none, least = Int.max_value()
+  for spot in @path {
+    distance = spot.squared_distance(from)
+    if distance < least { (nearest, least) = (spot, distance) }
+  }
+
+  nearest
+}
 
 // Maps a new stem, or corrects the one that's there. One that turns out to be too young loses its
 // mark.
@@ -126,3 +139,5 @@ pub fn Plot.set_cutting_age(edit self, age: CuttingAge) {
   @marked.retain(spot => @year - @stems[spot].year >= age)
   @cutting_age = age
 }
+
+pub fn Plot.set_open_edges(edit self, is_open: Bool) { @has_open_edges = is_open }

@@ -1,0 +1,52 @@
+// Plots for tests.
+import random
+import ./ground { Spot }
+import ./plot { Plot, Stem }
+
+// Makes a plot for 2027 with a square for each character: X is an old stem that's marked, o is one
+// that isn't, y is a young one and = is the path. All are as thin as can be.
+pub fn drawn(picture: Str) -> Plot {
+  lines = picture.lines()
+  var map = Plot.new(2027, lines[0].size / 2, lines.size / 2)
+  for y, line in lines {
+    for x, char in line.char_list() {
+      spot = Spot { x, y }
+      if char is 'X' | 'o' { map.put_stem(spot, Stem { year: 2020, thickness: 1 }) }
+      if char == 'y' { map.put_stem(spot, Stem { year: 2026, thickness: 1 }) }
+      if char == 'X' { map.mark(spot) }
+      if char == '=' { map.lay_path(spot) }
+    }
+  }
+
+  map
+}
+
+type Percent = Int where 0 <= it <= 100
+
+// Describes a random plot, from a bare one to a solid thicket.
+pub data Sketch {
+  seed: u64,
+  crowding: Percent,
+  marking: Percent,
+  has_path: Bool,
+  has_open_edges: Bool,
+}
+
+pub fn Sketch.to_plot(self) -> Plot {
+  var rng = random.new(@seed), map = Plot.new(2027, 8, 6)
+  map.set_open_edges(@has_open_edges)
+  for y in 0..map.rows() {
+    for x in 0..map.columns() {
+      spot = Spot { x, y }
+      if @has_path and y == 5 {
+        map.lay_path(spot)
+      } else if rng.below(100) < @crowding {
+        stem = Stem { year: 2027 - rng.below(10), thickness: 1 + rng.below(30) }
+        map.put_stem(spot, stem)
+        if map.is_old_enough(stem) and rng.below(100) < @marking { map.mark(spot) }
+      }
+    }
+  }
+
+  map
+}

@@ -1,0 +1,169 @@
+// The cutting order for a plot's marked stems, and the lane that each one falls along.
+//
+// A cut can only open lanes, and never closes one. So going round the marked stems until no more of
+// them can fall takes every stem that any order could.
+import ./ground { Spot }
+import ./lane { Direction, Lane, crosses, length_for }
+import ./plot { Plot }
+
+// A plan holds the plot that it was made for, so the two can't drift apart. `positions` finds a
+// stem's place in `cuts`.
+pub type Plan {
+  pub readonly plot: Plot,
+  pub readonly cuts: List<Lane>,
+  pub readonly positions: Map<Spot, Size>,
+}
+  claim is_indexed(@cuts, @positions)
+  // **Age.** Only marked stems are cut, and none is below the cutting age.
+  claim every cut in @cuts {
+    @plot.marked.has(cut.stump)
+      and @plot.stems.get(cut.stump) is some(stem)
+      and stem.year + @plot.cutting_age <= @plot.year
+  }
+  // **Lanes.** Each is as long as its stem, and crosses only stems that were cut before it.
+  claim every at, cut in @cuts {
+    is_full_length(@plot, cut) and is_clear_at(@plot, cut, @positions, at)
+  }
+  // **Nothing is left out needlessly.** A marked stem stays only if it would still have nowhere to
+  // fall after every cut.
+  claim every spot in @plot.marked {
+    @positions.has(spot) or is_hemmed_in(@plot, spot, @positions, @cuts.size)
+  }
+
+// This also says that no stem is cut twice.
+spec fn is_indexed(cuts: [Lane], positions: Map<Spot, Size>) -> Bool {
+  positions.size == cuts.size
+    and (every at, cut in cuts {
+      positions.get(cut.stump) is some(position) and position == at
+    })
+    and (every spot, at in positions { at < cuts.size and cuts[at].stump == spot })
+}
+
+spec fn is_full_length(map: Plot, cut: Lane) -> Bool {
+  map.stems.get(cut.stump) is some(stem) and cut.length == length_for(stem.thickness)
+}
+
+// Whether a stem could fall along the lane once `done` cuts have been made.
+spec fn is_clear_at(map: Plot, cut: Lane, positions: Map<Spot, Size>, done: Int) -> Bool {
+  every spot: Spot {
+    if crosses(cut, spot) {
+      (map.has_open_edges or map.contains(spot))
+        and (not map.stems.has(spot) or (positions.get(spot) is some(at) and at < done))
+    }
+  }
+}
+
+spec fn is_hemmed_in(map: Plot, stump: Spot, positions: Map<Spot, Size>, done: Int) -> Bool {
+  map.stems.get(stump) is some(stem) and every direction: Direction {
+    not is_clear_at(
+      map,
+      Lane { stump, direction, length: length_for(stem.thickness) },
+      positions,
+      done,
+    )
+  }
+}
+
+pub fn Plan.new(take map: Plot) -> Plan {
+  claim identical(result.plot, map)
+
+  var cuts = List<Lane>(), positions = Map<Spot, Size>()
+  round = walking_order(map)
+  loop {
+    invariant is_indexed(cuts, positions)
+    invariant every at, cut in cuts {
+      map.marked.has(cut.stump)
+        and is_full_length(map, cut)
+        and is_clear_at(map, cut, positions, at)
+    }
+
+    done_before = cuts.size
+    for index, stump in round {
+      invariant is_indexed(cuts, positions) and cuts.size >= done_before
+      invariant every at, cut in cuts {
+        map.marked.has(cut.stump)
+          and is_full_length(map, cut)
+          and is_clear_at(map, cut, positions, at)
+      }
+
+      invariant if cuts.size == done_before {
+        every spot in round[..index] {
+          positions.has(spot) or is_hemmed_in(map, spot, positions, cuts.size)
+        }
+      }
+
+      if positions.has(stump) { continue }
+      chosen = best_lane(map, stump, positions) else continue
+      positions[stump] = cuts.size
+      cuts.push(chosen)
+    }
+
+    if cuts.size == done_before { return Plan { plot: map, cuts, positions } }
+  }
+}
+
+// Of the clear lanes, returns the one that points most nearly at the hauling path.
+fn best_lane(map: Plot, stump: Spot, positions: Map<Spot, Size>) -> Lane? {
+  require map.stems.has(stump)
+  proved require every _, at in positions { at < positions.size }
+  claim if result is some(cut) {
+    cut.stump == stump
+      and is_full_length(map, cut)
+      and is_clear_at(map, cut, positions, positions.size)
+  } else {
+    is_hemmed_in(map, stump, positions, positions.size)
+  }
+
+  length = length_for(map.stems[stump].thickness)
+  clear =
+    Direction.all.filter(direction => is_clear(map, Lane { stump, direction, length }, positions))
+  if clear.is_empty() { return none }
+
+  goal = haul_goal(map, stump)
+  direction =
+    try clear.max_by(way => way.east * (goal.x - stump.x) + way.south * (goal.y - stump.y))
+  Lane { stump, direction, length }
+}
+
+fn is_clear(map: Plot, cut: Lane, positions: Map<Spot, Size>) -> Bool {
+  claim if every _, at in positions { at < positions.size } {
+    result == is_clear_at(map, cut, positions, positions.size)
+  }
+
+  cut.squares().all(spot => {
+    (map.has_open_edges or map.contains(spot)) and (not map.stems.has(spot) or positions.has(spot))
+  })
+}
+
+// Until there's a path, stems fall toward the middle of the plot, where there's most room.
+fn haul_goal(map: Plot, stump: Spot) -> Spot {
+  map.nearest_path(stump) else Spot { x: map.columns() / 2, y: map.rows() / 2 }
+}
+
+// Starts with the marked stem that's nearest the path, and always walks on to the nearest of the
+// rest.
+fn walking_order(map: Plot) -> List<Spot> {
+  claim every spot: Spot { result.has(spot) == map.marked.has(spot) }
+
+  // Ties are settled by place, so that the order doesn't depend on which stem was marked first.
+  var spots = map.marked.keys()
+  spots.sort_by(spot => (spot.squared_distance(haul_goal(map, spot)), spot.y, spot.x))
+  for next in 1..spots.size {
+    invariant is_permutation(spots, map.marked.keys())
+
+    here = spots[next - 1]
+    nearest = spots[next..].find_min_by(spot => spot.squared_distance(here)) else break
+    spots.swap(next, next + nearest)
+  }
+
+  spots
+}
+
+// Whether this stem is marked, but has nowhere to fall.
+pub fn Plan.is_blocked(self, spot: Spot) -> Bool {
+  @plot.marked.has(spot) and not @positions.has(spot)
+}
+
+pub fn Plan.blocked(self) -> List<Spot> {
+  @plot.marked.keys().filter(spot => @is_blocked(spot)).sorted_by(spot => (spot.y, spot.x))
+}

@@ -1,0 +1,82 @@
+import ./groves { Sketch, drawn }
+
+// Stems in a drawing reach 3.5 m, which is seven squares.
+fn order(picture: Str) -> List<(Int, Int, Direction)> {
+  Plan.new(drawn(picture)).cuts.map(cut => (cut.stump.x, cut.stump.y, cut.direction))
+}
+
+test "a stem falls toward the path" {
+  expect order("""
+    =.......X.......
+    ................
+    """)
+    == [(8, 0, :w)]
+  expect order("""
+    ........X......=
+    ................
+    """)
+    == [(8, 0, :e)]
+}
+
+test "a stem falls another way if one that stays is in its lane" {
+  expect order("""
+    =y......X.......
+    ................
+    """)
+    == [(8, 0, :e)]
+  expect order("""
+    y=......X.......
+    ................
+    """)
+    == [(8, 0, :w)]
+}
+
+test "a stem waits for those in its lane, even if it's nearer the path" {
+  expect order("""
+    X.....X.....X.......
+    =...................
+    """)
+    == [(12, 0, :e), (6, 0, :e), (0, 0, :e)]
+}
+
+test "two stems that each block the other are both left standing" {
+  plan = Plan.new(drawn("X......X\n........"))
+  expect plan.cuts.is_empty() and plan.blocked() == [Spot { x: 0, y: 0 }, Spot { x: 7, y: 0 }]
+}
+
+test "a lane leaves the plot only if its edges are open" {
+  var map = drawn("X.\n..")
+  expect Plan.new(map).cuts.is_empty()
+  map.set_open_edges(true)
+  expect Plan.new(map).cuts.size == 1
+}
+
+// Measures with angles and metres, and uses nothing of the lane's code. It leaves a centimetre to
+// allow for rounding.
+fn would_hit(stump: Spot, direction: Direction, thickness: Int, other: Spot) -> Bool {
+  (east, north) = (F64(other.x - stump.x) / 2.0, F64(stump.y - other.y) / 2.0)
+  angle = (22.5 * F64(Int(direction))).to_radians()
+  ahead = east * angle.sin() + north * angle.cos()
+  aside = (east * angle.cos() - north * angle.sin()).abs()
+  ahead > 0.0 and ahead < 3.0 + F64(thickness) / 8.0 - 0.01 and aside < 0.24
+}
+
+test "felling in the order given hits no stem that's still standing" (sketch: Sketch) {
+  map = sketch.to_plot()
+  var standing = copy map.stems
+  for cut in Plan.new(map).cuts {
+    stem = standing.swap_remove(cut.stump) else panic("it was cut twice")
+    expect map.year - stem.year >= map.cutting_age
+    for other, _ in standing {
+      expect not would_hit(cut.stump, cut.direction, stem.thickness, other)
+    }
+  }
+}
+
+test "the plan doesn't depend on which stem was marked first" (sketch: Sketch) {
+  map = sketch.to_plot()
+  var other = copy map
+  other.clear_marks()
+  for spot in map.marked.keys().reversed() { other.mark(spot) }
+  expect Plan.new(other).cuts == Plan.new(map).cuts
+}
