@@ -1,5 +1,6 @@
 // The state of the interface, and what the user can do to it. There are no ports here.
 import ./ground { Spot }
+import ./plan { Plan }
 import ./plot { CuttingAge, Plot, Refusal, Stem, Year }
 import ./stem_form { StemForm }
 
@@ -7,22 +8,24 @@ pub type Notice = quiet | news(Text) | warning(Text)
 pub type Dialog = closed | stem(StemForm)
 
 pub type App {
-  current: Frozen<Plot>,
+  current: Frozen<Plan>,
   pub readonly cursor: Spot = Spot { x: 0, y: 0 },
   // While this is set, the cursor lays path wherever it goes.
   pub readonly is_drawing: Bool = false,
   // Neighbours tend to be alike, so a new stem starts from the last one that was mapped.
   last_stem: Stem,
+  pub shows_all_lanes: Bool = false,
   pub notice: Notice = :quiet,
   pub dialog: Dialog = :closed,
 }
 
 pub fn App.new(take start: Plot) -> App {
   last_stem = Stem { year: start.year, thickness: 50 }
-  App { current: Frozen.of(start), last_stem }
+  App { current: Frozen.of(Plan.new(start)), last_stem }
 }
 
-pub fn App.plot(self) -> read Plot { @current.value }
+pub fn App.plan(self) -> read Plan { @current.value }
+pub fn App.plot(self) -> read Plot { @current.plot }
 
 // Every change to the map goes through here. One that's refused leaves only a warning.
 fn App.change(edit self, apply: fn(edit Plot) fails Refusal) -> ignorable Bool {
@@ -32,7 +35,7 @@ fn App.change(edit self, apply: fn(edit Plot) fails Refusal) -> ignorable Bool {
     return false
   }
 
-  @current = Frozen.of(changed)
+  @current = Frozen.of(Plan.new(changed))
   true
 }
 
@@ -128,4 +131,29 @@ fn App.warn_of_lost_marks(edit self, marks_before: Int) {
   if lost > 0 {
     @notice = :warning("Unmarked {lost.with_noun("stem", "stems")} below the cutting age.")
   }
+}
+
+pub fn App.toggle_open_edges(edit self) {
+  is_open = not @plot().has_open_edges
+  @change((edit changed) => changed.set_open_edges(is_open))
+  @notice = :news(
+    if is_open {
+      "Stems may now fall past the edge. Check that the ground there is clear."
+    } else {
+      "Stems now fall only inside the plot."
+    }
+  )
+}
+
+// Moves forward or back through the cuts in their order, and then the blocked stems.
+pub fn App.visit_marked(edit self, step: Int) {
+  stops = @plan().cuts.map(cut => cut.stump) + @plan().blocked()
+  if stops.is_empty() {
+    @notice = :warning("No stem is marked.")
+    return
+  }
+
+  next = if stops.find(@cursor) is some(at) { at + step } else { min(step, 0) }
+  @cursor = stops[next.floor_mod(stops.size)]
+  @is_drawing = false
 }

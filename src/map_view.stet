@@ -2,16 +2,22 @@
 // square.
 import extra/tui { Frame, Style }
 import ./app { App }
-import ./ground { Spot }
-import ./plot { Plot, Stem }
+import ./ground { Spot, squares_per_metre }
+import ./lane { Lane }
+import ./plan { Plan }
+import ./plot { Millimetres, Plot, Stem }
 
 data Cell { text: Text, style: Style }
 
 const young_style = Style { color: :green }
 const mature_style = Style { color: :yellow }
-const marked_style = Style { color: :black, background: :yellow }
+const cut_style = Style { color: :black, background: :yellow }
+const blocked_style = Style { color: :white, background: :red, bold: true }
 const path_style = Style { color: :cyan }
 const ground_style = Style { dim: true }
+const lane_style = Style { color: :magenta }
+const chosen_lane_style = Style { color: :magenta, bold: true }
+const obstacle_style = Style { color: :red, bold: true, underline: true }
 
 pub fn draw(edit frame: Frame, state: App) {
   map = state.plot()
@@ -22,10 +28,11 @@ pub fn draw(edit frame: Frame, state: App) {
     y: first_shown(state.cursor.y, rows, map.rows()),
   }
 
+  lanes = lane_cells(state)
   for row in 0..rows {
     for column in 0..columns {
       spot = corner.moved(column, row)
-      cell = cell_at(map, spot)
+      cell = lanes.get(spot) else cell_at(state.plan(), spot)
       frame.put(column * 2, row, cell.text, Style { ..cell.style, reverse: spot == state.cursor })
     }
   }
@@ -36,12 +43,49 @@ fn first_shown(cursor: Int, shown: Int, total: Int) -> Int {
   (cursor - shown / 2).clamp(0, total - shown)
 }
 
-fn cell_at(map: Plot, spot: Spot) -> Cell {
-  if map.marked.has(spot) { return Cell { text: "><", style: marked_style } }
+// The cells that lanes change. The lane of the stem under the cursor goes on top.
+fn lane_cells(state: App) -> Map<Spot, Cell> {
+  current = state.plan()
+  var cells = Map<Spot, Cell>()
+  if state.shows_all_lanes {
+    for cut in current.cuts { add_lane(edit cells, current.plot, cut, lane_style) }
+  }
+
+  if current.positions.get(state.cursor) is some(at) {
+    add_lane(edit cells, current.plot, current.cuts[at], chosen_lane_style)
+  } else if current.way_out(state.cursor) is some(way) {
+    add_lane(edit cells, current.plot, way.lane, Style { color: :red })
+    for spot in way.obstacles {
+      cells[spot] = Cell { ..cell_at(current, spot), style: obstacle_style }
+    }
+  }
+
+  cells
+}
+
+fn add_lane(edit cells: Map<Spot, Cell>, map: Plot, cut: Lane, style: Style) {
+  for spot in cut.squares() {
+    if map.stems.has(spot) { continue }
+    cells[spot] = Cell {
+      text: cut.direction.arrow + if map.path.has(spot) { "▒" } else { " " },
+      style,
+    }
+  }
+}
+
+fn cell_at(current: Plan, spot: Spot) -> Cell {
+  map = current.plot
+  if current.positions.get(spot) is some(at) { return cut_cell(at + 1) }
+  if current.is_blocked(spot) { return Cell { text: "!!", style: blocked_style } }
   if map.stems.get(spot) is some(stem) { return stem_cell(map, stem) }
   if map.path.has(spot) { return Cell { text: "▒▒", style: path_style } }
-  is_whole_metre = spot.x % ground.squares_per_metre == 0 and spot.y % ground.squares_per_metre == 0
+  is_whole_metre = spot.x % squares_per_metre == 0 and spot.y % squares_per_metre == 0
   Cell { text: if is_whole_metre { "· " } else { "  " }, style: ground_style }
+}
+
+// A number that doesn't fit is left to the sidebar, since part of it would name another stem.
+fn cut_cell(number: Int) -> Cell {
+  Cell { text: if number <= 99 { number.zero_pad(2) } else { "##" }, style: cut_style }
 }
 
 fn stem_cell(map: Plot, stem: Stem) -> Cell {
@@ -51,7 +95,7 @@ fn stem_cell(map: Plot, stem: Stem) -> Cell {
   Cell { text: "{thickness_mark(stem.thickness)}{digit}", style }
 }
 
-table thickness_mark(thickness: plot.Millimetres) -> Str {
+table thickness_mark(thickness: Millimetres) -> Str {
   1..=39  => "•"
   40..=79 => "o"
   else    => "O"

@@ -167,3 +167,22 @@ pub fn Plan.is_blocked(self, spot: Spot) -> Bool {
 pub fn Plan.blocked(self) -> List<Spot> {
   @plot.marked.keys().filter(spot => @is_blocked(spot)).sorted_by(spot => (spot.y, spot.x))
 }
+
+// A lane that a blocked stem could take, if these stems were cut as well.
+pub data WayOut { lane: Lane, obstacles: List<Spot> }
+
+// Returns a blocked stem's least obstructed lane, or none if every lane would leave the plot.
+pub fn Plan.way_out(self, stump: Spot) -> WayOut? {
+  if not @is_blocked(stump) { return none }
+  length = length_for(@plot.stems[stump].thickness)
+  var ways = List<WayOut>()
+  for direction in Direction.all {
+    way = Lane { stump, direction, length }
+    squares = way.squares()
+    if not @plot.has_open_edges and not squares.all(spot => @plot.contains(spot)) { continue }
+    obstacles = squares.filter(spot => @plot.stems.has(spot) and not @positions.has(spot))
+    ways.push(WayOut { lane: way, obstacles })
+  }
+
+  ways.min_by(way => way.obstacles.size)
+}

@@ -44,6 +44,12 @@ test "two stems that each block the other are both left standing" {
   expect plan.cuts.is_empty() and plan.blocked() == [Spot { x: 0, y: 0 }, Spot { x: 7, y: 0 }]
 }
 
+test "a blocked stem's way out has the fewest stems in it" {
+  way = Plan.new(drawn("..y.y...X..o....\n................")).way_out(Spot { x: 8, y: 0 })
+  expect way?.lane.direction == :e and way?.obstacles == some([Spot { x: 11, y: 0 }])
+  expect Plan.new(drawn("X.\n..")).way_out(Spot { x: 0, y: 0 }) is none
+}
+
 test "a lane leaves the plot only if its edges are open" {
   var map = drawn("X.\n..")
   expect Plan.new(map).cuts.is_empty()

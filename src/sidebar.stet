@@ -1,6 +1,9 @@
 // The figures beside the map.
 import extra/term_ui as ui
+import extra/tui { Frame, Style }
 import ./app { App }
+import ./ground { Spot, metres }
+import ./plan { Plan }
 
 const width = 30
 
@@ -8,7 +11,16 @@ pub fn show(state: App) {
   ui.column(width: :fixed(width), () => {
     ui.panel("Stems", () => totals(state))
     ui.panel("Harvest at age {state.plot().cutting_age} and up", () => harvest(state))
-    ui.panel(state.cursor.describe(), height: :fill, () => under_cursor(state))
+    ui.panel(
+      state.cursor.describe(),
+      height: :fixed(5),
+      () => under_cursor(state.plan(), state.cursor),
+    )
+    ui.panel(
+      "Cutting order",
+      height: :fill,
+      () => ui.canvas((edit frame) => draw_order(edit frame, state)),
+    )
   })
 }
 
@@ -24,12 +36,39 @@ fn totals(state: App) { figure("Standing", "{state.plot().stems.size}") }
 fn harvest(state: App) {
   map = state.plot()
   figure("Old enough", "{map.stems.count((_, stem) => map.is_old_enough(stem))}")
-  figure("Marked", "{map.marked.size}")
+  figure("To cut", "{state.plan().cuts.size}")
+  figure("Marked but blocked", "{map.marked.size - state.plan().cuts.size}")
 }
 
-fn under_cursor(state: App) {
-  map = state.plot()
-  if map.path.has(state.cursor) { return ui.label("Hauling path") }
-  stem = map.stems.get(state.cursor) else return ui.label("Open ground")
+fn under_cursor(current: Plan, spot: Spot) {
+  map = current.plot
+  if map.path.has(spot) { return ui.label("Hauling path") }
+  stem = map.stems.get(spot) else return ui.label("Open ground")
   ui.label("{stem.year}, age {map.age(stem)}, {stem.thickness} mm")
+  if current.positions.get(spot) is some(at) {
+    cut = current.cuts[at]
+    ui.label("Cut {at + 1}: falls {cut.direction.label}, {metres(cut.length)} m")
+  } else if current.is_blocked(spot) {
+    ui.text(why_blocked(current, spot), style: Style { color: :red })
+  } else {
+    ui.label(if map.is_old_enough(stem) { "Old enough to cut" } else { "Too young to cut" })
+  }
+}
+
+fn why_blocked(current: Plan, spot: Spot) -> Text {
+  way = current.way_out(spot) else return "Too tall to fall inside the plot. e opens its edges."
+  "Blocked. Its best lane, {way.lane.direction.label}, has {way.obstacles.size.with_noun("stem", "stems")} in it."
+}
+
+// Scrolls to the cut that's under the cursor.
+fn draw_order(edit frame: Frame, state: App) {
+  cuts = state.plan().cuts
+  chosen = state.plan().positions.get(state.cursor)
+  shown = min(frame.rows, cuts.size)
+  first = ((chosen else 0) - shown / 2).clamp(0, cuts.size - shown)
+  for row, cut in cuts[first..first + shown] {
+    number = "{first + row + 1}".pad_start(3)
+    line = "{number} {cut.direction.label.pad_end(3)} {cut.stump.describe()}"
+    frame.put(0, row, line, Style { reverse: chosen == some(first + row) })
+  }
 }

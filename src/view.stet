@@ -29,7 +29,9 @@ pub fn show(edit state: App) {
   harvest_keys(edit state)
   if ui.is_pressed(:char('q'), help: "quit") { ui.quit() }
   ui.row(height: :fill, () => {
-    title = "Plan for {state.plot().year}, {state.plot().width} × {state.plot().depth} m"
+    map = state.plot()
+    edges = if map.has_open_edges { ", open edges" } else { "" }
+    title = "Plan for {map.year}, {map.width} × {map.depth} m{edges}"
     ui.panel(title, width: :fill, () => ui.canvas((edit frame) => map_view.draw(edit frame, state)))
     sidebar.show(state)
   })
@@ -64,6 +66,10 @@ fn harvest_keys(edit state: App) {
   if ui.is_pressed(:char('c')) { state.clear_marks() }
   if ui.is_pressed(:char('+')) or ui.is_pressed(:char('=')) { state.shift_cutting_age(1) }
   if ui.is_pressed(:char('-')) { state.shift_cutting_age(-1) }
+  if ui.is_pressed(:char('e')) { state.toggle_open_edges() }
+  if ui.is_pressed(:char('v')) { state.shows_all_lanes = not state.shows_all_lanes }
+  if ui.is_pressed(:tab, help: "next cut") { state.visit_marked(1) }
+  if ui.is_pressed(:tab, mods: :shift) { state.visit_marked(-1) }
 }
 
 fn status_line(state: App) {

@@ -1,5 +1,6 @@
 // A Session runs the view with no terminal.
 import ./ground { Spot }
+import ./groves { drawn }
 import ./plot { Plot, Stem }
 
 const right = "\x1b[C"
@@ -88,6 +89,44 @@ test "a young stem can't be marked until the cutting age is lowered" {
 test "the grower is told when a stem loses its mark" {
   expect after("3ml4m+").shows("Unmarked 1 stem below the cutting age.")
   expect after("3m2").shows("Unmarked 1 stem below the cutting age.")
+}
+
+fn after_on(picture: Str, keys: Str) -> Screen {
+  var screen = Screen.new(drawn(picture))
+  screen.press(keys)
+  screen
+}
+
+const row_of_three = "X.....X.....X.......\n=..................."
+
+test "the cuts are numbered on the map, and listed in order" {
+  screen = after_on(row_of_three, "")
+  expect screen.shows("03→ → → → → 02→ · · 01") and screen.shows("Cut 3: falls E, 3.5 m")
+  expect screen.shows("1 E 6 m E, 0 m S") and screen.shows("To cut 3")
+  expect after_on(row_of_three, "v").shows("02→ → → → → 01→ → → → → → →")
+}
+
+test "Tab and Shift-Tab go round the cuts in order, and then the blocked stems" {
+  picture = "X.y...X.....X.......\n=..................."
+  for (keys, x) in [("\t", 12), ("\t\t", 6), ("\t\t\t", 0), ("\t\t\t\t", 12), ("\x1b[Z", 0)] {
+    expect after_on(picture, "j{keys}").state.cursor == Spot { x, y: 0 }
+  }
+
+  expect after("\t").shows("No stem is marked.")
+  expect not after_on(picture, "jd\t").state.is_drawing
+}
+
+test "a blocked stem says what's in its way, and falls once that's marked too" {
+  var screen = after_on("X..o........\n............", "")
+  expect screen.shows("!!→ → •7→") and screen.shows("has 1 stem in it")
+  screen.press("lllm")
+  expect screen.shows("To cut 2") and screen.shows("Marked but blocked 0")
+}
+
+test "e lets a stem fall past the edge" {
+  expect after_on("X.\n..", "").shows("Too tall to fall inside")
+  screen = after_on("X.\n..", "e")
+  expect screen.shows("To cut 1") and screen.shows("open edges")
 }
 
 test "the map scrolls to the cursor" {
