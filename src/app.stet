@@ -1,4 +1,5 @@
 // The state of the interface, and what the user can do to it. There are no ports here.
+import ./gaps { Gaps }
 import ./ground { Spot }
 import ./plan { Plan }
 import ./plot { CuttingAge, Plot, Refusal, Stem, Year }
@@ -7,8 +8,16 @@ import ./stem_form { StemForm }
 pub type Notice = quiet | news(Text) | warning(Text)
 pub type Dialog = closed | stem(StemForm)
 
+// All that follows from a plot. It's worked out once for each change, and not for each frame.
+type Outlook { plan: Plan, gaps: Gaps }
+
+fn Outlook.new(take map: Plot) -> Outlook {
+  harvest = Plan.new(map)
+  Outlook { gaps: Gaps.new(harvest), plan: harvest }
+}
+
 pub type App {
-  current: Frozen<Plan>,
+  current: Frozen<Outlook>,
   pub readonly cursor: Spot = Spot { x: 0, y: 0 },
   // While this is set, the cursor lays path wherever it goes.
   pub readonly is_drawing: Bool = false,
@@ -21,11 +30,12 @@ pub type App {
 
 pub fn App.new(take start: Plot) -> App {
   last_stem = Stem { year: start.year, thickness: 50 }
-  App { current: Frozen.of(Plan.new(start)), last_stem }
+  App { current: Frozen.of(Outlook.new(start)), last_stem }
 }
 
-pub fn App.plan(self) -> read Plan { @current.value }
-pub fn App.plot(self) -> read Plot { @current.plot }
+pub fn App.plan(self) -> read Plan { @current.plan }
+pub fn App.plot(self) -> read Plot { @current.plan.plot }
+pub fn App.gaps(self) -> read Gaps { @current.gaps }
 
 // Every change to the map goes through here. One that's refused leaves only a warning.
 fn App.change(edit self, apply: fn(edit Plot) fails Refusal) -> ignorable Bool {
@@ -35,7 +45,7 @@ fn App.change(edit self, apply: fn(edit Plot) fails Refusal) -> ignorable Bool {
     return false
   }
 
-  @current = Frozen.of(Plan.new(changed))
+  @current = Frozen.of(Outlook.new(changed))
   true
 }
 

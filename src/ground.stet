@@ -16,4 +16,9 @@ pub fn Spot.describe(self) -> Text { "{metres(@x)} m E, {metres(@y)} m S" }
 
 pub fn metres(squares: Int) -> Text { "{F64(squares) / F64(squares_per_metre)}" }
 
+pub fn square_metres(squares: Int) -> Text {
+  "{F64(squares) / F64(squares_per_metre * squares_per_metre)} m²"
+}
+
+expect square_metres(13) == "3.25 m²"
 expect Spot { x: 7, y: 4 }.describe() == "3.5 m E, 2 m S"

@@ -4,7 +4,6 @@ import extra/tui { Frame, Style }
 import ./app { App }
 import ./ground { Spot, squares_per_metre }
 import ./lane { Lane }
-import ./plan { Plan }
 import ./plot { Millimetres, Plot, Stem }
 
 data Cell { text: Text, style: Style }
@@ -14,6 +13,7 @@ const mature_style = Style { color: :yellow }
 const cut_style = Style { color: :black, background: :yellow }
 const blocked_style = Style { color: :white, background: :red, bold: true }
 const path_style = Style { color: :cyan }
+const gap_style = Style { color: :yellow, dim: true }
 const ground_style = Style { dim: true }
 const lane_style = Style { color: :magenta }
 const chosen_lane_style = Style { color: :magenta, bold: true }
@@ -32,7 +32,7 @@ pub fn draw(edit frame: Frame, state: App) {
   for row in 0..rows {
     for column in 0..columns {
       spot = corner.moved(column, row)
-      cell = lanes.get(spot) else cell_at(state.plan(), spot)
+      cell = lanes.get(spot) else cell_at(state, spot)
       frame.put(column * 2, row, cell.text, Style { ..cell.style, reverse: spot == state.cursor })
     }
   }
@@ -56,7 +56,7 @@ fn lane_cells(state: App) -> Map<Spot, Cell> {
   } else if current.way_out(state.cursor) is some(way) {
     add_lane(edit cells, current.plot, way.lane, Style { color: :red })
     for spot in way.obstacles {
-      cells[spot] = Cell { ..cell_at(current, spot), style: obstacle_style }
+      cells[spot] = Cell { ..cell_at(state, spot), style: obstacle_style }
     }
   }
 
@@ -67,18 +67,20 @@ fn add_lane(edit cells: Map<Spot, Cell>, map: Plot, cut: Lane, style: Style) {
   for spot in cut.squares() {
     if map.stems.has(spot) { continue }
     cells[spot] = Cell {
-      text: cut.direction.arrow + if map.path.has(spot) { "▒" } else { " " },
+      text: cut.direction.arrow + if map.path.has(spot) { "=" } else { " " },
       style,
     }
   }
 }
 
-fn cell_at(current: Plan, spot: Spot) -> Cell {
+fn cell_at(state: App, spot: Spot) -> Cell {
+  current = state.plan()
   map = current.plot
   if current.positions.get(spot) is some(at) { return cut_cell(at + 1) }
   if current.is_blocked(spot) { return Cell { text: "!!", style: blocked_style } }
   if map.stems.get(spot) is some(stem) { return stem_cell(map, stem) }
-  if map.path.has(spot) { return Cell { text: "▒▒", style: path_style } }
+  if map.path.has(spot) { return Cell { text: "==", style: path_style } }
+  if state.gaps().squares.has(spot) { return Cell { text: "░░", style: gap_style } }
   is_whole_metre = spot.x % squares_per_metre == 0 and spot.y % squares_per_metre == 0
   Cell { text: if is_whole_metre { "· " } else { "  " }, style: ground_style }
 }

@@ -2,7 +2,7 @@
 import extra/term_ui as ui
 import extra/tui { Frame, Style }
 import ./app { App }
-import ./ground { Spot, metres }
+import ./ground { Spot, metres, square_metres }
 import ./plan { Plan }
 
 const width = 30
@@ -38,6 +38,9 @@ fn harvest(state: App) {
   figure("Old enough", "{map.stems.count((_, stem) => map.is_old_enough(stem))}")
   figure("To cut", "{state.plan().cuts.size}")
   figure("Marked but blocked", "{map.marked.size - state.plan().cuts.size}")
+  opened = state.gaps()
+  figure("Opens {opened.sizes.size.with_noun("gap", "gaps")}", square_metres(opened.squares.size))
+  figure("Largest gap", square_metres(opened.largest()))
 }
 
 fn under_cursor(current: Plan, spot: Spot) {

@@ -63,7 +63,7 @@ test "a mistake keeps the form open, and Esc leaves the map as it was" {
 }
 
 test "d draws the path wherever the cursor goes, until d or Esc" {
-  expect after("dllj").shows("Drawing the hauling path") and after("dllj").shows("▒▒▒▒▒▒")
+  expect after("dllj").shows("Drawing the hauling path") and after("dllj").shows("======")
   expect after("dLjdll").state.plot().path.size == 12
   expect after("dl\x1bll").state.plot().path.size == 2
   expect after("dldx").state.plot().path.size == 1
@@ -71,7 +71,7 @@ test "d draws the path wherever the cursor goes, until d or Esc" {
 
 test "the path skips a stem, and says so" {
   screen = after("ll4HdL")
-  expect screen.shows("▒▒▒▒o4▒▒") and screen.shows("skips a square")
+  expect screen.shows("====o4==") and screen.shows("skips a square")
 }
 
 test "m marks and unmarks an old stem, and c clears every mark" {
@@ -101,7 +101,7 @@ const row_of_three = "X.....X.....X.......\n=..................."
 
 test "the cuts are numbered on the map, and listed in order" {
   screen = after_on(row_of_three, "")
-  expect screen.shows("03→ → → → → 02→ · · 01") and screen.shows("Cut 3: falls E, 3.5 m")
+  expect screen.shows("03→ → → → → 02→ ░░ ░░░░01░░░░") and screen.shows("Cut 3: falls E, 3.5 m")
   expect screen.shows("1 E 6 m E, 0 m S") and screen.shows("To cut 3")
   expect after_on(row_of_three, "v").shows("02→ → → → → 01→ → → → → → →")
 }
@@ -121,6 +121,14 @@ test "a blocked stem says what's in its way, and falls once that's marked too" {
   expect screen.shows("!!→ → •7→") and screen.shows("has 1 stem in it")
   screen.press("lllm")
   expect screen.shows("To cut 2") and screen.shows("Marked but blocked 0")
+}
+
+test "marking a stem shows the gap that it would open" {
+  screen = after("LJ5m")
+  expect screen.shows("░░░░01")
+    and screen.shows("Opens 1 gap 3.25 m²")
+    and screen.shows("Largest gap 3.25 m²")
+  expect not after("LJ5mm").shows("░")
 }
 
 test "e lets a stem fall past the edge" {
