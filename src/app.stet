@@ -4,6 +4,7 @@ import ./ground { Spot }
 import ./plan { Plan }
 import ./plot { CuttingAge, Plot, Refusal, Stem, Year }
 import ./stem_form { StemForm }
+import ./suggestions
 
 pub type Notice = quiet | news(Text) | warning(Text)
 pub type Dialog = closed | stem(StemForm)
@@ -120,6 +121,19 @@ pub fn App.toggle_mark(edit self) {
     changed.unmark(spot)
   } else {
     changed.mark(spot)
+  })
+}
+
+pub fn App.suggest(edit self) {
+  chosen = suggestions.suggest(@plan())
+  if chosen.is_empty() {
+    @notice = :news("Nothing to suggest: the rest are too young, hemmed in or needed by the grove.")
+    return
+  }
+
+  @notice = :news("Marked {chosen.size.with_noun("stem", "stems")}, the oldest first.")
+  @change((edit changed) => {
+    for spot in chosen { changed.mark(spot) }
   })
 }
 

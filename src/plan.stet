@@ -125,6 +125,14 @@ fn best_lane(map: Plot, stump: Spot, positions: Map<Spot, Size>) -> Lane? {
   Lane { stump, direction, length }
 }
 
+// Whether a stem has a clear lane once those in `positions` have been cut.
+pub fn can_fall(map: Plot, stump: Spot, positions: Map<Spot, Size>) -> Bool {
+  require map.stems.has(stump)
+
+  length = length_for(map.stems[stump].thickness)
+  Direction.all.any(direction => is_clear(map, Lane { stump, direction, length }, positions))
+}
+
 fn is_clear(map: Plot, cut: Lane, positions: Map<Spot, Size>) -> Bool {
   claim if every _, at in positions { at < positions.size } {
     result == is_clear_at(map, cut, positions, positions.size)

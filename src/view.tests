@@ -131,6 +131,13 @@ test "marking a stem shows the gap that it would open" {
   expect not after("LJ5mm").shows("░")
 }
 
+test "s marks old stems, and never young ones" {
+  screen = after("2L9L1L3s")
+  expect screen.shows("Marked 1 stem,")
+    and screen.state.plot().marked.keys() == [Spot { x: 10, y: 0 }]
+  expect after("2L1s").shows("Nothing to suggest")
+}
+
 test "e lets a stem fall past the edge" {
   expect after_on("X.\n..", "").shows("Too tall to fall inside")
   screen = after_on("X.\n..", "e")
