@@ -7,7 +7,7 @@ import ./stem_form { StemForm }
 import ./suggestions
 
 pub type Notice = quiet | news(Text) | warning(Text)
-pub type Dialog = closed | stem(StemForm)
+pub type Dialog = closed | stem(StemForm) | next_year
 
 // All that follows from a plot. It's worked out once for each change, and not for each frame.
 type Outlook { plan: Plan, gaps: Gaps }
@@ -180,4 +180,13 @@ pub fn App.visit_marked(edit self, step: Int) {
   next = if stops.find(@cursor) is some(at) { at + step } else { min(step, 0) }
   @cursor = stops[next.floor_mod(stops.size)]
   @is_drawing = false
+}
+
+pub fn App.start_next_year(edit self) {
+  @dialog = :closed
+  outlook = @current
+  @notice = :news(
+    "Harvested {outlook.plan.cuts.size.with_noun("stem", "stems")}. The rest are a year older."
+  )
+  @change((edit changed) => changed = outlook.plan.next_year())
 }

@@ -7,6 +7,7 @@ pub fn show(edit state: App) {
   match state.dialog {
     :closed => {}
     :stem(typed) => stem_dialog(edit state, typed)
+    :next_year => next_year_dialog(edit state)
   }
 }
 
@@ -32,4 +33,19 @@ fn field(name: Str, title: Str, edit typed: Text, offered: Int) -> Bool {
   })
 
   is_entered
+}
+
+fn next_year_dialog(edit state: App) {
+  year = state.plot().year
+  cut = state.plan().cuts.size
+  left = state.plot().stems.size - cut
+  ui.dialog("next year", "Finish {year} and plan {year + 1}?", () => {
+    ui.text(
+      "This records {cut.with_noun("stem", "stems")} as harvested, and carries {left} into next year. First unmark any that you didn't cut."
+    )
+    ui.label("")
+    if ui.is_pressed(:char('y'), help: "go on") { state.start_next_year() }
+    if ui.is_pressed(:escape, help: "not yet") { state.dialog = :closed }
+    ui.key_help()
+  })
 }

@@ -98,6 +98,7 @@ test "a file that isn't a valid map is refused and left alone" with scenarios {
     ("\{", "shopping list"),
     (`"cutting_age":3`, `"cutting_age":5`),
     (`"thickness":50`, `"thickness":0`),
+    (`"mapped":1`, `"mapped":2`),
     (`"x":0`, `"x":60`),
     (`"width"`, `"owner":"Mei","width"`),
   )

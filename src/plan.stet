@@ -194,3 +194,22 @@ pub fn Plan.way_out(self, stump: Spot) -> WayOut? {
 
   ways.min_by(way => way.obstacles.size)
 }
+
+// The plot as it will be next year, if this plan is carried out.
+pub fn Plan.next_year(self) -> Plot {
+  claim succeeds == (@plot.year < 9999)
+
+  // **Next year.** The stems in the cutting order are gone, and every other stands as it was
+  // mapped.
+  claim if succeeds {
+    every spot: Spot {
+      result.stems.get(spot) == if @positions.has(spot) { none } else { @plot.stems.get(spot) }
+    }
+  }
+
+  claim if succeeds {
+    result.year == @plot.year + 1 and result.mapped == @plot.mapped
+  }
+
+  @plot.next_year(Set.of(@positions.keys()))
+}

@@ -57,6 +57,21 @@ test "a lane leaves the plot only if its edges are open" {
   expect Plan.new(map).cuts.size == 1
 }
 
+test "next year has the stems that weren't cut, a year older, and a record of those that were" {
+  next = Plan.new(drawn("Xy......X.......\n=...............")).next_year()
+  expect next.year == 2028 and next.stems.keys().map(spot => spot.x) == [0, 1]
+  expect next.age(next.stems[Spot { x: 1, y: 0 }]) == 2 and next.marked.is_empty()
+  expect next.harvested == [
+    plot.Harvested {
+      spot: Spot { x: 8, y: 0 },
+      stem: plot.Stem { year: 2020, thickness: 1 },
+      year: 2027,
+    },
+  ]
+  expect next.mapped == 3 and next.path.size == 1
+  expect Plan.new(Plot.new(9999, 1, 1)).next_year() fails :last_year
+}
+
 // Measures with angles and metres, and uses nothing of the lane's code. It leaves a centimetre to
 // allow for rounding.
 fn would_hit(stump: Spot, direction: Direction, thickness: Int, other: Spot) -> Bool {

@@ -12,6 +12,9 @@ const usual_cutting_age = 3
 // `year` is when it came up as a shoot.
 pub data Stem { year: Year, thickness: Millimetres }
 
+// `year` is when it was cut.
+pub data Harvested { spot: Spot, stem: Stem, year: Year }
+
 pub table Refusal | message: Str {
   outside         | "That's outside the plot."
   future_year     | "A stem can't be from a later year than the plan."
@@ -19,6 +22,7 @@ pub table Refusal | message: Str {
   stem_in_path    | "A stem stands there."
   no_stem         | "There's no stem here to mark."
   too_young       | "That stem is below the cutting age."
+  last_year       | "There are no plans after the year 9999."
 }
 
 pub type Plot {
@@ -31,7 +35,12 @@ pub type Plot {
   pub readonly marked: Set<Spot>,
   // Whether the ground all around the plot is clear, so that stems may fall onto it.
   pub readonly has_open_edges: Bool,
+  pub readonly harvested: List<Harvested>,
+  // Counts every stem that has been mapped, less those that were erased as mistakes.
+  pub readonly mapped: Int,
 }
+  // **Totals.** Standing and harvested stems add up to the mapped total.
+  claim @stems.size + @harvested.size == @mapped
   claim every spot, stem in @stems { is_within(spot, @width, @depth) and stem.year <= @year }
   claim every spot in @path { is_within(spot, @width, @depth) and not @stems.has(spot) }
   // **Age.** Only a standing stem that has reached the cutting age is ever marked.
@@ -58,6 +67,8 @@ pub fn Plot.new(year: Year, width: Metres, depth: Metres) -> Plot {
     cutting_age: usual_cutting_age,
     marked: Set(),
     has_open_edges: false,
+    harvested: [],
+    mapped: 0,
   }
 }
 
@@ -86,10 +97,13 @@ pub fn Plot.put_stem(edit self, spot: Spot, stem: Stem) {
     other == spot or @stems.get(other) == (old @stems).get(other)
   }
 
+  claim @harvested == old @harvested
+
   if not @contains(spot) { fail Refusal.outside }
   if @path.has(spot) { fail Refusal.on_path }
   if stem.year > @year { fail Refusal.future_year }
   if not @is_old_enough(stem) { @marked.swap_remove(spot) }
+  if not @stems.has(spot) { @mapped += 1 }
   @stems[spot] = stem
 }
 
@@ -113,7 +127,9 @@ pub fn Plot.erase(edit self, spot: Spot) {
     other == spot or @stems.get(other) == (old @stems).get(other)
   }
 
-  @stems.swap_remove(spot)
+  claim @harvested == old @harvested
+
+  if @stems.swap_remove(spot) is not none { @mapped -= 1 }
   @path.swap_remove(spot)
   @marked.swap_remove(spot)
 }
@@ -141,3 +157,36 @@ pub fn Plot.set_cutting_age(edit self, age: CuttingAge) {
 }
 
 pub fn Plot.set_open_edges(edit self, is_open: Bool) { @has_open_edges = is_open }
+
+// Records these stems as harvested, and carries the rest into next year with no marks.
+pub fn Plot.next_year(self, cut: Set<Spot>) -> Plot {
+  proved require every spot in cut { @marked.has(spot) }
+  claim succeeds == (@year < 9999)
+  claim if succeeds {
+    result.year == @year + 1
+      and result.mapped == @mapped
+      and result.path == @path
+      and result.marked.is_empty()
+  }
+
+  claim if succeeds {
+    every spot: Spot {
+      result.stems.get(spot) == if cut.has(spot) { none } else { @stems.get(spot) }
+    }
+  }
+
+  year = Year.of(@year + 1) else fail Refusal.last_year
+  var next = Plot { ..self, year, marked: Set() }
+  for spot in cut {
+    invariant next.stems.size + next.harvested.size == @mapped
+    invariant every other: Spot {
+      next.stems.get(other)
+        == if cut.has(other) and not _rest.has(other) { none } else { @stems.get(other) }
+    }
+
+    stem = next.stems.swap_remove(spot) else panic("a marked stem is standing")
+    next.harvested.push(Harvested { spot, stem, year: @year })
+  }
+
+  next
+}

@@ -4,12 +4,13 @@ import extra/tui { Frame, Style }
 import ./app { App }
 import ./ground { Spot, metres, square_metres }
 import ./plan { Plan }
+import ./plot { Plot }
 
 const width = 30
 
 pub fn show(state: App) {
   ui.column(width: :fixed(width), () => {
-    ui.panel("Stems", () => totals(state))
+    ui.panel("{state.plot().mapped.with_noun("stem", "stems")} mapped", () => totals(state.plot()))
     ui.panel("Harvest at age {state.plot().cutting_age} and up", () => harvest(state))
     ui.panel(
       state.cursor.describe(),
@@ -31,7 +32,10 @@ fn figure(name: Str, value: Str) {
   })
 }
 
-fn totals(state: App) { figure("Standing", "{state.plot().stems.size}") }
+fn totals(map: Plot) {
+  figure("Standing", "{map.stems.size}")
+  figure("Harvested so far", "{map.harvested.size}")
+}
 
 fn harvest(state: App) {
   map = state.plot()

@@ -71,6 +71,7 @@ fn harvest_keys(edit state: App) {
   if ui.is_pressed(:char('v')) { state.shows_all_lanes = not state.shows_all_lanes }
   if ui.is_pressed(:tab, help: "next cut") { state.visit_marked(1) }
   if ui.is_pressed(:tab, mods: :shift) { state.visit_marked(-1) }
+  if ui.is_pressed(:char('n')) { state.dialog = :next_year }
 }
 
 fn status_line(state: App) {

@@ -138,6 +138,22 @@ test "s marks old stems, and never young ones" {
   expect after("2L1s").shows("Nothing to suggest")
 }
 
+test "n asks, and then carries the standing stems into next year" {
+  var screen = after("2L5mn")
+  expect screen.shows("Finish 2027 and plan 2028?") and screen.shows("records 1 stem as harvested")
+  screen.press("yH")
+  expect screen.shows("Plan for 2028")
+    and screen.shows("2025, age 3")
+    and screen.shows("Old enough to cut")
+  expect screen.shows("2 stems mapped") and screen.shows("Standing 1") and screen.shows("so far 1")
+  expect after("2L5mn\x1by").state.plot().year == 2027
+}
+
+test "a new shoot in a harvested stem's place adds to the total, and an erased one doesn't" {
+  expect after("5mny0").shows("2 stems mapped")
+  expect after("5mny01xx").shows("1 stem mapped")
+}
+
 test "e lets a stem fall past the edge" {
   expect after_on("X.\n..", "").shows("Too tall to fall inside")
   screen = after_on("X.\n..", "e")
