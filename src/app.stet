@@ -17,8 +17,16 @@ fn Outlook.new(take map: Plot) -> Outlook {
   Outlook { gaps: Gaps.new(harvest), plan: harvest }
 }
 
+// A version of the map to go back to, and where the cursor was when it changed.
+type Version { outlook: Frozen<Outlook>, cursor: Spot }
+
+// Each version holds a whole plot, so the oldest are let go.
+const max_undo_steps = 100
+
 pub type App {
   current: Frozen<Outlook>,
+  past: List<Version> = [],
+  undone: List<Version> = [],
   pub readonly cursor: Spot = Spot { x: 0, y: 0 },
   // While this is set, the cursor lays path wherever it goes.
   pub readonly is_drawing: Bool = false,
@@ -46,8 +54,38 @@ fn App.change(edit self, apply: fn(edit Plot) fails Refusal) -> ignorable Bool {
     return false
   }
 
-  @current = Frozen.of(Outlook.new(changed))
+  if changed != @plot() {
+    if @past.size == max_undo_steps { @past.remove(0) }
+    @past.push(Version { outlook: @current, cursor: @cursor })
+    @undone.clear()
+    @current = Frozen.of(Outlook.new(changed))
+  }
+
   true
+}
+
+pub fn App.undo(edit self) {
+  version = @past.pop() else {
+    @notice = :warning("There's nothing to undo.")
+    return
+  }
+
+  @undone.push(@switch_to(version))
+}
+
+pub fn App.redo(edit self) {
+  version = @undone.pop() else {
+    @notice = :warning("There's nothing to redo.")
+    return
+  }
+
+  @past.push(@switch_to(version))
+}
+
+// Returns the version that it replaces.
+fn App.switch_to(edit self, take version: Version) -> Version {
+  @cursor = version.cursor
+  Version { outlook: replace(edit @current, version.outlook), cursor: @cursor }
 }
 
 // Stops at the edge of the plot.

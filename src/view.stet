@@ -27,6 +27,8 @@ pub fn show(edit state: App) {
 
   map_keys(edit state)
   harvest_keys(edit state)
+  if ui.is_pressed(:char('u'), help: "undo") { state.undo() }
+  if ui.is_pressed(:char('r')) { state.redo() }
   if ui.is_pressed(:char('q'), help: "quit") { ui.quit() }
   ui.row(height: :fill, () => {
     map = state.plot()

@@ -1,6 +1,7 @@
 // A Session runs the view with no terminal.
 import ./ground { Spot }
-import ./groves { drawn }
+import ./groves { Sketch, drawn }
+import ./plan { Plan }
 import ./plot { Plot, Stem }
 
 const right = "\x1b[C"
@@ -152,6 +153,33 @@ test "n asks, and then carries the standing stems into next year" {
 test "a new shoot in a harvested stem's place adds to the total, and an erased one doesn't" {
   expect after("5mny0").shows("2 stems mapped")
   expect after("5mny01xx").shows("1 stem mapped")
+}
+
+test "u undoes a change and goes to its place, and r redoes it" {
+  expect after("4LxxJu").shows("Standing 0") and after("4LxxJu").state.cursor == Spot { x: 0, y: 0 }
+  expect after("4l5uur").shows("Standing 1") and after("4l5uurr").shows("Standing 2")
+  expect after("4u5r").shows("nothing to redo") and after("u").shows("nothing to undo")
+  expect after("5mnyu").shows("Plan for 2027") and after("5mnyu").shows("To cut 1")
+}
+
+test "the last hundred changes can be undone" {
+  expect after("7" + "45".repeat(50) + "u".repeat(101)).shows("age 7")
+}
+
+test "whatever keys are pressed, undoing them all gives the map back" (
+  sketch: Sketch,
+  choices: List<u8>,
+) {
+  var screen = Screen.new(sketch.to_plot())
+  keys = "hjklLJ0359xdmmsc+-evnyur\t\r\x1b".char_list()
+  for choice in choices.first_items(60) {
+    screen.press("{keys[choice % keys.size]}")
+    map = screen.state.plot()
+    expect map.contains(screen.state.cursor) and screen.state.plan().cuts == Plan.new(map).cuts
+  }
+
+  for _ in choices.first_items(60) { screen.state.undo() }
+  expect screen.state.plot() == sketch.to_plot()
 }
 
 test "e lets a stem fall past the edge" {
