@@ -9,9 +9,10 @@ import terminal
 import time
 import extra/term_ui as ui
 import extra/tui { Style }
-import ./app { App }
+import ./app { App, Notice }
 import ./plot { Metres, Plot, Year }
 import ./plot_file { PlotFile }
+import ./sheet
 import ./view
 
 // Maps a bamboo plot and plans its harvest. The map is kept in FILE.
@@ -88,11 +89,27 @@ fn autosave(edit state: State) {
   }
 }
 
+// The file's name, without its folder or ".json".
+fn plot_name(file: cli.File) -> Text {
+  (before, after) = file.text().cut_last('/')
+  (after else before).trim_suffix(".json")
+}
+
+fn print_field_map(name: Str, shown: App) -> Notice {
+  file_name = "{name}-{shown.plot().year}.html"
+  io.save("./{file_name}", sheet.field_map(name, shown.plan(), shown.gaps()).text()) catch e {
+    return :warning("Can't write the field map: {e}")
+  }
+
+  :news("Wrote {file_name}. Open it in a browser to print it.")
+}
+
 fn run(options: Options) -> ui.Ending {
+  name = plot_name(options.file)
   var state = open(options)
   (ending, received) = terminal.full_screen(time_to_stop, screen => with ScreenIo = screen.io() {
     ui.run(edit state, ui_options, (edit draft, edit provider) => with ui.View = edit provider {
-      view.show(edit draft.app)
+      view.show(edit draft.app, shown => print_field_map(name, shown))
       autosave(edit draft)
     })
   }) catch e {

@@ -122,6 +122,19 @@ test "a plot can be resized around its stems, but keeps its year" with scenarios
   })
 }
 
+test "p writes the field map to the working folder, or says why it can't" with scenarios {
+  scenarios.run(main, autostart: false, () => {
+    write_file("plots/readme.txt", "")
+    process = start("plots/east.json --year 2027")
+    press(process, "5mp", "Wrote east-2027.html")
+    expect read_file("east-2027.html") is some(page)
+      and page.contains("<h1>east: harvest of 2027</h1>")
+
+    main_host().edit_disk(disk => disk.free_bytes = 0)
+    press(process, "p", "Can't write the field map")
+  })
+}
+
 test "it says so if there's no terminal" with scenarios {
   scenarios.run(main, autostart: false, () => {
     result = run_command("grove.json")

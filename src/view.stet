@@ -1,7 +1,7 @@
 // What the screen shows, and what each key does.
 import extra/term_ui as ui
 import extra/tui { Key, Style }
-import ./app { App }
+import ./app { App, Notice }
 import ./dialogs
 import ./ground
 import ./map_view
@@ -18,7 +18,8 @@ table Move | arrow: Key | letter: Char | capital: Char | dx: Int | dy: Int {
 }
 
 // This runs again after every key or timer, so change the state only inside a handler.
-pub fn show(edit state: App) {
+// `print` writes the field map, and says how that went.
+pub fn show(edit state: App, print: fn(App) -> Notice) {
   // A notice stays until the next key.
   ui.intercept_keys(_ => {
     state.notice = :quiet
@@ -27,6 +28,7 @@ pub fn show(edit state: App) {
 
   map_keys(edit state)
   harvest_keys(edit state)
+  if ui.is_pressed(:char('p'), help: "print") { state.notice = print(state) }
   if ui.is_pressed(:char('u'), help: "undo") { state.undo() }
   if ui.is_pressed(:char('r')) { state.redo() }
   if ui.is_pressed(:char('q'), help: "quit") { ui.quit() }

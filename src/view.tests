@@ -17,7 +17,10 @@ fn Screen.new(take map: Plot) -> Screen {
 
 fn Screen.press(edit self, keys: Str) {
   @session.send_keys(keys, uses_alt: false)
-  frame = @session.render((edit provider) => with ui.View = edit provider { show(edit @state) })
+  frame = @session.render((edit provider) => with ui.View = edit provider {
+    show(edit @state, _ => :quiet)
+  })
+
   @text = frame.text()
 }
 

@@ -1,0 +1,69 @@
+import ./groves { Sketch, drawn }
+import ./plot { Plot, Stem }
+
+fn printed(map: Plot) -> Text {
+  harvest = Plan.new(map)
+  field_map("grove", harvest, Gaps.new(harvest)).into_text()
+}
+
+fn table_rows(page: Str) -> List<Text> {
+  page.lines().filter(line => line.starts_with("<tr><td>")).map(line => {
+    line.trim_prefix("<tr><td>☐</td><td>").trim_suffix("</td></tr>").replace("</td><td>", "|")
+  })
+}
+
+test "the list gives each cut, and the earlier cuts that it depends on" {
+  page = printed(drawn("X..X..X.......\n=............."))
+  expect table_rows(page) == [
+    "1|3 m E, 0 m S|2020|1 mm|E|3.5 m|3.0 m|",
+    "2|1.5 m E, 0 m S|2020|1 mm|E|3.5 m|1.6 m|1",
+    "3|0 m E, 0 m S|2020|1 mm|E|3.5 m|0.5 m|1, 2",
+  ]
+  expect page.contains("3 standing + 0 harvested so far = 3 mapped")
+}
+
+test "it warns of a blocked stem, and of a lane that leaves the plot" {
+  var map = drawn("X.\n..")
+  expect printed(map).contains("nowhere to fall: 0 m E, 0 m S.")
+    and table_rows(printed(map)).is_empty()
+  map.set_open_edges(true)
+  expect printed(map).contains("3.5 m, past the edge")
+}
+
+test "a large plot gets a page for each part with something in it, and a lane is on each that it crosses" {
+  var map = Plot.new(2027, 90, 90)
+  for x in [58, 179] {
+    map.put_stem(Spot { x, y: 0 }, Stem { year: 2020, thickness: 1 })
+  }
+
+  map.lay_path(Spot { x: 70, y: 0 })
+  map.mark(Spot { x: 58, y: 0 })
+  expect printed(map).count("<svg") == 3 and printed(map).count("<polygon") == 2
+}
+
+test "a plot's name can't add markup" {
+  harvest = Plan.new(Plot.new(2027, 1, 1))
+  expect field_map("<b>", harvest, Gaps.new(harvest)).text().contains("<h1>&lt;b&gt;: harvest")
+}
+
+test "the map and the list both have the plan's numbers, places and directions" (sketch: Sketch) {
+  map = sketch.to_plot()
+  (page, cuts) = (printed(map), Plan.new(map).cuts)
+  rows = table_rows(page)
+  expect rows.size == cuts.size and page.count("<polygon") == cuts.size
+  for at, cut in cuts {
+    expect rows[at].starts_with("{at + 1}|{cut.stump.describe()}|")
+      and rows[at].contains("|{cut.direction.label}|")
+
+    (x, y) = (cut.stump.x * 20, cut.stump.y * 20)
+    after_circle = page.cut_text("cx='{x}' cy='{y}' r='11'").1 else panic("it has no circle")
+    expect after_circle.cut_text("</text>").0.ends_with(">{at + 1}")
+
+    // The line's bearing, clockwise from north, is its point of the compass.
+    line = page.cut_text("<line x1='{x}' y1='{y}' x2='").1 else panic("it has no lane")
+    parts = line.first_bytes(30).split('\'').list()
+    (tip_x, tip_y) = (parts[0].to_int() else panic("x2"), parts[2].to_int() else panic("y2"))
+    bearing = F64(tip_x - x).atan2(F64(y - tip_y)).to_degrees()
+    expect (bearing / 22.5).round().to_int().map(point => point.floor_mod(16)) == Int(cut.direction)
+  }
+}
