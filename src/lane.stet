@@ -37,13 +37,13 @@ pub fn length_for(thickness: Millimetres) -> Length {
   6 + thickness.ceil_div(4)
 }
 
-// A lane crosses a square if that square's middle is ahead of the stump, within the stem's reach,
-// and no more than half a square to either side.
+// A lane crosses a square if that square's middle is ahead of the stump, and no more than half a
+// square to either side of the stem or beyond its tip.
 pub spec fn crosses(lane: Lane, spot: Spot) -> Bool {
   (dx, dy) = (spot.x - lane.stump.x, spot.y - lane.stump.y)
   ahead = dx * lane.direction.east + dy * lane.direction.south
   aside = dx * lane.direction.south - dy * lane.direction.east
-  0 < ahead <= lane.length * 1000 and -500 <= aside <= 500
+  0 < ahead <= lane.length * 1000 + 500 and -500 <= aside <= 500
 }
 
 fn Lane.has(self, spot: Spot) -> Bool {
@@ -51,7 +51,8 @@ fn Lane.has(self, spot: Spot) -> Bool {
 
   (dx, dy) = (spot.x - @stump.x, spot.y - @stump.y)
   (east, south) = (@direction.east, @direction.south)
-  0 < dx * east + dy * south <= @length * unit and (dx * south - dy * east).abs() <= unit / 2
+  0 < dx * east + dy * south <= @length * unit + unit / 2
+    and (dx * south - dy * east).abs() <= unit / 2
 }
 
 // Lists the squares that it crosses, from the stump to the tip.

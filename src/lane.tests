@@ -6,7 +6,7 @@ fn offsets(direction: Direction, length: Length) -> List<(Int, Int)> {
 
 expect offsets(:n, 3) == [(0, -1), (0, -2), (0, -3)]
 expect offsets(:sw, 3) == [(-1, 1), (-2, 2)]
-expect offsets(:ese, 5) == [(1, 0), (2, 1), (3, 1), (4, 2)]
+expect offsets(:ese, 5) == [(1, 0), (2, 1), (3, 1), (4, 2), (5, 2)]
 expect [1, 60, 61, 400].map(thickness => length_for(thickness)) == [7, 21, 22, 106]
 
 test "each direction points where its name says" {

@@ -72,14 +72,14 @@ test "next year has the stems that weren't cut, a year older, and a record of th
   expect Plan.new(Plot.new(9999, 1, 1)).next_year() fails :last_year
 }
 
-// Measures with angles and metres, and uses nothing of the lane's code. It leaves a centimetre to
-// allow for rounding.
+// Whether the stem would land within 25 cm of the other. Measures with angles and metres, and uses
+// nothing of the lane's code. It leaves a centimetre to allow for rounding.
 fn would_hit(stump: Spot, direction: Direction, thickness: Int, other: Spot) -> Bool {
   (east, north) = (F64(other.x - stump.x) / 2.0, F64(stump.y - other.y) / 2.0)
   angle = (22.5 * F64(Int(direction))).to_radians()
   ahead = east * angle.sin() + north * angle.cos()
   aside = (east * angle.cos() - north * angle.sin()).abs()
-  ahead > 0.0 and ahead < 3.0 + F64(thickness) / 8.0 - 0.01 and aside < 0.24
+  ahead > 0.0 and ahead < 3.0 + F64(thickness) / 8.0 + 0.24 and aside < 0.24
 }
 
 test "felling in the order given hits no stem that's still standing" (sketch: Sketch) {
