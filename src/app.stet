@@ -7,7 +7,7 @@ import ./stem_form { StemForm }
 import ./suggestions
 
 pub type Notice = quiet | news(Text) | warning(Text)
-pub type Dialog = closed | stem(StemForm) | next_year
+pub type Dialog = closed | stem(StemForm) | next_year | help
 
 // All that follows from a plot. It's worked out once for each change, and not for each frame.
 type Outlook { plan: Plan, gaps: Gaps }

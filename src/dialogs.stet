@@ -7,6 +7,7 @@ pub fn show(edit state: App) {
   match state.dialog {
     :closed => {}
     :stem(typed) => stem_dialog(edit state, typed)
+    :help => help_dialog(edit state)
     :next_year => next_year_dialog(edit state)
   }
 }
@@ -47,5 +48,31 @@ fn next_year_dialog(edit state: App) {
     if ui.is_pressed(:char('y'), help: "go on") { state.start_next_year() }
     if ui.is_pressed(:escape, help: "not yet") { state.dialog = :closed }
     ui.key_help()
+  })
+}
+
+const help_text = """
+  arrows, hjkl  move; with Shift, 5 m     m, Space  mark or unmark a stem
+  Enter         map or correct a stem     s         suggest stems to cut
+  0 to 9        map a stem of that age    c         clear the marks
+  d             start or stop the path    + -       change the cutting age
+  x             erase a stem or path      Tab       go to the next cut
+  e             open or shut the edges    v         show every lane
+  u, r          undo, redo                p         print the field map
+  q             quit; all is saved        n         go on to next year
+
+  North is up, and a square is half a metre across.
+  •2 o4 O7  a thin, middling or thick stem, and its age (+ is over 9)
+  01        a cut, by its number (## is over 99)
+  !!        marked, but with nowhere to fall
+  → →       a falling lane     ==  the hauling path     ░░  a new gap
+  """
+
+fn help_dialog(edit state: App) {
+  ui.dialog("help", "Keys (Esc closes this)", width: :fixed(78), () => {
+    for line in help_text.lines() { ui.label(line) }
+    if ui.is_pressed(:escape) or ui.is_pressed(:char('?')) or ui.is_pressed(:char('q')) {
+      state.dialog = :closed
+    }
   })
 }

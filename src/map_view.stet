@@ -10,7 +10,7 @@ data Cell { text: Text, style: Style }
 
 const young_style = Style { color: :green }
 const mature_style = Style { color: :yellow }
-const cut_style = Style { color: :black, background: :yellow }
+const cut_style = Style { color: :black, background: :yellow, underline: true }
 const blocked_style = Style { color: :white, background: :red, bold: true }
 const path_style = Style { color: :cyan }
 const gap_style = Style { color: :yellow, dim: true }

@@ -26,10 +26,11 @@ pub fn show(edit state: App, print: fn(App) -> Notice) {
     false
   })
 
+  if ui.is_pressed(:char('?'), help: "help") { state.dialog = :help }
   map_keys(edit state)
   harvest_keys(edit state)
   if ui.is_pressed(:char('p'), help: "print") { state.notice = print(state) }
-  if ui.is_pressed(:char('u'), help: "undo") { state.undo() }
+  if ui.is_pressed(:char('u')) { state.undo() }
   if ui.is_pressed(:char('r')) { state.redo() }
   if ui.is_pressed(:char('q'), help: "quit") { ui.quit() }
   ui.row(height: :fill, () => {

@@ -185,6 +185,12 @@ test "whatever keys are pressed, undoing them all gives the map back" (
   expect screen.state.plot() == sketch.to_plot()
 }
 
+test "the main keys fit on the last line, and ? explains them all" {
+  expect after("").shows("? help") and after("").shows("q quit")
+  expect after("?").shows("change the cutting age") and after("?").shows("a new gap")
+  expect after("?\x1b").state.dialog is :closed
+}
+
 test "e lets a stem fall past the edge" {
   expect after_on("X.\n..", "").shows("Too tall to fall inside")
   screen = after_on("X.\n..", "e")
