@@ -28,7 +28,7 @@ pub fn draw(edit frame: Frame, state: App) {
     y: first_shown(state.cursor.y, rows, map.rows()),
   }
 
-  lanes = lane_cells(state)
+  lanes = lane_cells(state, max(columns, rows))
   for row in 0..rows {
     for column in 0..columns {
       spot = corner.moved(column, row)
@@ -43,12 +43,16 @@ fn first_shown(cursor: Int, shown: Int, total: Int) -> Int {
   (cursor - shown / 2).clamp(0, total - shown)
 }
 
-// The cells that lanes change. The lane of the stem under the cursor goes on top.
-fn lane_cells(state: App) -> Map<Spot, Cell> {
+// The cells that lanes change. The lane of the stem under the cursor goes on top. `sight` is how
+// many squares from the cursor the screen can reach.
+fn lane_cells(state: App, sight: Int) -> Map<Spot, Cell> {
   current = state.plan()
   var cells = Map<Spot, Cell>()
   if state.shows_all_lanes {
-    for cut in current.cuts { add_lane(edit cells, current.plot, cut, lane_style) }
+    for cut in current.cuts {
+      distance = max((cut.stump.x - state.cursor.x).abs(), (cut.stump.y - state.cursor.y).abs())
+      if distance <= sight + cut.length { add_lane(edit cells, current.plot, cut, lane_style) }
+    }
   }
 
   if current.positions.get(state.cursor) is some(at) {

@@ -110,6 +110,12 @@ test "the cuts are numbered on the map, and listed in order" {
   expect after_on(row_of_three, "v").shows("02→ → → → → 01→ → → → → → →")
 }
 
+test "a lane is shown even if its stump is off the screen" {
+  var screen = Screen.new(Plot.new(2027, 60, 1))
+  screen.press("\r2020\r400\rmvLLLLLLLLLL")
+  expect screen.shows("→ → →") and not screen.shows("01")
+}
+
 test "Tab and Shift-Tab go round the cuts in order, and then the blocked stems" {
   picture = "X.y...X.....X.......\n=..................."
   for (keys, x) in [("\t", 12), ("\t\t", 6), ("\t\t\t", 0), ("\t\t\t\t", 12), ("\x1b[Z", 0)] {
