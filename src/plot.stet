@@ -79,14 +79,9 @@ pub fn Plot.age(self, stem: Stem) -> Int { @year - stem.year }
 
 pub fn Plot.is_old_enough(self, stem: Stem) -> Bool { @age(stem) >= @cutting_age }
 
+// Ties are settled by place, so that a plan doesn't depend on which way the path was drawn.
 pub fn Plot.nearest_path(self, from: Spot) -> Spot? {
-  var nearest: Spot? = none, least = Int.max_value()
-  for spot in @path {
-    distance = spot.squared_distance(from)
-    if distance < least { (nearest, least) = (spot, distance) }
-  }
-
-  nearest
+  @path.keys().min_by(spot => (spot.squared_distance(from), spot.y, spot.x))
 }
 
 // Maps a new stem, or corrects the one that's there. One that turns out to be too young loses its

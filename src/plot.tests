@@ -29,6 +29,13 @@ test "a stem and the path never share a square" {
   expect plot.path.is_empty()
 }
 
+test "the nearest path doesn't depend on which way it was drawn" {
+  var plot = Plot.new(2027, 10, 5)
+  first = each(-1, 1)
+  for south in [first, -first] { plot.lay_path(here.moved(0, south)) }
+  expect plot.nearest_path(here) == here.moved(0, -1)
+}
+
 test "a stem can be marked from the year that it reaches the cutting age" {
   var plot = Plot.new(2027, 10, 5)
   expect plot.mark(here) fails :no_stem
