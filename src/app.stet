@@ -131,7 +131,7 @@ fn App.put_stem(edit self, stem: Stem) -> ignorable Bool {
 
 pub fn App.put_stem_aged(edit self, age: Int) {
   year = Year.of(@plot().year - age) else {
-    @notice = :warning("That's before the year 1.")
+    @notice = :warning("That's before the year 1000.")
     return
   }
 

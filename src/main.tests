@@ -99,11 +99,12 @@ test "a file that isn't a valid map is refused and left alone" with scenarios {
     (`"cutting_age":3`, `"cutting_age":5`),
     (`"thickness":50`, `"thickness":0`),
     (`"mapped":1`, `"mapped":2`),
+    (`"year":2023`, `"year":23`),
     (`"x":0`, `"x":60`),
     (`"width"`, `"owner":"Mei","width"`),
   )
   scenarios.run(main, autostart: false, () => {
-    quit_after("grove.json", "4m")
+    quit_after("grove.json --year 2027", "4m")
     damaged = json.encode(saved_plot()).replace(good, bad)
     write_file("grove.json", damaged)
     result = run_command("grove.json")

@@ -2,7 +2,8 @@
 import json { Json }
 import ./ground { Spot, squares_per_metre }
 
-pub type Year = Int where 1 <= it <= 9999
+// A year is written in full. Taken literally, "24" would make a young stem look very old.
+pub type Year = Int where 1000 <= it <= 9999
 pub type Millimetres = Int where 1 <= it <= 400  // The thickest bamboo reaches about 360.
 pub type Metres = Int where 1 <= it <= 10_000
 pub type CuttingAge = Int where 1 <= it <= 99

@@ -4,16 +4,13 @@ import ./plot { Millimetres, Stem, Year }
 pub data StemForm { year: Text = "", thickness: Text = "" }
 
 pub table Mistake | message: Str {
-  year            | "Give the year as a number, such as 2024."
+  year            | "Give the year in full, such as 2024."
   thickness       | "Give the thickness in whole millimetres, from 1 to 400."
 }
 
 pub fn StemForm.to_stem(self, offered: Stem) -> Stem {
   year = number_or(@year, offered.year) else fail Mistake.year
   thickness = number_or(@thickness, offered.thickness) else fail Mistake.thickness
-
-  // Taken literally, "24" would make a young stem look two thousand years old.
-  if not @year.is_blank() and year < 1000 { fail Mistake.year }
   Stem {
     year: Year.of(year) else fail Mistake.year,
     thickness: Millimetres.of(thickness) else fail Mistake.thickness,
