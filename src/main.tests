@@ -55,6 +55,7 @@ test "the last key is saved after Ctrl-C, SIGTERM or a hangup" with scenarios {
     }
 
     expect process.wait_for_exit(10s) == [130, 143, 129][way]
+    expect process.terminal_output().contains("\x1b[?1049l")  // The shell's screen is put back.
     expect saved_plot().stems.size == 1
   })
 }

@@ -1,0 +1,92 @@
+#!/usr/bin/env python3
+"""Plans large plots with the built program, $PROGRAM, and checks the printed list and next year's
+file against the spec's three rules."""
+import fcntl
+import json
+import math
+import os
+import pty
+import random
+import re
+import struct
+import subprocess
+import termios
+
+COMPASS = "N NNE NE ENE E ESE SE SSE S SSW SW WSW W WNW NW NNW".split()
+ROW = r"<tr><td>☐</td><td>(\d+)</td><td>([\d.]+) m E, ([\d.]+) m S</td>.*? mm</td><td>(\w+)</td>"
+
+
+def type_keys(file, keys):
+    keyboard, terminal = pty.openpty()
+    fcntl.ioctl(terminal, termios.TIOCSWINSZ, struct.pack("4H", 24, 80, 0, 0))
+    program = subprocess.Popen([os.environ["PROGRAM"], file], stdin=terminal, stdout=terminal)
+    os.close(terminal)
+    screen = b""
+    while b"Plan for" not in screen:
+        screen += os.read(keyboard, 4096)
+
+    os.write(keyboard, keys)
+    try:
+        while os.read(keyboard, 4096):
+            pass
+    except OSError:
+        pass  # On Linux, this is how a read says that the program has closed the terminal.
+    assert program.wait() == 0
+
+
+def check_harvest(name, metres, stems, path, least_cuts):
+    plot = {
+        "year": 2027,
+        "width": metres,
+        "depth": metres,
+        "stems": [[{"x": x, "y": y}, stem] for (x, y), stem in stems.items()],
+        "path": [{"x": x, "y": y} for x, y in path],
+        "cutting_age": 4,
+        "marked": [],
+        "has_open_edges": False,
+        "harvested": [],
+        "mapped": len(stems),
+    }
+    with open(f"{name}.json", "w") as file:
+        json.dump(plot, file)
+
+    # Suggest, show every lane, print, go on to next year and quit.
+    type_keys(f"{name}.json", b"svpnyq")
+    with open(f"{name}-2027.html", encoding="utf-8") as file:
+        rows = re.findall(ROW, file.read())
+    assert len(rows) >= least_cuts, len(rows)
+
+    standing = dict(stems)
+    for expected, (number, east, south, direction) in enumerate(rows, 1):
+        x, y = round(float(east) * 2), round(float(south) * 2)
+        stem = standing.pop((x, y))
+        assert int(number) == expected and 2027 - stem["year"] >= 4
+
+        # Walk along the fallen stem, in steps of 5 cm. A square is 50 cm across.
+        angle = math.radians(22.5 * COMPASS.index(direction))
+        for step in range(60 + stem["thickness"] * 5 // 2 + 1):
+            at = (x + math.sin(angle) * step / 10, y - math.cos(angle) * step / 10)
+            square = (round(at[0]), round(at[1]))
+            if math.dist(at, square) < 0.48:
+                assert square not in standing, (number, square)
+                assert 0 <= min(square) and max(square) < metres * 2, (number, square)
+
+    with open(f"{name}.json") as file:
+        after = json.load(file)
+    assert after["year"] == 2028
+    assert {(spot["x"], spot["y"]): stem for spot, stem in after["stems"]} == standing
+    assert len(after["harvested"]) == len(rows) and after["mapped"] == len(stems)
+
+
+rng = random.Random(1)
+path = [(x, y) for y in (100, 300) for x in range(400)]
+four_hectares = {
+    (x, y): {"year": 2027 - rng.randrange(8), "thickness": rng.randrange(20, 130)}
+    for x in range(400)
+    for y in range(400)
+    if y not in (100, 300) and rng.random() < 0.08
+}
+check_harvest("hectares", 200, four_hectares, path, least_cuts=2500)
+
+corners = {(x, y): {"year": 1000, "thickness": 400} for x in (0, 19999) for y in (0, 19999)}
+check_harvest("widest", 10000, corners, [], least_cuts=2)
