@@ -14,3 +14,19 @@
 5. Next year's plan has every stem that wasn't cut, just as it was mapped.
 6. The printed map gives the same numbers and directions as the screen.
 7. My map is never lost or overwritten without my being told.
+
+## Other rules
+- A stem's age is the plan's year less the year that it came up. A new plot's year is the current one in UTC.
+- Raising the cutting age, or correcting a stem to be too young, takes its mark off, with a warning.
+- A stem and the path never share a square. Drawing skips a stem.
+- A lane keeps 25 cm from the middle of every standing stem's square, beside it and beyond its tip. It may cross the path and earlier lanes, since each stem is hauled away before the next is cut.
+- Of its clear lanes, a stem takes the one that points most nearly at the nearest square of path, or at the middle of the plot if there's no path.
+- The order starts at the marked stem nearest the path and walks on to the nearest each time. It comes round again for stems that had to wait.
+- A suggestion takes the oldest stems, and the thickest of equals, until half of those that are old enough are marked, rounded up. It passes over a stem that can't fall or is within 1 m of a marked one.
+- A gap is ground within 1 m of a cut stem, and more than 1 m from every stem that stays.
+- A blocked stem opens no gap and isn't harvested. Next year starts with no marks.
+- The mapped total includes the harvests of all past years. Erasing a stem lowers it.
+- The last 100 changes can be undone, including going on to next year, until the program ends.
+- If something else changes the file, it isn't overwritten. A map that can't be saved shows a warning, and is printed as JSON at the end, with exit code 1.
+- Printing replaces that year's field map. A plot over 30 m across is split into pages, and those with no stem or path are left out.
+- Years run from 1000 to 9999, a thickness from 1 to 400 mm, the cutting age from 1 to 99, and a side of the plot from 1 to 10,000 m.
