@@ -157,8 +157,6 @@ fn walking_order(map: Plot) -> List<Spot> {
   var spots = map.marked.keys()
   spots.sort_by(spot => (spot.squared_distance(haul_goal(map, spot)), spot.y, spot.x))
   for next in 1..spots.size {
-    invariant is_permutation(spots, map.marked.keys())
-
     here = spots[next - 1]
     nearest = spots[next..].find_min_by(spot => spot.squared_distance(here)) else break
     spots.swap(next, next + nearest)

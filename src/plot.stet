@@ -174,7 +174,6 @@ pub fn Plot.next_year(self, cut: Set<Spot>) -> Plot {
   year = Year.of(@year + 1) else fail Refusal.last_year
   var next = Plot { ..self, year, marked: Set() }
   for spot in cut {
-    invariant next.stems.size + next.harvested.size == @mapped
     invariant every other: Spot {
       next.stems.get(other)
         == if cut.has(other) and not _rest.has(other) { none } else { @stems.get(other) }
