@@ -10,7 +10,7 @@ A full-screen terminal program for planning a bamboo harvest. Map the stems, dra
 
 The file is made if it's missing, and saved as you work. A new plot is 30 by 20 m. `--width` and `--depth` also resize an old one, at its east and south edges.
 
-For a first look, type `J5l1L6JdLLdsp`. That maps three stems, draws a path, takes the program's suggestion and writes the field map.
+For a first look, type `J5l1L6JdLLdsp`. That maps three stems, draws a path, takes the program's suggestion and writes the field map. Then press Tab to see the cut and its lane.
 
 | Key | What it does |
 |-|-|
