@@ -205,9 +205,13 @@ pub fn Plan.next_year(self) -> Plot {
     }
   }
 
+  // **Choices.** The cutting age, the edges and the path carry over, and the marks don't.
   claim if succeeds {
-    result.year == @plot.year + 1 and result.mapped == @plot.mapped
+    plot.is_year_after(result, @plot) and result.marked.is_empty()
   }
+
+  // **History.** This year's cuts are added to the record, and no earlier harvest changes.
+  claim if succeeds { plot.records_harvest(result, @plot) }
 
   @plot.next_year(Set.of(@positions.keys()))
 }

@@ -154,22 +154,41 @@ pub fn Plot.set_cutting_age(edit self, age: CuttingAge) {
 
 pub fn Plot.set_open_edges(edit self, is_open: Bool) { @has_open_edges = is_open }
 
+// The year has gone up by one, and only the stems, the marks and the record of harvests may differ.
+pub spec fn is_year_after(next: Plot, last: Plot) -> Bool {
+  next.year == last.year + 1
+    and (next.width, next.depth) == (last.width, last.depth)
+    and next.path == last.path
+    and next.cutting_age == last.cutting_age
+    and next.has_open_edges == last.has_open_edges
+    and next.mapped == last.mapped
+}
+
+// Earlier harvests are as they were. After them comes each stem that has gone, once, as it was
+// mapped and with the year that has ended.
+pub spec fn records_harvest(next: Plot, last: Plot) -> Bool {
+  next.harvested.starts_with(last.harvested)
+    and (every at in last.harvested.size..next.harvested.size {
+      record = next.harvested[at]
+      record.year == last.year
+        and last.stems.get(record.spot) == some(record.stem)
+        and not next.stems.has(record.spot)
+        and every earlier in last.harvested.size..at { next.harvested[earlier].spot != record.spot }
+    })
+}
+
 // Records these stems as harvested, and carries the rest into next year with no marks.
 pub fn Plot.next_year(self, cut: Set<Spot>) -> Plot {
   proved require every spot in cut { @marked.has(spot) }
   claim succeeds == (@year < 9999)
-  claim if succeeds {
-    result.year == @year + 1
-      and result.mapped == @mapped
-      and result.path == @path
-      and result.marked.is_empty()
-  }
-
+  claim if succeeds { is_year_after(result, self) and result.marked.is_empty() }
   claim if succeeds {
     every spot: Spot {
       result.stems.get(spot) == if cut.has(spot) { none } else { @stems.get(spot) }
     }
   }
+
+  claim if succeeds { records_harvest(result, self) }
 
   year = Year.of(@year + 1) else fail Refusal.last_year
   var next = Plot { ..self, year, marked: Set() }
@@ -178,6 +197,8 @@ pub fn Plot.next_year(self, cut: Set<Spot>) -> Plot {
       next.stems.get(other)
         == if cut.has(other) and not _rest.has(other) { none } else { @stems.get(other) }
     }
+
+    invariant records_harvest(next, self)
 
     stem = next.stems.swap_remove(spot) else panic("a marked stem is standing")
     next.harvested.push(Harvested { spot, stem, year: @year })

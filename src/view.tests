@@ -159,6 +159,18 @@ test "n asks, and then carries the standing stems into next year" {
   expect after("2L5mn\x1by").state.plot().year == 2027
 }
 
+test "a grower who chose 5 isn't offered younger stems next year" {
+  screen = after("++eL2L3nys")
+  expect screen.shows("Plan for 2028, 30 × 20 m, open edges") and screen.shows("Harvest at age 5")
+  expect screen.shows("Nothing to suggest") and screen.state.plot().marked.is_empty()
+}
+
+test "each harvest keeps its own year" {
+  harvested = after("L5mnyL7mnynyH3mny").state.plot().harvested
+  expect harvested.map(each => (each.spot.x, Int(each.stem.year), Int(each.year)))
+    == [(10, 2022, 2027), (20, 2021, 2028), (10, 2027, 2030)]
+}
+
 test "a new shoot in a harvested stem's place adds to the total, and an erased one doesn't" {
   expect after("5mny0").shows("2 stems mapped")
   expect after("5mny01xx").shows("1 stem mapped")
