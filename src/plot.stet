@@ -48,6 +48,8 @@ pub type Plot {
   claim every spot in @marked {
     @stems.get(spot) is some(stem) and stem.year + @cutting_age <= @year
   }
+  // **History.** No edit to the map changes its year or the record of harvests.
+  claim every method { @year == old @year and @harvested == old @harvested }
 
 pub Plot is Json { is_saved = true }
 
@@ -55,6 +57,13 @@ pub Plot is Json { is_saved = true }
 claim every map: Plot { json.try_decode<Plot>(json.encode(map)) == map }
 
 fn is_within(spot: Spot, width: Metres, depth: Metres) -> Bool {
+  // **Edges.** The whole square, 500 mm across, is on the plot's ground.
+  claim result
+    == (spot.x >= 0
+      and spot.y >= 0
+      and (spot.x + 1) * 500 <= width * 1000
+      and (spot.y + 1) * 500 <= depth * 1000)
+
   0 <= spot.x < width * squares_per_metre and 0 <= spot.y < depth * squares_per_metre
 }
 
@@ -75,25 +84,49 @@ pub fn Plot.new(year: Year, width: Metres, depth: Metres) -> Plot {
 
 pub fn Plot.columns(self) -> Int { @width * squares_per_metre }
 pub fn Plot.rows(self) -> Int { @depth * squares_per_metre }
-pub fn Plot.contains(self, spot: Spot) -> Bool { is_within(spot, @width, @depth) }
 pub fn Plot.age(self, stem: Stem) -> Int { @year - stem.year }
 
-pub fn Plot.is_old_enough(self, stem: Stem) -> Bool { @age(stem) >= @cutting_age }
+pub fn Plot.contains(self, spot: Spot) -> Bool {
+  claim result == (0 <= spot.x < @columns() and 0 <= spot.y < @rows())
+
+  is_within(spot, @width, @depth)
+}
+
+pub fn Plot.is_old_enough(self, stem: Stem) -> Bool {
+  claim result == (stem.year + @cutting_age <= @year)
+
+  @age(stem) >= @cutting_age
+}
 
 // Ties are settled by place, so that a plan doesn't depend on which way the path was drawn.
 pub fn Plot.nearest_path(self, from: Spot) -> Spot? {
   @path.keys().min_by(spot => (spot.squared_distance(from), spot.y, spot.x))
 }
 
+// Every other square is as it was, and so are the plot's size and the grower's choices.
+spec fn differs_only_at(now: Plot, before: Plot, spot: Spot) -> Bool {
+  (now.width, now.depth) == (before.width, before.depth)
+    and now.cutting_age == before.cutting_age
+    and now.has_open_edges == before.has_open_edges
+    and every other: Spot {
+      if other != spot {
+        now.stems.get(other) == before.stems.get(other)
+          and now.path.has(other) == before.path.has(other)
+          and now.marked.has(other) == before.marked.has(other)
+      }
+    }
+}
+
 // Maps a new stem, or corrects the one that's there. One that turns out to be too young loses its
 // mark.
 pub fn Plot.put_stem(edit self, spot: Spot, stem: Stem) {
+  claim succeeds == (@contains(spot) and not @path.has(spot) and stem.year <= @year)
   claim if succeeds { @stems.get(spot) == some(stem) } else { identical(self, old self) }
-  claim every other: Spot {
-    other == spot or @stems.get(other) == (old @stems).get(other)
+  claim if succeeds {
+    @marked.has(spot) == ((old @marked).has(spot) and @is_old_enough(stem))
   }
 
-  claim @harvested == old @harvested
+  claim differs_only_at(self, old self, spot) and @path == old @path
 
   if not @contains(spot) { fail Refusal.outside }
   if @path.has(spot) { fail Refusal.on_path }
@@ -105,12 +138,22 @@ pub fn Plot.put_stem(edit self, spot: Spot, stem: Stem) {
 
 // The north-west corner stays where it is.
 pub fn Plot.resize(edit self, width: Metres, depth: Metres) {
+  claim succeeds
+    == ((every spot, _ in @stems { is_within(spot, width, depth) })
+      and (every spot in @path { is_within(spot, width, depth) }))
+
+  claim identical(self, if succeeds { Plot { ..old self, width, depth } } else { old self })
+
   if not @stems.all((spot, _) => is_within(spot, width, depth)) { fail Refusal.outside }
   if not @path.all(spot => is_within(spot, width, depth)) { fail Refusal.outside }
   (@width, @depth) = (width, depth)
 }
 
 pub fn Plot.lay_path(edit self, spot: Spot) {
+  claim succeeds == (@contains(spot) and not @stems.has(spot))
+  claim if succeeds { @path.has(spot) } else { identical(self, old self) }
+  claim differs_only_at(self, old self, spot) and @stems == old @stems
+
   if not @contains(spot) { fail Refusal.outside }
   if @stems.has(spot) { fail Refusal.stem_in_path }
   @path.add(spot)
@@ -118,12 +161,8 @@ pub fn Plot.lay_path(edit self, spot: Spot) {
 
 // Takes back something that was mapped by mistake.
 pub fn Plot.erase(edit self, spot: Spot) {
-  claim not @stems.has(spot)
-  claim every other: Spot {
-    other == spot or @stems.get(other) == (old @stems).get(other)
-  }
-
-  claim @harvested == old @harvested
+  claim not @stems.has(spot) and not @path.has(spot)
+  claim differs_only_at(self, old self, spot)
 
   if @stems.swap_remove(spot) is not none { @mapped -= 1 }
   @path.swap_remove(spot)
@@ -134,25 +173,42 @@ pub fn Plot.mark(edit self, spot: Spot) {
   claim succeeds == (@stems.get(spot) is some(stem) and stem.year + @cutting_age <= @year)
   claim if succeeds { @marked.has(spot) }
   claim identical(self, Plot { ..old self, marked: @marked })
+  claim differs_only_at(self, old self, spot)
 
   found = @stems.get(spot) else fail Refusal.no_stem
   if not @is_old_enough(found) { fail Refusal.too_young }
   @marked.add(spot)
 }
 
-pub fn Plot.unmark(edit self, spot: Spot) { @marked.swap_remove(spot) }
+pub fn Plot.unmark(edit self, spot: Spot) {
+  claim not @marked.has(spot) and differs_only_at(self, old self, spot)
+  claim identical(self, Plot { ..old self, marked: @marked })
 
-pub fn Plot.clear_marks(edit self) { @marked.clear() }
+  @marked.swap_remove(spot)
+}
+
+pub fn Plot.clear_marks(edit self) {
+  claim @marked.is_empty() and identical(self, Plot { ..old self, marked: @marked })
+
+  @marked.clear()
+}
 
 // Stems that are now too young lose their marks.
 pub fn Plot.set_cutting_age(edit self, age: CuttingAge) {
-  claim @cutting_age == age
+  claim identical(self, Plot { ..old self, cutting_age: age, marked: @marked })
+  claim every spot: Spot {
+    @marked.has(spot) == ((old @marked).has(spot) and @stems[spot].year + age <= @year)
+  }
 
   @marked.retain(spot => @year - @stems[spot].year >= age)
   @cutting_age = age
 }
 
-pub fn Plot.set_open_edges(edit self, is_open: Bool) { @has_open_edges = is_open }
+pub fn Plot.set_open_edges(edit self, is_open: Bool) {
+  claim identical(self, Plot { ..old self, has_open_edges: is_open })
+
+  @has_open_edges = is_open
+}
 
 // The year has gone up by one, and only the stems, the marks and the record of harvests may differ.
 pub spec fn is_year_after(next: Plot, last: Plot) -> Bool {

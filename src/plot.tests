@@ -29,6 +29,15 @@ test "a stem and the path never share a square" {
   expect plot.path.is_empty()
 }
 
+test "the path stays inside the plot, and a plot isn't shrunk from under it" {
+  var plot = Plot.new(2027, 10, 5)
+  expect plot.lay_path(Spot { x: 20, y: 0 }) fails :outside
+  plot.lay_path(here)
+  expect plot.resize(10, 2) fails :outside
+  plot.resize(2, 3)
+  expect (plot.columns(), plot.rows()) == (4, 6) and plot.path.has(here)
+}
+
 test "the nearest path doesn't depend on which way it was drawn" {
   var plot = Plot.new(2027, 10, 5)
   first = each(-1, 1)
