@@ -22,26 +22,38 @@ pub fn drawn(picture: Str) -> Plot {
 }
 
 type Percent = Int where 0 <= it <= 100
+type Age = Int where 1 <= it <= 7
+pub type PathShape = missing | straight | scattered
 
 // Describes a random plot, from a bare one to a solid thicket.
 pub data Sketch {
   seed: u64,
   crowding: Percent,
   marking: Percent,
-  has_path: Bool,
+  cutting_age: Age,
+  path: PathShape,
   has_open_edges: Bool,
 }
 
 pub fn Sketch.to_plot(self) -> Plot {
   var rng = random.new(@seed), map = Plot.new(2027, 8, 6)
   map.set_open_edges(@has_open_edges)
+  map.set_cutting_age(@cutting_age)
   for y in 0..map.rows() {
     for x in 0..map.columns() {
       spot = Spot { x, y }
-      if @has_path and y == 5 {
+      is_path = match @path {
+        :missing => false
+        :straight => y == 5
+        :scattered => rng.below(40) == 0
+      }
+
+      if is_path {
         map.lay_path(spot)
       } else if rng.below(100) < @crowding {
-        stem = Stem { year: 2027 - rng.below(10), thickness: 1 + rng.below(30) }
+        // Most are short enough to fall inside the plot.
+        thickest = if rng.below(10) == 0 { 400 } else { 30 }
+        stem = Stem { year: 2027 - rng.below(12), thickness: 1 + rng.below(thickest) }
         map.put_stem(spot, stem)
         if map.is_old_enough(stem) and rng.below(100) < @marking { map.mark(spot) }
       }

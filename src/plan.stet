@@ -114,6 +114,8 @@ fn best_lane(map: Plot, stump: Spot, positions: Map<Spot, Size>) -> Lane? {
     is_hemmed_in(map, stump, positions, positions.size)
   }
 
+  claim if result is some(cut) { is_best_aimed(map, cut, positions) }
+
   length = length_for(map.stems[stump].thickness)
   clear =
     Direction.all.filter(direction => is_clear(map, Lane { stump, direction, length }, positions))
@@ -123,6 +125,18 @@ fn best_lane(map: Plot, stump: Spot, positions: Map<Spot, Size>) -> Lane? {
   direction =
     try clear.max_by(way => way.east * (goal.x - stump.x) + way.south * (goal.y - stump.y))
   Lane { stump, direction, length }
+}
+
+// Whether no clear lane from the same stump points more nearly at the hauling path.
+spec fn is_best_aimed(map: Plot, cut: Lane, positions: Map<Spot, Size>) -> Bool {
+  goal = haul_goal(map, cut.stump)
+  (east, south) = (goal.x - cut.stump.x, goal.y - cut.stump.y)
+  every direction: Direction {
+    if is_clear_at(map, Lane { ..cut, direction }, positions, positions.size) {
+      direction.east * east + direction.south * south
+        <= cut.direction.east * east + cut.direction.south * south
+    }
+  }
 }
 
 // Whether a stem has a clear lane once those in `positions` have been cut.
@@ -152,17 +166,36 @@ fn haul_goal(map: Plot, stump: Spot) -> Spot {
 // rest.
 fn walking_order(map: Plot) -> List<Spot> {
   claim every spot: Spot { result.has(spot) == map.marked.has(spot) }
+  claim every spot in result {
+    result[0].squared_distance(haul_goal(map, result[0]))
+      <= spot.squared_distance(haul_goal(map, spot))
+  }
+
+  // **Walk.** No stem that's still to come is nearer than the next one.
+  claim walks_to_nearest(result, result.size)
 
   // Ties are settled by place, so that the order doesn't depend on which stem was marked first.
   var spots = map.marked.keys()
   spots.sort_by(spot => (spot.squared_distance(haul_goal(map, spot)), spot.y, spot.x))
   for next in 1..spots.size {
+    invariant walks_to_nearest(spots, next)
+
     here = spots[next - 1]
     nearest = spots[next..].find_min_by(spot => spot.squared_distance(here)) else break
     spots.swap(next, next + nearest)
   }
 
   spots
+}
+
+// Whether each of the first `count` stops, after the start, is the nearest of those that were left.
+spec fn walks_to_nearest(stops: [Spot], count: Int) -> Bool {
+  every next in 1..min(count, stops.size) {
+    every later in next..stops.size {
+      stops[next].squared_distance(stops[next - 1])
+        <= stops[later].squared_distance(stops[next - 1])
+    }
+  }
 }
 
 // Whether this stem is marked, but has nowhere to fall.

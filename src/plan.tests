@@ -39,6 +39,27 @@ test "a stem waits for those in its lane, even if it's nearer the path" {
     == [(12, 0, :e), (6, 0, :e), (0, 0, :e)]
 }
 
+test "the order walks on to the nearest stem, even past one that's nearer the path" {
+  var map = drawn("""
+    ====================
+    X...................
+    ...................X
+    X...................
+    """)
+  map.set_open_edges(true)
+  expect Plan.new(map).cuts.map(cut => (cut.stump.x, cut.stump.y)) == [(0, 1), (0, 3), (19, 2)]
+}
+
+test "with no path, the order starts nearest the middle, and stems fall toward it" {
+  var map = Plot.new(2027, 40, 20)
+  for (x, y) in [(0, 20), (40, 5), (79, 20), (40, 39)] {
+    map.put_stem(Spot { x, y }, plot.Stem { year: 2020, thickness: 1 })
+    map.mark(Spot { x, y })
+  }
+
+  expect Plan.new(map).cuts.map(cut => cut.direction) == [:s, :n, :w, :e]
+}
+
 test "two stems that each block the other are both left standing" {
   plan = Plan.new(drawn("X......X\n........"))
   expect plan.cuts.is_empty() and plan.blocked() == [Spot { x: 0, y: 0 }, Spot { x: 7, y: 0 }]
@@ -90,6 +111,67 @@ test "felling in the order given hits no stem that's still standing" (sketch: Sk
     expect map.year - stem.year >= map.cutting_age
     for other, _ in standing {
       expect not would_hit(cut.stump, cut.direction, stem.thickness, other)
+    }
+  }
+}
+
+// The nearest square of path, looking from the north-west, or else the middle of the plot.
+fn plain_goal(map: Plot, stump: Spot) -> Spot {
+  squares = map.path.keys().sorted_by(spot => (spot.y, spot.x))
+  squares.min_by(spot => F64(spot.x - stump.x).hypot(F64(spot.y - stump.y)))
+    else Spot { x: map.width, y: map.depth }
+}
+
+// The lanes from a stump that aren't stopped by an edge.
+fn lanes_within_edges(map: Plot, stump: Spot) -> List<Lane> {
+  length = length_for(map.stems[stump].thickness)
+  lanes = Direction.all.map(direction => Lane { stump, direction, length })
+  lanes.filter(way => map.has_open_edges or way.squares().all(spot => map.contains(spot)))
+}
+
+fn stems_in(map: Plot, way: Lane) -> List<Spot> {
+  way.squares().filter(spot => map.stems.has(spot))
+}
+
+// Takes the walk as given, since that's proved. Each stem is erased from the map as it's cut.
+test "the order follows the walk, comes round for stems that waited, and aims at the path" (
+  sketch: Sketch,
+) {
+  var map = sketch.to_plot(), expected = List<Lane>()
+  (cuts, walk) = (Plan.new(map).cuts, walking_order(map))
+  loop {
+    done_before = expected.size
+    for stump in walk.filter(spot => map.stems.has(spot)) {
+      goal = plain_goal(map, stump)
+      clear = lanes_within_edges(map, stump).filter(way => stems_in(map, way).is_empty())
+      best = clear.max_by(way => {
+        way.direction.east * (goal.x - stump.x) + way.direction.south * (goal.y - stump.y)
+      }) else continue
+
+      expected.push(best)
+      map.erase(stump)
+    }
+
+    if expected.size == done_before { break }
+  }
+
+  expect cuts == expected
+}
+
+test "a way out names just the stems that would still be in it, and no lane has fewer" (
+  sketch: Sketch,
+) {
+  plan = Plan.new(sketch.to_plot())
+  var left = copy plan.plot
+  for cut in plan.cuts { left.erase(cut.stump) }
+  expect plan.blocked() == left.marked.keys().sorted_by(spot => (spot.y, spot.x))
+  for stump in plan.blocked().first_items(10) {
+    lanes = lanes_within_edges(left, stump)
+    if plan.way_out(stump) is some(way) {
+      expect lanes.has(way.lane) and way.obstacles == stems_in(left, way.lane)
+      expect lanes.all(other => stems_in(left, other).size >= way.obstacles.size)
+    } else {
+      expect lanes.is_empty()
     }
   }
 }

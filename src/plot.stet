@@ -100,6 +100,14 @@ pub fn Plot.is_old_enough(self, stem: Stem) -> Bool {
 
 // Ties are settled by place, so that a plan doesn't depend on which way the path was drawn.
 pub fn Plot.nearest_path(self, from: Spot) -> Spot? {
+  claim if result is some(nearest) {
+    @path.has(nearest) and every spot in @path {
+      nearest.squared_distance(from) <= spot.squared_distance(from)
+    }
+  } else {
+    @path.is_empty()
+  }
+
   @path.keys().min_by(spot => (spot.squared_distance(from), spot.y, spot.x))
 }
 
