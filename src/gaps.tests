@@ -21,6 +21,23 @@ test "a cut opens the ground that no other crown covers" {
 
 test "neighbouring cuts open one gap" { expect sizes("X..X............\n................") == [11] }
 
+// Merges each square with all the groups that it touches, even at a corner.
+fn plain_sizes(squares: Set<Spot>) -> List<Int> {
+  var groups = List<List<Spot>>()
+  for spot in squares {
+    var merged: List<Spot> = [spot], apart = List<List<Spot>>()
+    for group in groups {
+      is_touching =
+        group.any(other => (other.x - spot.x).abs() <= 1 and (other.y - spot.y).abs() <= 1)
+      if is_touching { merged.extend(group) } else { apart.push(group) }
+    }
+
+    groups = apart + [merged]
+  }
+
+  groups.map(group => Int(group.size)).sorted().reversed()
+}
+
 test "a blocked stem opens no gap" { expect sizes("X.\n..").is_empty() }
 
 test "the gaps are the squares that lose all their shade" (sketch: Sketch) {
@@ -39,4 +56,5 @@ test "the gaps are the squares that lose all their shade" (sketch: Sketch) {
   }
 
   expect found.sizes.sum() == count
+  expect found.sizes == plain_sizes(found.squares) and found.largest() == (found.sizes.max() else 0)
 }
