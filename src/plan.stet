@@ -142,6 +142,9 @@ spec fn is_best_aimed(map: Plot, cut: Lane, positions: Map<Spot, Size>) -> Bool 
 // Whether a stem has a clear lane once those in `positions` have been cut.
 pub fn can_fall(map: Plot, stump: Spot, positions: Map<Spot, Size>) -> Bool {
   require map.stems.has(stump)
+  claim if every _, at in positions { at < positions.size } {
+    result == not is_hemmed_in(map, stump, positions, positions.size)
+  }
 
   length = length_for(map.stems[stump].thickness)
   Direction.all.any(direction => is_clear(map, Lane { stump, direction, length }, positions))

@@ -13,6 +13,16 @@ pub fn suggest(harvest: Plan) -> List<Spot> {
       and stem.year + harvest.plot.cutting_age <= harvest.plot.year
   }
 
+  // **Share.** A suggestion never takes the marks past half of the old stems, rounded up.
+  claim result.is_empty()
+    or 2 * (harvest.plot.marked.size + result.size)
+      <= harvest.plot.stems.keys()
+          .count(spot => harvest.plot.is_old_enough(harvest.plot.stems[spot]))
+        + 1
+
+  // **Spacing.** None is within a metre of a marked stem, or of another that's suggested.
+  claim is_spread_out(result, harvest.plot.marked)
+
   map = harvest.plot
   var candidates = map.stems.keys().filter(spot => map.is_old_enough(map.stems[spot]))
   candidates.sort_by(spot => (map.stems[spot].year, -map.stems[spot].thickness, spot.y, spot.x))
@@ -20,6 +30,8 @@ pub fn suggest(harvest: Plan) -> List<Spot> {
 
   var chosen = List<Spot>(), positions = copy harvest.positions
   for spot in candidates {
+    invariant is_spread_out(chosen, map.marked) and every taken in chosen { positions.has(taken) }
+
     if chosen.size >= wanted { break }
     is_crowded = gaps.crown(spot).any(near => map.marked.has(near) or positions.has(near))
     if is_crowded or not plan.can_fall(map, spot, positions) { continue }
@@ -28,4 +40,11 @@ pub fn suggest(harvest: Plan) -> List<Spot> {
   }
 
   chosen
+}
+
+spec fn is_spread_out(chosen: [Spot], marked: Set<Spot>) -> Bool {
+  every at, spot in chosen {
+    (every other in marked { not gaps.is_within_a_metre(other, spot) })
+      and every earlier in 0..at { not gaps.is_within_a_metre(chosen[earlier], spot) }
+  }
 }

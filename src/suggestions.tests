@@ -1,4 +1,5 @@
 import ./groves { Sketch, drawn }
+import ./lane { Direction, Lane, length_for }
 import ./plot { Plot, Stem }
 
 fn suggested_columns(picture: Str) -> List<Int> {
@@ -38,4 +39,36 @@ test "every suggested stem gets a lane, and no stem loses one" (sketch: Sketch) 
   after = Plan.new(map)
   expect (chosen + before.positions.keys()).all(spot => after.positions.has(spot))
   expect map.marked.size == before.plot.marked.size + chosen.size
+}
+
+fn has_clear_lane(map: Plot, stump: Spot) -> Bool {
+  length = length_for(map.stems[stump].thickness)
+  Direction.all.any(direction => {
+    squares = Lane { stump, direction, length }.squares()
+    squares.all(spot => (map.has_open_edges or map.contains(spot)) and not map.stems.has(spot))
+  })
+}
+
+// `left` is the plot once the planned cuts, and the stems that were suggested so far, are gone.
+test "it takes the oldest stems that can fall and aren't crowded, until half are marked" (
+  sketch: Sketch,
+) {
+  harvest = Plan.new(sketch.to_plot())
+  map = harvest.plot
+  var left = copy map, expected = List<Spot>()
+  for cut in harvest.cuts { left.erase(cut.stump) }
+
+  old_stems = map.stems.entry_list().filter(each => map.year - each.value.year >= map.cutting_age)
+  for next in old_stems.sorted_by(
+    each => (each.value.year, -each.value.thickness, each.key.y, each.key.x)
+  ) {
+    (spot, marks) = (next.key, map.marked.keys() + expected)
+    if marks.size * 2 >= old_stems.size { break }
+    if marks.any(mark => F64(mark.x - spot.x).hypot(F64(mark.y - spot.y)) < 2.01) { continue }
+    if not has_clear_lane(left, spot) { continue }
+    left.erase(spot)
+    expected.push(spot)
+  }
+
+  expect suggest(harvest) == expected
 }
