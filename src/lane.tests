@@ -19,6 +19,13 @@ test "each direction points where its name says" {
   }
 }
 
+// There are only eight arrows, so a direction that's between two may take either.
+test "each direction's arrow is within one point of the compass" {
+  direction = each(Direction.all)
+  arrow = "↑ ↗ → ↘ ↓ ↙ ← ↖".words().list().find(direction.arrow) else panic("it isn't an arrow")
+  expect (2 * arrow - Int(direction)).floor_mod(16) is 0 | 1 | 15
+}
+
 test "a lane has no holes that a stem could stand in unnoticed" {
   var last = origin
   for spot in Lane { stump: origin, direction: each(Direction.all), length: 106 }.squares() {
