@@ -1,0 +1,200 @@
+// These tests read a drawing back, and see what a grower would in its shapes.
+import html { Tag }
+import ./groves { Sketch }
+import ./plot { Stem }
+
+// These are the legend's ①, ●, ○ and ✕.
+type Mark = numbered(Int) | filled | hollow | cross
+
+// In squares, east and south of the middle of the plot's first square.
+data Point { x: F64, y: F64 }
+
+data Reading {
+  // The ground that's framed, from `corner` up to `end`.
+  corner: Spot,
+  end: Spot,
+  marks: Map<Spot, Mark> = Map(),
+  grey: Set<Spot> = Set(),
+  yellow: Set<Spot> = Set(),
+  tips: Map<Spot, Point> = Map(),
+  // Each arrowhead's corners, by the stump of the line that it's drawn with.
+  heads: Map<Spot, List<Point>> = Map(),
+  grid_labels: List<(Text, Point)> = [],
+}
+
+fn attribute(tag: Tag, name: Str) -> Text { tag.get(name) else panic("{name} is missing") }
+
+fn to_squares(units: Str) -> F64 {
+  (units.to_float() else panic("{units} isn't a number")) / 20.0
+}
+
+fn point_at(tag: Tag, x: Str, y: Str) -> Point {
+  Point { x: to_squares(attribute(tag, x)), y: to_squares(attribute(tag, y)) }
+}
+
+// The square whose middle is this far east and south of the point.
+fn Point.square(self, offset: F64 = 0.0) -> Spot {
+  (x, y) = (@x + offset, @y + offset)
+  expect (x - x.round()).abs() < 0.001 and (y - y.round()).abs() < 0.001
+  Spot { x: x.round().to_int() else panic("x"), y: y.round().to_int() else panic("y") }
+}
+
+// Reads the plot's outline, which has to be in view with room for the grid's labels around it.
+fn read_frame(svg: Tag, outline: Tag) -> Reading {
+  (from, size) = (point_at(outline, "x", "y"), point_at(outline, "width", "height"))
+  view = attribute(svg, "viewbox").words().map(word => to_squares(word))
+  expect view == [from.x - 2.5, from.y - 2.5, size.x + 5.0, size.y + 5.0]
+  corner = from.square(0.5)
+  Reading { corner, end: corner.moved(size.square().x, size.square().y) }
+}
+
+fn Reading.add_mark(edit self, spot: Spot, mark: Mark) {
+  expect not @marks.has(spot)
+  @marks[spot] = mark
+}
+
+fn read_drawing(drawing: Html) -> Reading {
+  // Each element comes with the text that's in it.
+  var elements = List<(Tag, Text)>()
+  for token in html.tokens(drawing.text()) {
+    if token is :start(tag) { elements.push((tag, "")) }
+    if token is :text(text) { elements[elements.size - 1].1.add(text.trim()) }
+  }
+
+  var seen = read_frame(elements[0].0, elements[1].0)
+  for at in 2..elements.size {
+    ((tag, text), before) = (elements[at], elements[at - 1].0)
+    is_ground = tag.name == "rect"
+
+    // Ground that was painted later would hide what stands or falls on it.
+    expect not is_ground or (seen.marks.is_empty() and seen.tips.is_empty())
+    match (tag.name[..], tag.get("fill") else tag.get("stroke") else "") {
+      ("rect", "#a9b4bd") => seen.grey.add(square_of(tag))
+      ("rect", "#ffe9a8") => seen.yellow.add(square_of(tag))
+      ("line", "#ddd") => {}
+      ("line", _) => seen.tips[point_at(tag, "x1", "y1").square()] = point_at(tag, "x2", "y2")
+      ("polygon", _) => seen.heads[point_at(before, "x1", "y1").square()] = corners_of(tag)
+      ("circle", "#fff") => seen.add_mark(point_at(tag, "cx", "cy").square(), :hollow)
+      ("circle", _) => seen.add_mark(point_at(tag, "cx", "cy").square(), :filled)
+      ("path", _) => seen.add_mark(middle_of_cross(tag), :cross)
+      ("text", _) if text.to_int() is some(number) => {
+        (ring, place) = (point_at(before, "cx", "cy"), point_at(tag, "x", "y"))
+        expect seen.marks[ring.square()] == :hollow
+          and (place.x - ring.x).hypot(place.y - ring.y) < 0.3
+        seen.marks[ring.square()] = :numbered(number)
+      }
+      ("text", _) => seen.grid_labels.push((text, point_at(tag, "x", "y")))
+      else => panic("the legend doesn't explain a {tag.name} like that")
+    }
+  }
+
+  seen
+}
+
+fn square_of(rect: Tag) -> Spot {
+  expect point_at(rect, "width", "height") == Point { x: 1.0, y: 1.0 }
+  point_at(rect, "x", "y").square(0.5)
+}
+
+fn corners_of(polygon: Tag) -> List<Point> {
+  attribute(polygon, "points").words().map(pair => {
+    (x, y) = pair.cut(',')
+    Point { x: to_squares(x), y: to_squares(y else "") }
+  })
+}
+
+fn middle_of_cross(path: Tag) -> Spot {
+  (x, y) = attribute(path, "d").trim_prefix("M").trim_suffix("l14 14m0 -14l-14 14").cut(' ')
+  Point { x: to_squares(x), y: to_squares(y else "") }.square(0.35)
+}
+
+fn Reading.covers(self, spot: Spot) -> Bool {
+  @corner.x <= spot.x < @end.x and @corner.y <= spot.y < @end.y
+}
+
+fn plain_mark(harvest: Plan, spot: Spot) -> Mark {
+  map = harvest.plot
+  if harvest.cuts.find_where(cut => cut.stump == spot) is some(at) { return :numbered(at + 1) }
+  if map.marked.has(spot) { return :cross }
+  if map.year - map.stems[spot].year >= map.cutting_age { :filled } else { :hollow }
+}
+
+// How far a point is along the lane and to its right, going by the compass bearing alone.
+fn along(cut: Lane, point: Point) -> (F64, F64) {
+  angle = (22.5 * F64(Int(cut.direction))).to_radians()
+  (east, north) = (point.x - F64(cut.stump.x), F64(cut.stump.y) - point.y)
+  (east * angle.sin() + north * angle.cos(), east * angle.cos() - north * angle.sin())
+}
+
+fn expect_lane(page: Reading, cut: Lane) {
+  // The drawing is rounded to a twentieth of a square.
+  (reach, drift) = along(cut, page.tips[cut.stump])
+  expect (reach - F64(cut.length)).abs() < 0.1 and drift.abs() < 0.1
+
+  // The head's point is on the line, and further out than its barbs, which clear the number's ring.
+  corners = page.heads[cut.stump].map(corner => along(cut, corner)).sorted_by(corner => corner.1)
+  [left, point, right] = corners else panic("an arrowhead has three corners")
+  expect point.1.abs() < 0.1 and left.1 < -0.2 and right.1 > 0.2
+  for barb in [left, right] { expect 0.55 < barb.0 < point.0 - 0.5 }
+}
+
+// Each multiple of 5 m is labelled once, beside its own column or row.
+fn expect_grid(page: Reading) {
+  columns = grid_lines(page.corner.x, page.end.x).map(x => ("{x / 2} E", x))
+  rows = grid_lines(page.corner.y, page.end.y).map(y => ("{y / 2} S", y))
+  expect page.grid_labels.map(each => each.0) == (columns + rows).map(each => each.0)
+  for at, (text, square_number) in columns + rows {
+    place = page.grid_labels[at].1
+    expect ((if text.ends_with("E") { place.x } else { place.y }) - F64(square_number)).abs() < 0.3
+  }
+}
+
+fn grid_lines(from: Int, to: Int) -> List<Int> {
+  List.filled_by(to - from, at => from + at).filter(number => number % 10 == 0)
+}
+
+fn expect_faithful_drawings(map: Plot) {
+  harvest = Plan.new(map)
+  opened = Gaps.new(harvest)
+  pages = drawings(harvest, opened).map(drawing => read_drawing(drawing))
+  used = map.stems.keys() + map.path.keys()
+  for spot in used { expect pages.count(page => page.covers(spot)) == 1 }
+  expect pages.map(page => (page.corner.y, page.corner.x)).is_sorted()
+  for page in pages {
+    expect map.contains(page.corner) and map.contains(page.end.moved(-1, -1))
+    expect page.end.x - page.corner.x <= 60 and page.end.y - page.corner.y <= 60
+    expect used.any(spot => page.covers(spot))
+
+    stems = map.stems.keys().filter(spot => page.covers(spot))
+    expect page.marks == Map.of(stems, spot => (spot, plain_mark(harvest, spot)))
+    expect page.grey == Set.of(map.path.keys().filter(spot => page.covers(spot)))
+    expect page.yellow == Set.of(opened.squares.keys().filter(spot => page.covers(spot)))
+
+    cuts = harvest.cuts.filter(cut => (cut.squares() + [cut.stump]).any(spot => page.covers(spot)))
+    expect page.tips.size == cuts.size and page.heads.size == cuts.size
+    for cut in cuts { expect_lane(page, cut) }
+    expect_grid(page)
+  }
+}
+
+test "the drawing has each stem, lane, gap and square of path, as the legend says" (
+  sketch: Sketch,
+) {
+  expect_faithful_drawings(sketch.to_plot())
+}
+
+test "so do the pages of a larger plot, whose lanes cross from one to the next" {
+  (width, depth) = each((30, 30), (31, 5), (7, 61), (60, 91))
+  var map = Plot.new(2027, plot.Metres(width), plot.Metres(depth))
+  map.set_open_edges(each(false, true))
+  for y in 0..map.rows() by 9 {
+    for x in y % 7..map.columns() by 7 {
+      spot = Spot { x, y }
+      map.put_stem(spot, Stem { year: 2027 - x % 6, thickness: 1 + x * y % 120 })
+      if x % 6 > 3 { map.mark(spot) }
+    }
+  }
+
+  map.lay_path(Spot { x: map.columns() - 1, y: 1 })
+  expect_faithful_drawings(map)
+}
