@@ -24,6 +24,7 @@
 - The order starts at the marked stem nearest the path and walks on to the nearest each time. It comes round again for stems that had to wait.
 - A suggestion takes the oldest stems, and the thickest of equals, until half of those that are old enough are marked, rounded up. It passes over a stem that can't fall or is within 1 m of a marked one.
 - A gap is ground within 1 m of a cut stem, and more than 1 m from every stem that stays.
+- In the sidebar's cutting order, a place that wouldn't fit is written without its units, as `197.5E 176.5S`.
 - A blocked stem opens no gap and isn't harvested. Next year starts with no marks.
 - The mapped total includes the harvests of all past years. Erasing a stem lowers it.
 - The last 100 changes can be undone, including going on to next year, until the program ends.

@@ -1,16 +1,6 @@
 import ./groves { Sketch, drawn }
 import ./plot { Plot, Stem }
-
-fn printed(map: Plot) -> Text {
-  harvest = Plan.new(map)
-  field_map("grove", harvest, Gaps.new(harvest)).into_text()
-}
-
-fn table_rows(page: Str) -> List<Text> {
-  page.lines().filter(line => line.starts_with("<tr><td>")).map(line => {
-    line.trim_prefix("<tr><td>☐</td><td>").trim_suffix("</td></tr>").replace("</td><td>", "|")
-  })
-}
+import ./printouts { printed, table_rows }
 
 test "the list gives each cut, and the earlier cuts that it depends on" {
   page = printed(drawn("X..X..X.......\n=............."))
@@ -20,6 +10,23 @@ test "the list gives each cut, and the earlier cuts that it depends on" {
     "3|0 m E, 0 m S|2020|1 mm|E|3.5 m|0.5 m|1, 2",
   ]
   expect page.contains("3 standing + 0 harvested so far = 3 mapped")
+}
+
+test "the heading, the totals and the legend say what the map and the list mean" {
+  var map = Plan.new(drawn("Xy..........o.......X...\n=.......................")).next_year()
+  map.set_cutting_age(5)
+  for x in [0, 12] { map.mark(Spot { x, y: 0 }) }
+  page = printed(map)
+  expect page.contains("3 standing + 1 harvested so far = 4 mapped.")
+  expect page.contains("Cut 1 stem of age 5 and up, leaving 2.")
+  expect page.contains("This opens 1 gap, 2 m² in all.")
+  expect page.contains("nowhere to fall: 0 m E, 0 m S.")
+  expect page.contains("● old enough, but stays. ○ too young.")
+  expect page.contains(
+    "✕ marked, but has nowhere to fall. Grey is the hauling path, and yellow is a new gap."
+  )
+  expect page.replace("</th><th>", "|")
+    .contains("|No.|Place|Year|Thickness|Falls|Lane|To path|Only after<")
 }
 
 test "it warns of a blocked stem, and of a lane that leaves the plot" {
@@ -65,5 +72,31 @@ test "the map and the list both have the plan's numbers, places and directions" 
     (tip_x, tip_y) = (parts[0].to_int() else panic("x2"), parts[2].to_int() else panic("y2"))
     bearing = F64(tip_x - x).atan2(F64(y - tip_y)).to_degrees()
     expect (bearing / 22.5).round().to_int().map(point => point.floor_mod(16)) == Int(cut.direction)
+  }
+}
+
+test "each row describes its stem, and warns of every cut in its lane and of the edge" (
+  sketch: Sketch,
+) {
+  map = sketch.to_plot()
+  cuts = Plan.new(map).cuts
+  for at, row in table_rows(printed(map)) {
+    (cut, cells) = (cuts[at], row.split('|').list())
+    (stem, squares) = (map.stems[cut.stump], cut.squares())
+    expect cells[1] == "{F64(cut.stump.x) / 2.0} m E, {F64(cut.stump.y) / 2.0} m S"
+    expect cells[2] == "{stem.year}" and cells[3] == "{stem.thickness} mm"
+
+    edge = if squares.any(spot => not map.contains(spot)) { ", past the edge" } else { "" }
+    expect cells[5] == "{F64(cut.length) / 2.0} m{edge}"
+
+    hauls = map.path.map(spot => F64(spot.x - cut.stump.x).hypot(F64(spot.y - cut.stump.y)) / 2.0)
+    expect cells[6] == (hauls.min().map(haul => "{haul.to_fixed(1)} m") else "")
+
+    var earlier = List<Text>()
+    for index, other in cuts {
+      if squares.has(other.stump) { earlier.push("{index + 1}") }
+    }
+
+    expect cells[7] == earlier.join(", ")
   }
 }

@@ -75,7 +75,14 @@ fn draw_order(edit frame: Frame, state: App) {
   first = ((chosen else 0) - shown / 2).clamp(0, cuts.size - shown)
   for row, cut in cuts[first..first + shown] {
     number = "{first + row + 1}".pad_start(3)
-    line = "{number} {cut.direction.label.pad_end(3)} {cut.stump.describe()}"
+    start = "{number} {cut.direction.label.pad_end(3)} "
+    line = start + place_within(cut.stump, frame.columns - start.size)
     frame.put(0, row, line, Style { reverse: chosen == some(first + row) })
   }
+}
+
+// Leaves out the units if there's no room for them, as on a large plot.
+fn place_within(spot: Spot, columns: Int) -> Text {
+  full = spot.describe()
+  if full.size <= columns { full } else { "{metres(spot.x)}E {metres(spot.y)}S" }
 }
