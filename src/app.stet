@@ -11,6 +11,8 @@ pub type Dialog = closed | stem(StemForm) | next_year | help
 
 // All that follows from a plot. It's worked out once for each change, and not for each frame.
 type Outlook { plan: Plan, gaps: Gaps }
+  // The gaps that are shown are always those of the plan that's shown.
+  claim identical(@gaps, Gaps.new(@plan))
 
 fn Outlook.new(take map: Plot) -> Outlook {
   harvest = Plan.new(map)

@@ -1,8 +1,10 @@
 // A Session runs the view with no terminal.
+import random
 import ./ground { Spot }
 import ./groves { Sketch, drawn }
 import ./plan { Plan }
 import ./plot { Plot, Stem }
+import ./suggestions
 
 const right = "\x1b[C"
 const down = "\x1b[B"
@@ -159,6 +161,11 @@ test "n asks, and then carries the standing stems into next year" {
   expect after("2L5mn\x1by").state.plot().year == 2027
 }
 
+test "the question counts a blocked stem among those that stay" {
+  screen = after_on("Xy........X.\n............", "n")
+  expect screen.shows("records 1 stem as harvested") and screen.shows("2 into next year")
+}
+
 test "a grower who chose 5 isn't offered younger stems next year" {
   screen = after("++eL2L3nys")
   expect screen.shows("Plan for 2028, 30 × 20 m, open edges") and screen.shows("Harvest at age 5")
@@ -201,6 +208,92 @@ test "whatever keys are pressed, undoing them all gives the map back" (
 
   for _ in choices.first_items(60) { screen.state.undo() }
   expect screen.state.plot() == sketch.to_plot()
+}
+
+// What README.md's table of keys says, with a plain list of maps for undo. It relies on Plot's and
+// Plan's proved functions, and on nothing of App's.
+type Model {
+  map: Plot,
+  cursor: Spot = Spot { x: 0, y: 0 },
+  is_drawing: Bool = false,
+  thickness: plot.Millimetres = 50,
+  past: List<(Plot, Spot)> = [],
+  undone: List<(Plot, Spot)> = [],
+}
+
+fn Model.press(edit self, key: Char) {
+  if key == 'u' {
+    (map, cursor) = @past.pop() else return
+    @undone.push((@map, cursor))
+    (@map, @cursor) = (map, cursor)
+  } else if key == 'r' {
+    (map, cursor) = @undone.pop() else return
+    @past.push((@map, cursor))
+    (@map, @cursor) = (map, cursor)
+  } else {
+    before = copy @map
+    @apply(key) catch _ {}  // A refusal changes nothing.
+    if @map == before { return }
+    @past.push((before, @cursor))
+    @undone.clear()
+  }
+}
+
+fn Model.apply(edit self, key: Char) {
+  match key {
+    'h' => @walk(-1, 0)
+    'j' => @walk(0, 1)
+    'k' => @walk(0, -1)
+    'l' => @walk(1, 0)
+    'L' => for _ in 0..10 { @walk(1, 0) }
+    'd' => {
+      @is_drawing = not @is_drawing
+      @walk(0, 0)
+    }
+    'x' => @map.erase(@cursor)
+    'm' if @map.marked.has(@cursor) => @map.unmark(@cursor)
+    'm' => @map.mark(@cursor)
+    's' => for spot in suggestions.suggest(Plan.new(@map)) { @map.mark(spot) }
+    'c' => @map.clear_marks()
+    '+' => @map.set_cutting_age(@map.cutting_age + 1)
+    '-' => @map.set_cutting_age(max(@map.cutting_age - 1, 1))
+    'e' => @map.set_open_edges(not @map.has_open_edges)
+    'n' => @map = Plan.new(@map).next_year()
+    'v' | 'p' => {}
+    else => {
+      thickness = @map.stems.get(@cursor)?.thickness else @thickness
+      age = key.to_digit(10) else panic("the model has no such key")
+      @map.put_stem(@cursor, Stem { year: @map.year - age, thickness })
+      @thickness = thickness
+    }
+  }
+}
+
+fn Model.walk(edit self, east: Int, south: Int) {
+  next = @cursor.moved(east, south)
+  if not @map.contains(next) { return }
+  @cursor = next
+  if @is_drawing and not @map.stems.has(next) { @map.lay_path(next) }
+}
+
+test "each key changes the map as a plain model says" (sketch: Sketch, seed: u64) {
+  var screen = Screen.new(sketch.to_plot()), model = Model { map: sketch.to_plot() }
+  var rng = random.new(seed)
+  keys = "hjjkllL0369dxmmsc+-envpuuurr".char_list()
+  for _ in 0..30 {
+    key = keys[rng.below(keys.size)]
+    screen.press(if key == 'n' { "ny" } else { "{key}" })
+    model.press(key)
+    expect screen.state.plot() == model.map and screen.state.cursor == model.cursor
+  }
+}
+
+test "there's no year before 1000 or after 9999, and the grower is told" {
+  (year, keys, warning) =
+    each((1000, "1", "before the year 1000"), (9999, "ny", "after the year 9999"))
+  var screen = Screen.new(Plot.new(plot.Year(year), 1, 1))
+  screen.press(keys)
+  expect screen.shows(warning) and screen.state.plot() == Plot.new(plot.Year(year), 1, 1)
 }
 
 test "the main keys fit on the last line, and ? explains them all" {
