@@ -25,6 +25,9 @@ data Options {
 
 Options is cli.Cli { file as "FILE" }
 
+// Nothing is written but the map, by a save that looks for others' changes, and the field map.
+claim never uses files except [files.read, PlotFile.save, print_field_map]
+
 // How long the program has to finish after a signal such as SIGTERM.
 const time_to_stop = 5s
 const save_interval = 250ms
@@ -71,6 +74,15 @@ fn open(options: Options) -> State {
 }
 
 fn save_changes(edit state: State) {
+  // The map is only noted as saved once a save of that very map has succeeded.
+  claim before PlotFile.save(_, map) { identical(map, (old state).app.plot()) }
+  claim if succeeds { PlotFile.save never failed } else { state.saved is none }
+  claim if succeeds {
+    state.saved is some(saved) and saved.value == state.app.plot()
+  }
+
+  claim identical(state.saved, (old state).saved) or PlotFile.save called
+
   if state.saved is some(saved) and saved.value == state.app.plot() { return }
   state.saved = none
   state.file.save(state.app.plot())

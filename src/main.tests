@@ -5,6 +5,7 @@ import extra/tui
 import server/scenarios {
   HostProcess, becomes_true, main_host, read_file, run_command, start_command, write_file,
 }
+import ./plan { Plan }
 
 fn screen(process: HostProcess) -> Text {
   var pane = tui.Pane.new(80, 24, 0)
@@ -80,6 +81,11 @@ test "a second copy doesn't overwrite the first one's work" with scenarios {
     second.type_text("q")
     expect second.wait_for_exit(5s) == 1 and second.terminal_output().contains(`"stems":[[`)
     expect saved_plot().stems.size == 2
+
+    // What it printed can be put in a file, and is the map that it had.
+    printed = second.terminal_output().cut_text("\x1b[?1049l").1 else panic("it kept the screen")
+    write_file("grove.json", printed.lines()[0])
+    press(start("grove.json"), "", "age 7")
   })
 }
 
@@ -114,6 +120,50 @@ test "a file that isn't a valid map is refused and left alone" with scenarios {
   })
 }
 
+test "a file that can't be read isn't taken for a missing one" with scenarios {
+  scenarios.run(main, autostart: false, () => {
+    quit_after("grove.json", "4")
+    main_host().edit_disk(disk => disk.denied = ["grove.json"])
+    process = start_command("grove.json", has_terminal: true)
+    expect process.wait_for_exit(5s) == 1
+    expect (process.terminal_output() + process.stderr()).contains("can't read the map")
+    main_host().edit_disk(disk => disk.denied = [])
+    expect saved_plot().stems.size == 1
+  })
+}
+
+test "whatever fails, a harvest is saved whole or not at all, and exit code 0 means saved"
+    with scenarios {
+  scenarios.run(main, autostart: false, () => {
+    quit_after("grove.json --year 2027", "2L5m")
+    before = saved_plot()
+    after = Plan.new(before).next_year()
+    exit_code = simulate(() => {
+      process = start_command("grove.json", has_terminal: true)
+      _ = becomes_true(
+        30s,
+        () => process.exit_code() is not none or screen(process).contains("Plan for"),
+      )
+      process.type_text("nyq")
+      process.wait_for_exit(60s)
+    })
+
+    expect exit_code is not none
+    expect saved_plot() == after or (saved_plot() == before and exit_code != 0)
+  })
+}
+
+test "a new plot has this year's plan, and a bad option makes no file" with scenarios {
+  scenarios.run(main, autostart: false, () => {
+    for option in ["--year 27", "--width 0", "--depth 10001"] {
+      expect run_command("grove.json {option}").exit_code == 2 and read_file("grove.json") is none
+    }
+
+    quit_after("grove.json --depth 8", "")
+    expect saved_plot() == Plot.new(2027, 30, 8)
+  })
+}
+
 test "a plot can be resized around its stems, but keeps its year" with scenarios {
   scenarios.run(main, autostart: false, () => {
     quit_after("grove.json --year 2027", "L4")
@@ -131,6 +181,13 @@ test "p writes the field map to the working folder, or says why it can't" with s
     press(process, "5mp", "Wrote east-2027.html")
     expect read_file("east-2027.html") is some(page)
       and page.contains("<h1>east: harvest of 2027</h1>")
+
+    // Printing again replaces it with the plan as it is now.
+    press(process, "L7mp", "To cut 2")
+    expect becomes_true(
+      5s,
+      () => read_file("east-2027.html") is some(again) and again.contains("Cut 2 stems"),
+    )
 
     main_host().edit_disk(disk => disk.free_bytes = 0)
     press(process, "p", "Can't write the field map")
