@@ -37,6 +37,11 @@ test "it warns of a blocked stem, and of a lane that leaves the plot" {
   expect printed(map).contains("3.5 m, past the edge")
 }
 
+test "every blocked stem is listed, from the north-west" {
+  expect printed(drawn(".X\nXX"))
+    .contains("fall: 0.5 m E, 0 m S; 0 m E, 0.5 m S; 0.5 m E, 0.5 m S.")
+}
+
 test "a large plot gets a page for each part with something in it, and a lane is on each that it crosses" {
   var map = Plot.new(2027, 90, 90)
   for x in [58, 179] {

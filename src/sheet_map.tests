@@ -68,6 +68,7 @@ fn read_drawing(drawing: Html) -> Reading {
 
     // Ground that was painted later would hide what stands or falls on it.
     expect not is_ground or (seen.marks.is_empty() and seen.tips.is_empty())
+    expect_legible(tag, text)
     match (tag.name[..], tag.get("fill") else tag.get("stroke") else "") {
       ("rect", "#a9b4bd") => seen.grey.add(square_of(tag))
       ("rect", "#ffe9a8") => seen.yellow.add(square_of(tag))
@@ -89,6 +90,22 @@ fn read_drawing(drawing: Html) -> Reading {
   }
 
   seen
+}
+
+// A shape has to show on white paper, and to leave its neighbours' squares in sight.
+fn expect_legible(tag: Tag, text: Str) {
+  if tag.name == "text" {
+    size = to_squares(attribute(tag, "font-size"))
+
+    // A digit is a little over half as wide as it's tall, and a number has to fit in its ring.
+    expect size >= 0.4 and (text.to_int() is none or size * 0.55 * F64(text.size) < 1.1)
+    return
+  }
+
+  expect ["fill", "stroke"].any(
+    name => tag.get(name) is some(ink) and ink != "none" and ink != "#fff"
+  )
+  if tag.name == "circle" { expect 0.15 <= to_squares(attribute(tag, "r")) <= 0.55 }
 }
 
 fn square_of(rect: Tag) -> Spot {
