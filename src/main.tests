@@ -171,6 +171,8 @@ test "a plot can be resized around its stems, but keeps its year" with scenarios
     expect run_command("grove.json --year 2028").stderr.contains("that plan is for 2027")
     quit_after("grove.json --width 6 --depth 50", "")
     expect (saved_plot().width, saved_plot().depth) == (6, 50)
+    quit_after("grove.json", "")
+    expect (saved_plot().width, saved_plot().depth) == (6, 50)
   })
 }
 

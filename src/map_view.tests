@@ -126,5 +126,17 @@ test "a young stem is green, an old one is yellow, and one that's in the way is 
   expect cells[Spot { x: 3, y: 0 }].style.color == :red
 }
 
+test "among all the lanes, the one from the cursor is bold" {
+  var state = App.new(drawn("X.........X.........\n...................="))
+  state.shows_all_lanes = true
+  cells = cells_of(frame_of(state, 20, 2))
+  expect cells[Spot { x: 1, y: 0 }].style.bold and not cells[Spot { x: 11, y: 0 }].style.bold
+}
+
+test "away from the edges, the cursor is in the middle of the screen" {
+  cells = cells_of(frame_of(app_at(Plot.new(2027, 30, 20), Spot { x: 30, y: 20 }), 9, 5))
+  expect cells[Spot { x: 4, y: 2 }].style.reverse
+}
+
 expect [39, 40, 79, 80].map(thickness => thickness_mark(thickness)) == ["•", "o", "o", "O"]
 expect [99, 100].map(number => cut_cell(number).text) == ["99", "##"]

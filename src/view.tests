@@ -43,6 +43,25 @@ test "the cursor moves by a square or by five metres, and stops at the edge" {
   expect after("LLLLLLLJJJJJ").state.cursor == Spot { x: 59, y: 39 }
 }
 
+test "the arrows, Delete and = do what their other keys do" {
+  (key, other) = each(
+    ("\x1b[A", "k"),
+    ("\x1b[D", "h"),
+    ("\x1b[1;2A", "K"),
+    ("\x1b[1;2B", "J"),
+    ("\x1b[1;2C", "L"),
+    ("\x1b[1;2D", "H"),
+    ("\x1b[3~", "x"),
+    ("=", "+"),
+  )
+  expect after("LJ4{key}").text == after("LJ4{other}").text
+  expect after("LJ4{key}").text != after("LJ4").text
+}
+
+test "a notice stays until the next key" {
+  expect after("u").shows("nothing to undo") and not after("ul").shows("nothing to undo")
+}
+
 test "a digit maps a stem of that age, and x erases it" {
   screen = after("l4")
   expect screen.state.plot().stems[Spot { x: 1, y: 0 }] == Stem { year: 2023, thickness: 50 }
@@ -58,6 +77,11 @@ test "Enter asks for a stem's year and thickness, and the next stem starts from 
 
 test "a stem is corrected one field at a time" {
   expect after("\r2021\r85\rl\r2025\r20\rh\r2022\r\r").shows("2022, age 5, 85 mm")
+}
+
+test "the form shows what Enter would keep, which is never a stem that was refused" {
+  screen = after("\r2021\r85\rl\r2030\r20\r\x1b\r")
+  expect screen.shows("Year it came up 2021") and screen.shows("Thickness in mm 85")
 }
 
 test "a mistake keeps the form open, and Esc leaves the map as it was" {
@@ -110,6 +134,7 @@ test "the cuts are numbered on the map, and listed in order" {
   expect screen.shows("03→ → → → → 02→ ░░ ░░░░01░░░░") and screen.shows("Cut 3: falls E, 3.5 m")
   expect screen.shows("1 E 6 m E, 0 m S") and screen.shows("To cut 3")
   expect after_on(row_of_three, "v").shows("02→ → → → → 01→ → → → → → →")
+  expect after_on(row_of_three, "vv").text == screen.text
 }
 
 test "a lane is shown even if its stump is off the screen" {
@@ -131,6 +156,7 @@ test "Tab and Shift-Tab go round the cuts in order, and then the blocked stems" 
 test "a blocked stem says what's in its way, and falls once that's marked too" {
   var screen = after_on("X..o........\n............", "")
   expect screen.shows("!!→ → •7→") and screen.shows("has 1 stem in it")
+  expect screen.shows("Its best lane, E,")
   screen.press("lllm")
   expect screen.shows("To cut 2") and screen.shows("Marked but blocked 0")
 }
@@ -161,9 +187,11 @@ test "n asks, and then carries the standing stems into next year" {
   expect after("2L5mn\x1by").state.plot().year == 2027
 }
 
-test "the question counts a blocked stem among those that stay" {
-  screen = after_on("Xy........X.\n............", "n")
+test "going on to next year counts a blocked stem among those that stay" {
+  var screen = after_on("Xy........X.\n............", "n")
   expect screen.shows("records 1 stem as harvested") and screen.shows("2 into next year")
+  screen.press("y")
+  expect screen.shows("Harvested 1 stem.")
 }
 
 test "a grower who chose 5 isn't offered younger stems next year" {
@@ -299,13 +327,15 @@ test "there's no year before 1000 or after 9999, and the grower is told" {
 test "the main keys fit on the last line, and ? explains them all" {
   expect after("").shows("? help") and after("").shows("q quit")
   expect after("?").shows("change the cutting age") and after("?").shows("a new gap")
-  expect after("?\x1b").state.dialog is :closed
+  for key in ["\x1b", "?", "q"] { expect after("?{key}").state.dialog is :closed }
 }
 
 test "e lets a stem fall past the edge" {
   expect after_on("X.\n..", "").shows("Too tall to fall inside")
   screen = after_on("X.\n..", "e")
   expect screen.shows("To cut 1") and screen.shows("open edges")
+  expect screen.shows("Check that the ground there is clear")
+  expect after("ee").shows("only inside the plot") and not after("ee").shows("open edges")
 }
 
 test "the map scrolls to the cursor" {
