@@ -34,16 +34,27 @@ A lane is half a metre wide, and its length is **estimated** from the stem's thi
 
 ## What's proved
 
-- No stem below the cutting age is suggested, marked or put in the cutting order.
-- Each lane in the order has its stem's estimated length, and crosses only stems that come earlier. No stem is cut twice.
-- A marked stem is left out of the order only if, after every other cut, each of its 16 lanes would still hit a stem or go past a closed edge.
-- Standing and harvested stems add up to the mapped total.
-- Next year's plot has exactly the stems that weren't in the order, with their places, years and thicknesses unchanged.
+The proofs are about the map and the plan as the program holds them. They stop short of the keys, the screen and the printed sheet. `stet prove --list-claims` has their exact words.
+
+- **Age.** No stem below the cutting age is suggested, marked or put in the cutting order.
+- **Lanes.** Each lane in the order has its stem's estimated length, crosses only stems that come earlier, and stays inside the plot unless the edges are open. No stem is cut twice. That a lane's direction matches its compass name is only tested, and a real stem may be longer than the estimate.
+- **Nothing is left out needlessly.** A marked stem is left out of the order only if, after every other cut, each of its 16 lanes would still hit a stem or go past a closed edge.
+- **Totals.** Standing and harvested stems add up to the mapped total.
+- **Next year.** The plot has exactly the stems that weren't in the order, with their places, years and thicknesses unchanged. It keeps its size, path, cutting age and edges, and has no marks. Each cut is recorded once, with the year that ended, and earlier harvests don't change.
+- **Edits.** Mapping, erasing, marking or laying path on one square changes no other square, no setting and no past harvest. Changing the cutting age takes off just the marks of stems that are now too young. Resizing is refused just when it would leave a stem or the path outside.
+- **The walk.** The walk through the marked stems starts at the one nearest the path, and always goes on to the nearest of the rest. The lane that's picked for a stem is the clear one that points most nearly at the path. That the order is built from this walk and these lanes is only tested, as are measuring a distance and choosing the point to aim at.
+- **Suggestions.** They never take the marks past half of the old stems, rounded up, and none is within 1 m of a marked stem or of another. That any stem is suggested, and which, is only tested.
+- **Gaps.** The ground that's opened is exactly the plot's squares within 1 m of a cut and of no stem that stays, and it always belongs to the current plan. Grouping it into separate gaps is only tested.
+- **Saving.** A map's JSON reads back as the same map. A changed map counts as saved only once a save of it has succeeded. Only the code that saves the map and the code that prints the field map can write a file. What a save does on the disk, and when one is tried, is only tested.
 
 ## What's only tested
 
-- That the screen and the printed map show the plan faithfully, and that the keys do what they say.
-- The compass bearings, where the plot's edges lie, the gaps, which clear lane is chosen, and which of the old stems are suggested.
-- Saving, including on a failing disk and with two copies open, and undo.
+- **The order, the suggestions, the gaps' sizes, a blocked stem's best lane, and the keys with undo** are compared with plain models, on random plots.
+- **The screen.** Every square of the map is compared with the plan. The sidebar's order is compared with the printed list, also when it has scrolled.
+- **The printed sheet.** Its marks, numbers, lanes, arrowheads and list are read back and compared with the plan. No test shows it in a browser, so its page layout isn't checked.
+- **Saving,** after a signal, a kill or a power cut, on a failing disk, and with several copies saving at once.
+- **Size.** The built program plans and harvests four hectares, and the widest plot that's allowed.
 
-A file is checked as it's read, and refused if it marks a young stem or its totals don't add up.
+## What's checked at run time
+
+A file is checked as it's read. It's refused, and left alone, if it marks a young stem, has a stem outside the plot or on the path, or has totals that don't add up. The range of each number is checked as it's typed or read. The program isn't proved free of panics.
