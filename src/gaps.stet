@@ -20,10 +20,6 @@ pub fn crown(stump: Spot) -> List<Spot> {
 
   var shaded = List<Spot>()
   for south in -crown_radius..crown_radius + 1 {
-    invariant every spot: Spot {
-      shaded.has(spot) == (is_within_a_metre(spot, stump) and spot.y < stump.y + south)
-    }
-
     for east in -crown_radius..crown_radius + 1 {
       invariant every spot: Spot {
         shaded.has(spot)

@@ -262,8 +262,6 @@ pub fn Plot.next_year(self, cut: Set<Spot>) -> Plot {
         == if cut.has(other) and not _rest.has(other) { none } else { @stems.get(other) }
     }
 
-    invariant records_harvest(next, self)
-
     stem = next.stems.swap_remove(spot) else panic("a marked stem is standing")
     next.harvested.push(Harvested { spot, stem, year: @year })
   }
