@@ -89,6 +89,20 @@ test "a second copy doesn't overwrite the first one's work" with scenarios {
   })
 }
 
+test "work that an older file has replaced is printed at the end" with scenarios {
+  scenarios.run(main, autostart: false, () => {
+    quit_after("grove.json", "4")
+    older = json.encode(saved_plot())
+    process = start("grove.json")
+    press(process, "l5l6", "Standing 3")
+    expect becomes_true(5s, () => saved_plot().stems.size == 3)
+    write_file("grove.json", older)
+    process.type_text("q")
+    expect process.wait_for_exit(5s) == 1 and process.terminal_output().contains(`"mapped":3`)
+    expect read_file("grove.json") == older
+  })
+}
+
 test "a save is tried again once the disk has room" with scenarios {
   scenarios.run(main, autostart: false, () => {
     process = start("grove.json")
