@@ -3,7 +3,8 @@ import sim
 import tasks
 import extra/tui
 import server/scenarios {
-  HostProcess, becomes_true, main_host, read_file, run_command, start_command, write_file,
+  HostProcess, becomes_true, main_host, read_file, remove_file, run_command, start_command,
+  write_file,
 }
 import ./plan { Plan }
 
@@ -33,6 +34,12 @@ fn quit_after(arguments: Str, keys: Str) {
 
 fn saved_plot() -> Plot {
   json.decode<Plot>(read_file("grove.json") else panic("nothing is saved"))
+}
+
+// The map that it printed after leaving the screen.
+fn printed_plot(process: HostProcess) -> Plot {
+  printed = process.terminal_output().cut_text("\x1b[?1049l").1 else panic("it kept the screen")
+  json.decode<Plot>(printed.lines()[0])
 }
 
 test "the map is there again in the next run" with scenarios {
@@ -100,6 +107,56 @@ test "work that an older file has replaced is printed at the end" with scenarios
     process.type_text("q")
     expect process.wait_for_exit(5s) == 1 and process.terminal_output().contains(`"mapped":3`)
     expect read_file("grove.json") == older
+  })
+}
+
+// What something else does to the file while the program is open.
+type Mishap = nothing | removes | empties | restores | puts_other_map
+
+// Returns what it wrote, if anything. `older` is the file as the program found it.
+fn Mishap.happen(self, older: Str) -> Text? {
+  if self is :removes { remove_file("grove.json") }
+  written: Text = match self {
+    :nothing | :removes => return none
+    :empties => ""
+    :restores => older
+    :puts_other_map => json.encode(Plot.new(2030, 5, 5))
+  }
+
+  write_file("grove.json", written)
+  written
+}
+
+test "whatever happens to the file, my work ends up in it or is printed, and nobody's is overwritten"
+    with scenarios {
+  (mishap, last_keys) = (each(Mishap.all), each("", "l7"))
+  (ending, usual_code) = each(("q", 0), ("\x03", 130))
+  scenarios.run(main, autostart: false, () => {
+    quit_after("grove.json", "4")
+    older = read_file("grove.json") else panic("nothing is saved")
+    process = start("grove.json")
+    press(process, "l5", "Standing 2")
+    expect becomes_true(5s, () => saved_plot().stems.size == 2)
+    theirs = mishap.happen(older)
+    process.type_text(last_keys + ending)
+    expect process.wait_for_exit(5s) == if theirs is none { usual_code } else { 1 }
+
+    mine = if theirs is none { saved_plot() } else { printed_plot(process) }
+    expect mine.stems.size == if last_keys.is_empty() { 2 } else { 3 }
+    expect theirs is none or read_file("grove.json") == theirs
+  })
+}
+
+test "a copy that only looked at the map leaves the file to others, without complaint"
+    with scenarios {
+  mishap = each(Mishap.all)
+  scenarios.run(main, autostart: false, () => {
+    quit_after("grove.json", "4")
+    process = start("grove.json")
+    _ = mishap.happen(json.encode(saved_plot()))
+    left = read_file("grove.json")
+    process.type_text("Lvq")
+    expect process.wait_for_exit(5s) == 0 and read_file("grove.json") == left
   })
 }
 
