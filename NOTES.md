@@ -28,6 +28,7 @@
 - A blocked stem opens no gap and isn't harvested. Next year starts with no marks.
 - The mapped total includes the harvests of all past years. Erasing a stem lowers it.
 - The last 100 changes can be undone, including going on to next year, until the program ends.
-- If something else changes the file, it isn't overwritten. A map that can't be saved shows a warning, and is printed as JSON at the end, with exit code 1.
+- If something else changes the file, it isn't overwritten, and if it removes the file, that's made again. This is noticed at the next save, and at the end of a run that changed the map.
+- A map that can't be saved shows a warning, and is printed as JSON at the end, with exit code 1.
 - Printing replaces that year's field map. A plot over 30 m across is split into pages, and those with no stem or path are left out.
 - Years run from 1000 to 9999, a thickness from 1 to 400 mm, the cutting age from 1 to 99, and a side of the plot from 1 to 10,000 m.

@@ -35,8 +35,15 @@ const ui_options = ui.Options { uses_mouse: false, uses_alt: false }
 
 type Failure { message: LogLine }
 
-// `saved` is the plot that the file holds, if that's known.
-type State { app: App, file: PlotFile, saved: Frozen<Plot>?, save_problem: Text? = none }
+type State {
+  app: App,
+  file: PlotFile,
+  // The plot before the first key.
+  start: Frozen<Plot>,
+  // The plot that this run last read or wrote, unless the file may no longer hold it.
+  saved: Frozen<Plot>?,
+  save_problem: Text? = none,
+}
 
 fn new_plot(options: Options) -> Plot {
   year = options.year
@@ -70,7 +77,8 @@ fn open(options: Options) -> State {
   }
 
   start = if loaded is some(map) { resumed_plot(map, options) } else { new_plot(options) }
-  State { app: App.new(start), file, saved: loaded.map(map => Frozen.of(map)) }
+  saved = loaded.map(map => Frozen.of(map))
+  State { app: App.new(start), file, start: Frozen.of(start), saved }
 }
 
 fn save_changes(edit state: State) {
@@ -88,6 +96,14 @@ fn save_changes(edit state: State) {
   state.file.save(state.app.plot())
   state.saved = Frozen.of(state.app.plot())
   state.save_problem = none
+}
+
+// Something else may have replaced or removed the file since the last save, and taken this run's
+// work with it. A run that only looked at the map has nothing to lose.
+fn save_at_end(edit state: State) {
+  has_work = state.app.plot() != state.start.value
+  if has_work and not state.file.is_as_left() { state.saved = none }
+  save_changes(edit state)
 }
 
 // After a failure the work goes on under a warning, and the save is tried again.
@@ -131,7 +147,7 @@ fn run(options: Options) -> ui.Ending {
   // This takes effect when main returns.
   if received is some(signal) { Signals.exit_with_signal(signal) }
 
-  save_changes(edit state) catch e {
+  save_at_end(edit state) catch e {
     Console.print(json.encode(state.app.plot()))
     fail Failure { message: "can't save the map, so it's printed above: {e}" }
   }

@@ -36,10 +36,10 @@ fn saved_plot() -> Plot {
   json.decode<Plot>(read_file("grove.json") else panic("nothing is saved"))
 }
 
-// The map that it printed after leaving the screen.
-fn printed_plot(process: HostProcess) -> Plot {
+// The JSON that it printed after leaving the screen.
+fn printed_map(process: HostProcess) -> Text {
   printed = process.terminal_output().cut_text("\x1b[?1049l").1 else panic("it kept the screen")
-  json.decode<Plot>(printed.lines()[0])
+  printed.lines()[0]
 }
 
 test "the map is there again in the next run" with scenarios {
@@ -90,8 +90,7 @@ test "a second copy doesn't overwrite the first one's work" with scenarios {
     expect saved_plot().stems.size == 2
 
     // What it printed can be put in a file, and is the map that it had.
-    printed = second.terminal_output().cut_text("\x1b[?1049l").1 else panic("it kept the screen")
-    write_file("grove.json", printed.lines()[0])
+    write_file("grove.json", printed_map(second))
     press(start("grove.json"), "", "age 7")
   })
 }
@@ -141,7 +140,7 @@ test "whatever happens to the file, my work ends up in it or is printed, and nob
     process.type_text(last_keys + ending)
     expect process.wait_for_exit(5s) == if theirs is none { usual_code } else { 1 }
 
-    mine = if theirs is none { saved_plot() } else { printed_plot(process) }
+    mine = if theirs is none { saved_plot() } else { json.decode<Plot>(printed_map(process)) }
     expect mine.stems.size == if last_keys.is_empty() { 2 } else { 3 }
     expect theirs is none or read_file("grove.json") == theirs
   })

@@ -26,6 +26,12 @@ pub fn PlotFile.load(edit self) -> Plot? {
   json.decode_saved<Plot>(contents)
 }
 
+// Whether the file can still be read, and holds what this run last read or wrote.
+pub fn PlotFile.is_as_left(self) -> Bool {
+  contents = io.read(@path) catch _ { return false }
+  @known.has(sha256.sha256(contents))
+}
+
 pub fn PlotFile.save(edit self, map: Plot) {
   contents = concat([json.encode(map), "\n"])
   digest = sha256.sha256(contents)
