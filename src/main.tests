@@ -78,6 +78,17 @@ test "a change is saved within a second, so a kill doesn't lose it" with scenari
   })
 }
 
+test "the last key is saved before Ctrl-Z suspends the program" with scenarios {
+  scenarios.run(main, autostart: false, () => {
+    quit_after("grove.json", "")
+    process = start("grove.json")
+    process.type_text("4\x1a")
+    expect becomes_true(5s, () => process.terminal_output().contains("\x1b[?1049l"))
+    process.signal(:kill)
+    expect saved_plot().stems.size == 1
+  })
+}
+
 test "a second copy doesn't overwrite the first one's work" with scenarios {
   scenarios.run(main, autostart: false, () => {
     quit_after("grove.json", "")
