@@ -89,6 +89,35 @@ test "the last key is saved before Ctrl-Z suspends the program" with scenarios {
   })
 }
 
+type Leaving = ctrl_c | ctrl_z | closed_input | sigterm | sighup | sigint | sigquit
+
+test "however the program gives up the screen, and whatever is open, the map is saved at once"
+    with scenarios {
+  sim.set_max_delay(0ms)  // Otherwise the save itself would take time.
+  (way, last_key) = (each(Leaving.all), each("", "d", "\r", "n", "?"))
+  scenarios.run(main, autostart: false, () => {
+    quit_after("grove.json", "")
+    process = start("grove.json")
+
+    // These waits are too short for the next regular save.
+    process.type_text("4{last_key}")
+    _ = tasks.sleep(10ms)
+    expect saved_plot().stems.is_empty()
+    match way {
+      :ctrl_c => process.type_text("\x03")
+      :ctrl_z => process.type_text("\x1a")
+      :closed_input => process.close_input()
+      :sigterm => process.signal(:term)
+      :sighup => process.signal(:hup)
+      :sigint => process.signal(:int)
+      :sigquit => process.signal(:quit)
+    }
+
+    _ = tasks.sleep(10ms)
+    expect process.terminal_output().contains("\x1b[?1049l") and saved_plot().stems.size == 1
+  })
+}
+
 test "a second copy doesn't overwrite the first one's work" with scenarios {
   scenarios.run(main, autostart: false, () => {
     quit_after("grove.json", "")
