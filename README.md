@@ -52,7 +52,7 @@ The proofs are about the map and the plan as the program holds them. They stop s
 - **The order, the suggestions, the gaps' sizes, a blocked stem's best lane, and the keys with undo** are compared with plain models, on random plots.
 - **The screen.** Every square of the map is compared with the plan. The sidebar's order is compared with the printed list, also when it has scrolled.
 - **The printed sheet.** Its marks, numbers, lanes, arrowheads and list are read back and compared with the plan. No test shows it in a browser, so its page layout isn't checked.
-- **Saving,** after a signal, a kill or a power cut, on a failing disk, with several copies saving at once, and when something else replaces or removes the file.
+- **Saving,** after Ctrl-Z, a signal, a kill or a power cut, on a failing disk, with several copies saving at once, and when something else replaces or removes the file.
 - **Size.** The built program plans and harvests four hectares, and the widest plot that's allowed.
 
 ## What's checked at run time

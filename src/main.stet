@@ -107,10 +107,18 @@ fn save_at_end(edit state: State) {
 }
 
 // After a failure the work goes on under a warning, and the save is tried again.
+fn save_or_warn(edit state: State) {
+  save_changes(edit state) catch e { state.save_problem = "Not saved: {e}" }
+}
+
 fn autosave(edit state: State) {
-  if ui.every("save", save_interval) {
-    save_changes(edit state) catch e { state.save_problem = "Not saved: {e}" }
-  }
+  if ui.every("save", save_interval) { save_or_warn(edit state) }
+
+  // Ctrl-Z goes on to suspend the program, and the timer with it.
+  ui.intercept_keys(event => {
+    if event is :key(:char('z'), :ctrl) { save_or_warn(edit state) }
+    false
+  })
 
   if state.save_problem is some(problem) {
     ui.label(problem, style: Style { color: :red, bold: true, reverse: true })
