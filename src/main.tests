@@ -51,6 +51,15 @@ test "the map is there again in the next run" with scenarios {
   })
 }
 
+test "a digit maps a stem as thick as the last one, even if that was in the last run"
+    with scenarios {
+  scenarios.run(main, autostart: false, () => {
+    quit_after("grove.json", "\r2020\r120\r")
+    quit_after("grove.json", "l5")
+    expect saved_plot().stems.values().map(stem => Int(stem.thickness)) == [120, 120]
+  })
+}
+
 test "the last key is saved after Ctrl-C, SIGTERM or a hangup" with scenarios {
   way = each(0..3)
   scenarios.run(main, autostart: false, () => {
