@@ -1,4 +1,5 @@
 // A Session runs the view with no terminal.
+import json
 import random
 import ./ground { Spot }
 import ./groves { Sketch, drawn }
@@ -313,6 +314,41 @@ test "each key changes the map as a plain model says" (sketch: Sketch, seed: u64
     screen.press(if key == 'n' { "ny" } else { "{key}" })
     model.press(key)
     expect screen.state.plot() == model.map and screen.state.cursor == model.cursor
+  }
+}
+
+// An edit to the stem in one of the first eight squares, or a harvest of it.
+type Chore = maps(plot.Millimetres) | erases | harvests
+
+fn Chore.keys(self) -> Text {
+  match self {
+    :maps(thickness) => "\r2020\r{thickness}\r"
+    :erases => "x"
+    :harvests => "mny"
+  }
+}
+
+// `standing` has each stem's square and thickness, in the order that they were first mapped.
+test "after any work and a restart, a new stem is as thick as the last one that still stands" (
+  chores: List<(u8, Chore)>,
+) {
+  var screen = after("e"), standing = List<(Int, plot.Millimetres)>()
+  for (place, chore) in chores.first_items(20) {
+    x: Int = place % 8
+    screen.press("H" + "l".repeat(x) + chore.keys())
+    if chore is not :maps(_) { standing.retain(each => each.0 != x) }
+    if chore is :maps(thickness) {
+      if edit standing.first_where(each => each.0 == x) is some(corrected) {
+        corrected.1 = thickness
+      } else {
+        standing.push((x, thickness))
+      }
+    }
+
+    var reopened = Screen.new(json.decode<Plot>(json.encode(screen.state.plot())))
+    reopened.press("j4")
+    expect reopened.state.plot().stems[Spot { x: 0, y: 1 }].thickness
+      == (standing.last().map(each => each.1) else 50)
   }
 }
 
