@@ -18,6 +18,7 @@
 ## Other rules
 - A stem's age is the plan's year less the year that it came up. A new plot's year is the current one in UTC.
 - Raising the cutting age, or correcting a stem to be too young, takes its mark off, with a warning.
+- A new stem starts from the thickness of the last one that was mapped or corrected. When a map is opened, that's the latest to have been mapped of those that still stand, or 50 mm if there are none.
 - A stem and the path never share a square. Drawing skips a stem.
 - A lane keeps 25 cm from the middle of every standing stem's square, beside it and beyond its tip. It may cross the path and earlier lanes, since each stem is hauled away before the next is cut.
 - Of its clear lanes, a stem takes the one that points most nearly at the nearest square of path, or at the middle of the plot if there's no path.

@@ -25,6 +25,8 @@ type Version { outlook: Frozen<Outlook>, cursor: Spot }
 // Each version holds a whole plot, so the oldest are let go.
 const max_undo_steps = 100
 
+const usual_thickness = 50
+
 pub type App {
   current: Frozen<Outlook>,
   past: List<Version> = [],
@@ -40,7 +42,8 @@ pub type App {
 }
 
 pub fn App.new(take start: Plot) -> App {
-  last_stem = Stem { year: start.year, thickness: 50 }
+  thickness = start.stems.values().last()?.thickness else usual_thickness
+  last_stem = Stem { year: start.year, thickness }
   App { current: Frozen.of(Outlook.new(start)), last_stem }
 }
 

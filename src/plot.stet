@@ -30,6 +30,7 @@ pub type Plot {
   pub readonly year: Year,
   pub readonly width: Metres,
   pub readonly depth: Metres,
+  // In the order that they were mapped, so that a new run can go on from the last one.
   pub readonly stems: Map<Spot, Stem>,
   pub readonly path: Set<Spot>,
   pub readonly cutting_age: CuttingAge,
@@ -172,7 +173,8 @@ pub fn Plot.erase(edit self, spot: Spot) {
   claim not @stems.has(spot) and not @path.has(spot)
   claim differs_only_at(self, old self, spot)
 
-  if @stems.swap_remove(spot) is not none { @mapped -= 1 }
+  if @stems.has(spot) { @mapped -= 1 }
+  @stems.retain((other, _) => other != spot)
   @path.swap_remove(spot)
   @marked.swap_remove(spot)
 }
@@ -255,16 +257,28 @@ pub fn Plot.next_year(self, cut: Set<Spot>) -> Plot {
   claim if succeeds { records_harvest(result, self) }
 
   year = Year.of(@year + 1) else fail Refusal.last_year
-  var next = Plot { ..self, year, marked: Set() }
-  for spot in cut {
+  var stems = Map<Spot, Stem>(), harvested = copy @harvested
+  for spot, stem in @stems {
+    invariant stems.size + harvested.size + _rest.size() == @mapped
     invariant every other: Spot {
-      next.stems.get(other)
-        == if cut.has(other) and not _rest.has(other) { none } else { @stems.get(other) }
+      stems.get(other) == if cut.has(other) or _rest.has(other) { none } else { @stems.get(other) }
     }
 
-    stem = next.stems.swap_remove(spot) else panic("a marked stem is standing")
-    next.harvested.push(Harvested { spot, stem, year: @year })
+    invariant every at in @harvested.size..harvested.size {
+      record = harvested[at]
+      record.year == @year
+        and @stems.get(record.spot) == some(record.stem)
+        and cut.has(record.spot)
+        and not _rest.has(record.spot)
+        and every earlier in @harvested.size..at { harvested[earlier].spot != record.spot }
+    }
+
+    if cut.has(spot) {
+      harvested.push(Harvested { spot, stem, year: @year })
+    } else {
+      stems[spot] = stem
+    }
   }
 
-  next
+  Plot { ..self, year, stems, harvested, marked: Set() }
 }

@@ -245,7 +245,7 @@ type Model {
   map: Plot,
   cursor: Spot = Spot { x: 0, y: 0 },
   is_drawing: Bool = false,
-  thickness: plot.Millimetres = 50,
+  thickness: plot.Millimetres,
   past: List<(Plot, Spot)> = [],
   undone: List<(Plot, Spot)> = [],
 }
@@ -306,7 +306,10 @@ fn Model.walk(edit self, east: Int, south: Int) {
 }
 
 test "each key changes the map as a plain model says" (sketch: Sketch, seed: u64) {
-  var screen = Screen.new(sketch.to_plot()), model = Model { map: sketch.to_plot() }
+  // A sketch's stems are mapped row by row.
+  map = sketch.to_plot()
+  last = map.stems.entry_list().max_by(each => (each.key.y, each.key.x))
+  var screen = Screen.new(map), model = Model { map, thickness: last?.value.thickness else 50 }
   var rng = random.new(seed)
   keys = "hjjkllL0369dxmmsc+-envpuuurr".char_list()
   for _ in 0..30 {
