@@ -29,6 +29,13 @@ test "a stem that's hemmed in or beside a marked one is passed over" {
   expect suggested_columns("........o.X.......o..o......\n............................") == [18]
 }
 
+test "a stem is suggested once another suggestion has cleared its lane" {
+  expect suggested_columns("o...o.........yo\n................") == [4, 0]
+
+  // The stem in the middle is marked, and can fall once its neighbour has.
+  expect suggested_columns("o..X..o.......yooy\n..................") == [6, 0]
+}
+
 expect suggested_columns("y.......y.......\n................").is_empty()
 
 test "every suggested stem gets a lane, and no stem loses one" (sketch: Sketch) {
