@@ -48,6 +48,29 @@ test "every suggested stem gets a lane, and no stem loses one" (sketch: Sketch) 
   expect map.marked.size == before.plot.marked.size + chosen.size
 }
 
+// The plan's proved search decides whether a stem could be cut.
+fn expect_nothing_missed(take map: Plot) {
+  for spot in suggest(Plan.new(map)) { map.mark(spot) }
+  old_stems = map.stems.keys().filter(spot => map.year - map.stems[spot].year >= map.cutting_age)
+  if map.marked.size * 2 >= old_stems.size { return }
+
+  for spot in old_stems {
+    if map.marked.any(mark => mark.squared_distance(spot) <= 4) { continue }
+    var tried = copy map
+    tried.mark(spot)
+    expect Plan.new(tried).is_blocked(spot)
+  }
+}
+
+test "it stops short of half only if no other stem could be marked and cut" (sketch: Sketch) {
+  expect_nothing_missed(sketch.to_plot())
+
+  // Stems wait for each other most in a grove that's fairly thick and has few marks.
+  for crowding in [20, 30, 40] {
+    expect_nothing_missed(Sketch { ..sketch, crowding, marking: sketch.marking / 8 }.to_plot())
+  }
+}
+
 fn has_clear_lane(map: Plot, stump: Spot) -> Bool {
   length = length_for(map.stems[stump].thickness)
   Direction.all.any(direction => {
