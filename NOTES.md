@@ -23,7 +23,7 @@
 - A lane keeps 25 cm from the middle of every standing stem's square, beside it and beyond its tip. It may cross the path and earlier lanes, since each stem is hauled away before the next is cut.
 - Of its clear lanes, a stem takes the one that points most nearly at the nearest square of path, or at the middle of the plot if there's no path.
 - The order starts at the marked stem nearest the path and walks on to the nearest each time. It comes round again for stems that had to wait.
-- A suggestion takes the oldest stems, and the thickest of equals, until half of those that are old enough are marked, rounded up. It passes over a stem that can't fall or is within 1 m of a marked one.
+- A suggestion takes the oldest stems, and the thickest of equals, until half of those that are old enough are marked, rounded up. It passes over a stem that can't fall or is within 1 m of a marked one, and comes round again for those whose lanes it has cleared.
 - A gap is ground within 1 m of a cut stem, and more than 1 m from every stem that stays.
 - In the sidebar's cutting order, a place that wouldn't fit is written without its units, as `197.5E 176.5S`.
 - A blocked stem opens no gap and isn't harvested. Next year starts with no marks.

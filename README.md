@@ -43,7 +43,7 @@ The proofs are about the map and the plan as the program holds them. They stop s
 - **Next year.** The plot has exactly the stems that weren't in the order, with their places, years and thicknesses unchanged. It keeps its size, path, cutting age and edges, and has no marks. Each cut is recorded once, with the year that ended, and earlier harvests don't change.
 - **Edits.** Mapping, erasing, marking or laying path on one square changes no other square, no setting and no past harvest. Changing the cutting age takes off just the marks of stems that are now too young. Resizing is refused just when it would leave a stem or the path outside.
 - **The walk.** The walk through the marked stems starts at the one nearest the path, and always goes on to the nearest of the rest. The lane that's picked for a stem is the clear one that points most nearly at the path. That the order is built from this walk and these lanes is only tested, as are measuring a distance and choosing the point to aim at.
-- **Suggestions.** They never take the marks past half of the old stems, rounded up, and none is within 1 m of a marked stem or of another. That any stem is suggested, and which, is only tested.
+- **Suggestions.** They never take the marks past half of the old stems, rounded up, and none is within 1 m of a marked stem or of another. Which stems are suggested, and that no more could have been, is only tested.
 - **Gaps.** The ground that's opened is exactly the plot's squares within 1 m of a cut and of no stem that stays, and it always belongs to the current plan. Grouping it into separate gaps is only tested.
 - **Saving.** A map's JSON reads back as the same map. A changed map counts as saved only once a save of it has succeeded. Only the code that saves the map and the code that prints the field map can write a file. What a save does on the disk, and when one is tried, is only tested.
 

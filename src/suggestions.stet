@@ -28,18 +28,30 @@ pub fn suggest(harvest: Plan) -> List<Spot> {
   candidates.sort_by(spot => (map.stems[spot].year, -map.stems[spot].thickness, spot.y, spot.x))
   wanted = candidates.size.ceil_div(2) - map.marked.size
 
+  // Each cut may clear a lane for a stem that was passed over, or for one that's marked but
+  // blocked. So this goes round until no more can fall, as the plan does.
   var chosen = List<Spot>(), positions = copy harvest.positions
-  for spot in candidates {
+  loop {
     invariant is_spread_out(chosen, map.marked) and every taken in chosen { positions.has(taken) }
 
-    if chosen.size >= wanted { break }
-    is_crowded = gaps.crown(spot).any(near => map.marked.has(near) or positions.has(near))
-    if is_crowded or not plan.can_fall(map, spot, positions) { continue }
-    positions[spot] = positions.size
-    chosen.push(spot)
-  }
+    done_before = positions.size
+    for spot in candidates {
+      invariant is_spread_out(chosen, map.marked) and every taken in chosen { positions.has(taken) }
 
-  chosen
+      if chosen.size >= wanted { return chosen }
+      if positions.has(spot) { continue }
+      is_new = not map.marked.has(spot)
+      if is_new and gaps.crown(spot).any(near => map.marked.has(near) or positions.has(near)) {
+        continue
+      }
+
+      if not plan.can_fall(map, spot, positions) { continue }
+      positions[spot] = positions.size
+      if is_new { chosen.push(spot) }
+    }
+
+    if positions.size == done_before { return chosen }
+  }
 }
 
 spec fn is_spread_out(chosen: [Spot], marked: Set<Spot>) -> Bool {

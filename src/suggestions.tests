@@ -79,7 +79,7 @@ fn has_clear_lane(map: Plot, stump: Spot) -> Bool {
   })
 }
 
-// `left` is the plot once the planned cuts, and the stems that were suggested so far, are gone.
+// `left` is the plot once every marked or suggested stem that could fall so far is gone.
 test "it takes the oldest stems that can fall and aren't crowded, until half are marked" (
   sketch: Sketch,
 ) {
@@ -89,15 +89,23 @@ test "it takes the oldest stems that can fall and aren't crowded, until half are
   for cut in harvest.cuts { left.erase(cut.stump) }
 
   old_stems = map.stems.entry_list().filter(each => map.year - each.value.year >= map.cutting_age)
-  for next in old_stems.sorted_by(
-    each => (each.value.year, -each.value.thickness, each.key.y, each.key.x)
-  ) {
-    (spot, marks) = (next.key, map.marked.keys() + expected)
-    if marks.size * 2 >= old_stems.size { break }
-    if marks.any(mark => F64(mark.x - spot.x).hypot(F64(mark.y - spot.y)) < 2.01) { continue }
-    if not has_clear_lane(left, spot) { continue }
-    left.erase(spot)
-    expected.push(spot)
+  oldest_first =
+    old_stems.sorted_by(each => (each.value.year, -each.value.thickness, each.key.y, each.key.x))
+  loop {
+    standing = left.stems.size
+    for next in oldest_first.filter(each => left.stems.has(each.key)) {
+      (spot, marks) = (next.key, map.marked.keys() + expected)
+      if marks.size * 2 >= old_stems.size { break }
+      if not has_clear_lane(left, spot) { continue }
+      if not map.marked.has(spot) {
+        if marks.any(mark => F64(mark.x - spot.x).hypot(F64(mark.y - spot.y)) < 2.01) { continue }
+        expected.push(spot)
+      }
+
+      left.erase(spot)
+    }
+
+    if left.stems.size == standing { break }
   }
 
   expect suggest(harvest) == expected
