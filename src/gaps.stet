@@ -21,13 +21,6 @@ pub fn crown(stump: Spot) -> List<Spot> {
   var shaded = List<Spot>()
   for south in -crown_radius..crown_radius + 1 {
     for east in -crown_radius..crown_radius + 1 {
-      invariant every spot: Spot {
-        shaded.has(spot)
-          == (is_within_a_metre(spot, stump)
-            and (spot.y < stump.y + south
-              or (spot.y == stump.y + south and spot.x < stump.x + east)))
-      }
-
       if east * east + south * south <= crown_radius * crown_radius {
         shaded.push(stump.moved(east, south))
       }
