@@ -37,7 +37,7 @@ A lane is half a metre wide, and its length is **estimated** from the stem's thi
 The proofs are about the map and the plan as the program holds them. They stop short of the keys, the screen and the printed sheet. `stet prove --list-claims` has their exact words.
 
 - **Age.** No stem below the cutting age is suggested, marked or put in the cutting order.
-- **Lanes.** Each lane in the order has its stem's estimated length, crosses only stems that come earlier, and stays inside the plot unless the edges are open. No stem is cut twice. That a lane's direction matches its compass name is only tested, and a real stem may be longer than the estimate.
+- **Lanes.** Each lane in the order has its stem's estimated length, crosses only stems that come earlier, and stays inside the plot unless the edges are open. No stem is cut twice. All of this goes by the middles of squares, so a lane can clip the corner of a standing stem's square, or end a few centimetres past an edge. That a lane's direction matches its compass name is only tested, and a real stem may be longer than the estimate.
 - **Nothing is left out needlessly.** A marked stem is left out of the order only if, after every other cut, each of its 16 lanes would still hit a stem or go past a closed edge.
 - **Totals.** Standing and harvested stems add up to the mapped total.
 - **Next year.** The plot has exactly the stems that weren't in the order, with their places, years and thicknesses unchanged. It keeps its size, path, cutting age and edges, and has no marks. Each cut is recorded once, with the year that ended, and earlier harvests don't change.
