@@ -195,6 +195,50 @@ test "going on to next year counts a blocked stem among those that stay" {
   expect screen.shows("Harvested 1 stem.")
 }
 
+// Types the keys on an empty plot that's so narrow that a stem can only fall along it.
+fn after_on_strip(keys: Str) -> Screen {
+  var screen = Screen.new(Plot.new(2027, 12, 1))
+  screen.press(keys)
+  screen
+}
+
+test "b records a blocked stem that I brought down anyway, and u takes that back" {
+  var screen = after_on_strip("5ml1j5mn")
+  before = copy screen.state.plot()
+  screen.press("b")
+  next = screen.state.plot()
+  expect next.stems.entry_list().map(each => (each.key, Int(each.value.year)))
+    == [(Spot { x: 1, y: 0 }, 2026)]
+  expect next.harvested.map(each => Int(each.year)) == [2027, 2027]
+  expect next.mapped == 3 and next.marked.is_empty()
+  expect screen.shows("Plan for 2028") and screen.shows("Harvested 2 stems.")
+
+  screen.press("u")
+  expect screen.state.plot() == before and before.marked.size == 2
+  expect screen.shows("Plan for 2027") and screen.shows("Standing 3")
+  screen.press("ny")
+  expect screen.shows("Standing 2") and screen.shows("Harvested so far 1")
+}
+
+test "the year's-end box says how many stems are blocked, and what each key would do" {
+  screen = after_on_strip("5ml1j5mn")
+  expect screen.shows("1 marked stem is blocked.")
+  expect screen.shows("y records 1 stem as harvested") and screen.shows("carries 2 into next year")
+  expect screen.shows("b records 2 stems as harvested") and screen.shows("carries 1 into next year")
+}
+
+test "b records a stem that became blocked when I unmarked one that I didn't cut" {
+  next = after_on_strip("5ml5mmnb").state.plot()
+  expect next.harvested.map(each => each.spot) == [Spot { x: 0, y: 0 }]
+  expect next.year == 2028 and next.stems.keys() == [Spot { x: 1, y: 0 }]
+}
+
+test "with nothing blocked, the box doesn't offer b, and b does nothing" {
+  screen = after_on_strip("5mnb")
+  expect screen.text == after_on_strip("5mn").text and not screen.shows(" b ")
+  expect screen.state.dialog is :next_year and screen.state.plot().year == 2027
+}
+
 test "a grower who chose 5 isn't offered younger stems next year" {
   screen = after("++eL2L3nys")
   expect screen.shows("Plan for 2028, 30 × 20 m, open edges") and screen.shows("Harvest at age 5")
