@@ -239,6 +239,42 @@ test "with nothing blocked, the box doesn't offer b, and b does nothing" {
   expect screen.state.dialog is :next_year and screen.state.plot().year == 2027
 }
 
+// Whether the plan could have felled them makes no difference to the stems that I say I cut.
+test "whichever old stems I cut, the year's end records just those, and carries on the rest" (
+  sketch: Sketch,
+) {
+  last = sketch.to_plot()
+  planned = Plan.new(last).cuts.map(cut => cut.stump)
+  blocked = last.marked.size - planned.size
+  key = each("y", if blocked > 0 { "b" } else { "by" })
+  cut = Set.of(if key == "y" { planned } else { last.marked.keys() })
+  var screen = Screen.new(last)
+  screen.press("n")
+  offered = screen.text
+  screen.press(key)
+
+  next = screen.state.plot()
+  stems = last.stems.entry_list()
+  expect next.harvested == stems
+    .filter(each => cut.has(each.key))
+    .map(each => plot.Harvested { spot: each.key, stem: each.value, year: 2027 })
+  expect next.stems.entry_list() == stems.filter(each => not cut.has(each.key))
+  expect next.year == 2028 and next.mapped == stems.size and next.marked.is_empty()
+
+  // What I was told, before and after, is what happened.
+  count = cut.size.with_noun("stem", "stems")
+  expect screen.shows("Harvested {count}.") and screen.state.dialog is :closed
+  if blocked > 0 {
+    expect offered.contains(" {blocked.with_noun("marked stem is", "marked stems are")} blocked.")
+    offer = offered.cut_text("{key} records ").1 else panic("the box doesn't offer it")
+    expect offer.starts_with("{count} as harvested")
+    expect offer.cut_text("carries ").1 is some(left) and left.starts_with("{next.stems.size} into")
+  }
+
+  screen.press("u")
+  expect screen.state.plot() == last
+}
+
 test "a grower who chose 5 isn't offered younger stems next year" {
   screen = after("++eL2L3nys")
   expect screen.shows("Plan for 2028, 30 × 20 m, open edges") and screen.shows("Harvest at age 5")
