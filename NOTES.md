@@ -6,7 +6,6 @@
 - **May a grower mark a young stem by hand?** The spec only forbids suggesting one. Marking one is refused too, as the safer reading.
 - **How fine is the map?** A square is half a metre across and holds one stem. That suits running bamboo, and is too coarse for a tight clump.
 - **Should a lane keep further from a standing stem?** It's measured to the middle of that stem's square, whatever either's thickness. A slanting lane can pass 27 cm from that middle, through a corner of the square, and its tip can land 7 cm past a closed edge. Keeping out of the whole square would be safer, and would block more stems.
-- **How is a stem recorded if it was cut but the plan has it blocked?** Only planned cuts are harvested. So one that was felled anyway, or whose lane had a new stem mapped in it afterward, is carried into next year as standing. Erasing it lowers the mapped total. Going on to next year could ask about each blocked stem instead.
 - **Should a field map be named after its plot's folder too?** From one working folder, `north/grove.json` and `south/grove.json` both print to `grove-2027.html`, with the same heading, and the second replaces the first with no warning. The sheet could take the folder's name, or be written beside its map.
 - **May a map be reached by a link that leads out of the working folder?** It's refused with "access is denied", and has to be opened by its real path. Following such a link would need wider limits in package.stet.
 
@@ -15,7 +14,7 @@
 2. A falling lane crosses only the places of stems that were cut earlier in the order.
 3. Standing and harvested stems always add up to the mapped total.
 4. A marked stem is left out of the order only if it has nowhere to fall.
-5. Next year's plan has every stem that wasn't cut, just as it was mapped.
+5. The year's end records exactly the stems that I chose, each once, and carries every other stem on as it was mapped.
 6. The printed map gives the same numbers and directions as the screen.
 7. My map is never lost or overwritten without my being told.
 
@@ -30,7 +29,7 @@
 - A suggestion takes the oldest stems, and the thickest of equals, until half of those that are old enough are marked, rounded up. It passes over a stem that can't fall or is within 1 m of a marked one, and comes round again for those whose lanes it has cleared.
 - A gap is ground within 1 m of a cut stem, and more than 1 m from every stem that stays.
 - In the sidebar's cutting order, a place that wouldn't fit is written without its units, as `197.5E 176.5S`.
-- A blocked stem opens no gap and isn't harvested. Next year starts with no marks.
+- A blocked stem has no number and opens no gap. It's harvested only by `b`, which the year's-end box offers just when some stem is blocked. Next year starts with no marks.
 - The mapped total includes the harvests of all past years. Erasing a stem lowers it.
 - The last 100 changes can be undone, including going on to next year, until the program ends. Undoing a step of path leaves the cursor where that step ended, and drawing goes on from there.
 - If something else changes the file, it isn't overwritten, and if it removes the file, that's made again. This is noticed at the next save, and at the end of a run that changed the map.

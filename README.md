@@ -25,7 +25,7 @@ For a first look, type `J5l1L6JdLLdsp`. That maps three stems, draws a path, tak
 | `v` | Show every lane. |
 | `e` | Let stems fall past the plot's edges, or stop letting them. |
 | `p` | Write the field map to the working folder, as `grove-2027.html`, to print from a browser. |
-| `n` | Record the planned cuts as harvested, and go on to next year. |
+| `n` | Go on to next year. `y` records the planned cuts as harvested. If some marked stems are blocked but you brought them down anyway, `b` records every marked stem. |
 | `u` `r` `?` `q` | Undo, redo, help, quit. |
 
 A stem is drawn as `•`, `o` or `O`, by thickness, with its age. A cut shows its number, `!!` is a marked stem with nowhere to fall, `==` is the path and `░░` is a new gap.
@@ -40,7 +40,7 @@ The proofs are about the map and the plan as the program holds them. They stop s
 - **Lanes.** Each lane in the order has its stem's estimated length, crosses only stems that come earlier, and stays inside the plot unless the edges are open. No stem is cut twice. All of this goes by the middles of squares, so a lane can clip the corner of a standing stem's square, or end a few centimetres past an edge. That a lane's direction matches its compass name is only tested, and a real stem may be longer than the estimate.
 - **Nothing is left out needlessly.** A marked stem is left out of the order only if, after every other cut, each of its 16 lanes would still hit a stem or go past a closed edge.
 - **Totals.** Standing and harvested stems add up to the mapped total.
-- **Next year.** The plot has exactly the stems that weren't in the order, with their places, years and thicknesses unchanged. It keeps its size, path, cutting age and edges, and has no marks. Each cut is recorded once, with the year that ended, and earlier harvests don't change.
+- **Next year.** Exactly the stems that were chosen are gone: those in the order, or else every marked one. The rest keep their places, years and thicknesses. The plot keeps its size, path, cutting age and edges, and has no marks. Each cut is recorded once, with the year that ended, and earlier harvests don't change. That `y` and `b` make those choices, and the numbers in the box and the notice, are only tested.
 - **Edits.** Mapping, erasing, marking or laying path on one square changes no other square, no setting and no past harvest. Changing the cutting age takes off just the marks of stems that are now too young. Resizing is refused just when it would leave a stem or the path outside.
 - **The walk.** The walk through the marked stems starts at the one nearest the path, and always goes on to the nearest of the rest. The lane that's picked for a stem is the clear one that points most nearly at the path. That the order is built from this walk and these lanes is only tested, as are measuring a distance and choosing the point to aim at.
 - **Suggestions.** They never take the marks past half of the old stems, rounded up, and none is within 1 m of a marked stem or of another. Which stems are suggested, and that no more could have been, is only tested.

@@ -1,7 +1,7 @@
 // The state of the interface, and what the user can do to it. There are no ports here.
 import ./gaps { Gaps }
 import ./ground { Spot }
-import ./plan { Plan }
+import ./plan { Felled, Plan }
 import ./plot { CuttingAge, Plot, Refusal, Stem, Year }
 import ./stem_form { StemForm }
 import ./suggestions
@@ -225,11 +225,10 @@ pub fn App.visit_marked(edit self, step: Int) {
   @is_drawing = false
 }
 
-pub fn App.start_next_year(edit self) {
+pub fn App.start_next_year(edit self, felled: Felled) {
   @dialog = :closed
   outlook = @current
-  @notice = :news(
-    "Harvested {outlook.plan.cuts.size.with_noun("stem", "stems")}. The rest are a year older."
-  )
-  @change((edit changed) => changed = outlook.plan.next_year())
+  cut = outlook.plan.stumps(felled).size
+  @notice = :news("Harvested {cut.with_noun("stem", "stems")}. The rest are a year older.")
+  @change((edit changed) => changed = outlook.plan.next_year(felled))
 }

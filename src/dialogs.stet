@@ -1,6 +1,7 @@
 // The boxes that open over the map.
 import extra/term_ui as ui
 import ./app { App }
+import ./plan { Felled, Plan }
 import ./stem_form { StemForm }
 
 pub fn show(edit state: App) {
@@ -38,17 +39,33 @@ fn field(name: Str, title: Str, edit typed: Text, offered: Int) -> Bool {
 
 fn next_year_dialog(edit state: App) {
   year = state.plot().year
-  cut = state.plan().cuts.size
-  left = state.plot().stems.size - cut
+  blocked = state.plot().marked.size - state.plan().cuts.size
   ui.dialog("next year", "Finish {year} and plan {year + 1}?", () => {
-    ui.text(
-      "This records {cut.with_noun("stem", "stems")} as harvested, and carries {left} into next year. First unmark any that you didn't cut."
-    )
+    advice = "First unmark any that you didn't cut."
+    if blocked == 0 {
+      ui.text("This {outcome(state.plan(), :planned, " ")} {advice}")
+    } else {
+      ui.text("{blocked.with_noun("marked stem is", "marked stems are")} blocked.\n{advice}")
+      ui.text("\nIf you cut only the numbered stems,\ny {outcome(state.plan(), :planned, "\n")}")
+      ui.text("\nIf you cut every marked stem,\nb {outcome(state.plan(), :marked, "\n")}")
+    }
+
     ui.label("")
-    if ui.is_pressed(:char('y'), help: "go on") { state.start_next_year() }
+    if ui.is_pressed(:char('y'), help: "go on") { state.start_next_year(:planned) }
+    if blocked > 0 and ui.is_pressed(:char('b'), help: "blocked too") {
+      state.start_next_year(:marked)
+    }
+
     if ui.is_pressed(:escape, help: "not yet") { state.dialog = :closed }
     ui.key_help()
   })
+}
+
+// `separator` goes between its two halves, so that each can have a line of its own.
+fn outcome(harvest: Plan, felled: Felled, separator: Str) -> Text {
+  cut = harvest.stumps(felled).size
+  left = harvest.plot.stems.size - cut
+  "records {cut.with_noun("stem", "stems")} as harvested,{separator}and carries {left} into next year."
 }
 
 const help_text = """

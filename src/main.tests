@@ -256,7 +256,7 @@ test "whatever fails, a harvest is saved whole or not at all, and exit code 0 me
   scenarios.run(main, autostart: false, () => {
     quit_after("grove.json --year 2027", "2L5m")
     before = saved_plot()
-    after = Plan.new(before).next_year()
+    after = Plan.new(before).next_year(:planned)
     exit_code = simulate(() => {
       process = start_command("grove.json", has_terminal: true)
       _ = becomes_true(

@@ -229,15 +229,26 @@ pub fn Plan.way_out(self, stump: Spot) -> WayOut? {
   ways.min_by(way => way.obstacles.size)
 }
 
-// The plot as it will be next year, if this plan is carried out.
-pub fn Plan.next_year(self) -> Plot {
+// Which stems the grower brought down: those in the cutting order, or the blocked ones as well.
+pub type Felled = planned | marked
+
+pub fn Plan.stumps(self, felled: Felled) -> Set<Spot> {
+  match felled {
+    :planned => Set.of(@positions.keys())
+    :marked => @plot.marked
+  }
+}
+
+// The plot as it will be next year, once those stems are harvested.
+pub fn Plan.next_year(self, felled: Felled) -> Plot {
   claim succeeds == (@plot.year < 9999)
 
-  // **Next year.** The stems in the cutting order are gone, and every other stands as it was
+  // **Next year.** The stems that the grower chose are gone, and every other stands as it was
   // mapped.
   claim if succeeds {
     every spot: Spot {
-      result.stems.get(spot) == if @positions.has(spot) { none } else { @plot.stems.get(spot) }
+      is_chosen = if felled is :planned { @positions.has(spot) } else { @plot.marked.has(spot) }
+      result.stems.get(spot) == if is_chosen { none } else { @plot.stems.get(spot) }
     }
   }
 
@@ -249,5 +260,5 @@ pub fn Plan.next_year(self) -> Plot {
   // **History.** This year's cuts are added to the record, and no earlier harvest changes.
   claim if succeeds { plot.records_harvest(result, @plot) }
 
-  @plot.next_year(Set.of(@positions.keys()))
+  @plot.next_year(@stumps(felled))
 }

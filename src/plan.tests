@@ -79,7 +79,7 @@ test "a lane leaves the plot only if its edges are open" {
 }
 
 test "next year has the stems that weren't cut, a year older, and a record of those that were" {
-  next = Plan.new(drawn("Xy......X.......\n=...............")).next_year()
+  next = Plan.new(drawn("Xy......X.......\n=...............")).next_year(:planned)
   expect next.year == 2028 and next.stems.keys().map(spot => spot.x) == [0, 1]
   expect next.age(next.stems[Spot { x: 1, y: 0 }]) == 2 and next.marked.is_empty()
   expect next.harvested == [
@@ -90,7 +90,7 @@ test "next year has the stems that weren't cut, a year older, and a record of th
     },
   ]
   expect next.mapped == 3 and next.path.size == 1
-  expect Plan.new(Plot.new(9999, 1, 1)).next_year() fails :last_year
+  expect Plan.new(Plot.new(9999, 1, 1)).next_year(:planned) fails :last_year
 }
 
 // Whether the stem would land within 25 cm of the other. Measures with angles and metres, and uses

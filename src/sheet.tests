@@ -13,7 +13,8 @@ test "the list gives each cut, and the earlier cuts that it depends on" {
 }
 
 test "the heading, the totals and the legend say what the map and the list mean" {
-  var map = Plan.new(drawn("Xy..........o.......X...\n=.......................")).next_year()
+  var map =
+    Plan.new(drawn("Xy..........o.......X...\n=.......................")).next_year(:planned)
   map.set_cutting_age(5)
   for x in [0, 12] { map.mark(Spot { x, y: 0 }) }
   page = printed(map)

@@ -81,7 +81,7 @@ test "so does one with long numbers and places" {
 
 test "the figures count the stems, the cuts and the gaps" {
   var map = Plan.new(drawn("Xy........o.o.........o.......X.\n=..............................."))
-    .next_year()
+    .next_year(:planned)
   for x in [0, 12, 22] { map.mark(Spot { x, y: 0 }) }
   lines = sidebar_of(App.new(map)).lines
   expect lines[0].contains("6 stems mapped") and lines[1..3] == ["Standing 5", "Harvested so far 1"]

@@ -308,7 +308,7 @@ test "whatever keys are pressed, undoing them all gives the map back" (
   choices: List<u8>,
 ) {
   var screen = Screen.new(sketch.to_plot())
-  keys = "hjklLJ0359xdmmsc+-evnyur\t\r\x1b".char_list()
+  keys = "hjklLJ0359xdmmsc+-evnybur\t\r\x1b".char_list()
   for choice in choices.first_items(60) {
     screen.press("{keys[choice % keys.size]}")
     map = screen.state.plot()
@@ -367,8 +367,9 @@ fn Model.apply(edit self, key: Char) {
     '+' => @map.set_cutting_age(@map.cutting_age + 1)
     '-' => @map.set_cutting_age(max(@map.cutting_age - 1, 1))
     'e' => @map.set_open_edges(not @map.has_open_edges)
-    'n' => @map = Plan.new(@map).next_year()
-    'v' | 'p' => {}
+    'n' => @map = Plan.new(@map).next_year(:planned)
+    'b' if not Plan.new(@map).blocked().is_empty() => @map = @map.next_year(@map.marked)
+    'b' | 'v' | 'p' => {}
     else => {
       thickness = @map.stems.get(@cursor)?.thickness else @thickness
       age = key.to_digit(10) else panic("the model has no such key")
@@ -391,10 +392,16 @@ test "each key changes the map as a plain model says" (sketch: Sketch, seed: u64
   last = map.stems.entry_list().max_by(each => (each.key.y, each.key.x))
   var screen = Screen.new(map), model = Model { map, thickness: last?.value.thickness else 50 }
   var rng = random.new(seed)
-  keys = "hjjkllL0369dxmmsc+-envpuuurr".char_list()
+  keys = "hjjkllL0369dxmmsc+-enbvpuuurr".char_list()
   for _ in 0..30 {
     key = keys[rng.below(keys.size)]
-    screen.press(if key == 'n' { "ny" } else { "{key}" })
+    screen.press(match key {
+      'n' => "ny"
+      'b' => "nb"
+      else => "{key}"
+    })
+
+    if screen.state.dialog is :next_year { screen.press("\x1b") }
     model.press(key)
     expect screen.state.plot() == model.map and screen.state.cursor == model.cursor
   }
