@@ -315,6 +315,63 @@ test "p writes the field map to the working folder, or says why it can't" with s
   })
 }
 
+// Opens a map, types the keys and prints it. Returns the screen that says how that went.
+fn print_after(map: Str, keys: Str) -> Text {
+  process = start("{map} --year 2027")
+  press(process, "{keys}p", "-2027.html")
+  shown = screen(process)
+  process.type_text("q")
+  expect process.wait_for_exit(5s) == 0
+  shown
+}
+
+fn heading_of(file: Str) -> Text? {
+  page = try read_file(file)
+  (try page.cut_text("<h1>").1).cut_text("</h1>").0
+}
+
+fn make_plot_folders() {
+  for folder in ["north", "south"] { write_file("{folder}/readme.txt", "") }
+}
+
+test "maps of one name in different folders each get a field map of their own" with scenarios {
+  scenarios.run(main, autostart: false, () => {
+    make_plot_folders()
+    for map in ["north/grove.json", "./south/grove.json", "grove.json"] { _ = print_after(map, "") }
+    expect heading_of("north-grove-2027.html") == "north/grove: harvest of 2027"
+    expect heading_of("south-grove-2027.html") == "south/grove: harvest of 2027"
+    expect heading_of("grove-2027.html") == "grove: harvest of 2027"
+
+    others = (read_file("north-grove-2027.html"), read_file("grove-2027.html"))
+    expect print_after("south/grove.json", "5m").contains("Wrote south-grove-2027.html")
+    expect read_file("south-grove-2027.html") is some(page) and page.contains("Cut 1 stem")
+    expect (read_file("north-grove-2027.html"), read_file("grove-2027.html")) == others
+  })
+}
+
+test "another map's sheet of the same name is left alone until I move it" with scenarios {
+  scenarios.run(main, autostart: false, () => {
+    make_plot_folders()
+    _ = print_after("north/grove.json", "")
+    first = read_file("north-grove-2027.html")
+    process = start("north-grove.json --year 2027")
+    press(process, "p", "Move north-grove-2027.html")
+    expect first is not none and read_file("north-grove-2027.html") == first
+
+    remove_file("north-grove-2027.html")
+    press(process, "p", "Wrote north-grove-2027.html")
+    expect heading_of("north-grove-2027.html") == "north-grove: harvest of 2027"
+  })
+}
+
+test "my own notes aren't replaced by a field map" with scenarios {
+  scenarios.run(main, autostart: false, () => {
+    write_file("grove-2027.html", "my notes")
+    shown = print_after("grove.json", "")
+    expect read_file("grove-2027.html") == "my notes" and shown.contains("Move grove-2027.html")
+  })
+}
+
 test "it says so if there's no terminal" with scenarios {
   scenarios.run(main, autostart: false, () => {
     result = run_command("grove.json")
