@@ -3,10 +3,11 @@ import sim
 import tasks
 import extra/tui
 import server/scenarios {
-  HostProcess, becomes_true, main_host, read_file, remove_file, run_command, start_command,
-  write_file,
+  HostProcess, becomes_true, main_host, read_file, read_file_bytes, remove_file, run_command,
+  start_command, write_file,
 }
 import ./plan { Plan }
+import ./printouts { printed }
 
 fn screen(process: HostProcess) -> Text {
   var pane = tui.Pane.new(80, 24, 0)
@@ -38,8 +39,8 @@ fn saved_plot() -> Plot {
 
 // The JSON that it printed after leaving the screen.
 fn printed_map(process: HostProcess) -> Text {
-  printed = process.terminal_output().cut_text("\x1b[?1049l").1 else panic("it kept the screen")
-  printed.lines()[0]
+  output = process.terminal_output().cut_text("\x1b[?1049l").1 else panic("it kept the screen")
+  output.lines()[0]
 }
 
 test "the map is there again in the next run" with scenarios {
@@ -369,6 +370,92 @@ test "my own notes aren't replaced by a field map" with scenarios {
     write_file("grove-2027.html", "my notes")
     shown = print_after("grove.json", "")
     expect read_file("grove-2027.html") == "my notes" and shown.contains("Move grove-2027.html")
+  })
+}
+
+// A map's path as it's typed, the name in its heading, and its sheet's name before the year.
+const spellings: List<(Text, Text, Text)> = [
+  ("grove.json", "grove", "grove"),
+  (".//grove", "grove", "grove"),
+  ("north/../grove.json", "north/../grove", "north-grove"),
+  ("./north/./grove.json", "north/grove", "north-grove"),
+  ("north//grove.json", "north//grove", "north-grove"),
+  ("north-grove.json", "north-grove", "north-grove"),
+  ("south/grove.json", "south/grove", "south-grove"),
+  ("old.json/a./grove.json.json", "old.json/a./grove.json", "old.json-a.-grove.json"),
+]
+
+test "whichever two maps are printed, each has its own sheet, or I'm told to move the first"
+    with scenarios {
+  (first, first_name, first_sheet) = spellings[each(0..spellings.size)]
+  (second, second_name, second_sheet) = spellings[each(0..spellings.size)]
+  (first_file, second_file) = ("{first_sheet}-2027.html", "{second_sheet}-2027.html")
+  scenarios.run(main, autostart: false, () => {
+    make_plot_folders()
+    write_file("old.json/a./readme.txt", "")
+    expect print_after(first, "").contains("Wrote {first_file}")
+    before = read_file(first_file)
+    shown = print_after(second, "5m")
+    expect heading_of(first_file) == "{first_name}: harvest of 2027"
+    if first_name != second_name { expect read_file(first_file) == before }
+    if first_name != second_name and first_file == second_file {
+      expect shown.contains("Move {second_file}")
+    } else {
+      expect shown.contains("Wrote {second_file}")
+      expect heading_of(second_file) == "{second_name}: harvest of 2027"
+      expect read_file(second_file) is some(page) and page.contains("Cut 1 stem")
+    }
+  })
+}
+
+test "nothing is replaced for merely looking like this map's field map" with scenarios {
+  (own, heading) = (printed(Plot.new(2027, 30, 20)), "grove: harvest of 2027")
+  found: List<u8> = each(
+    [],
+    [0xff, 0xfe, 0],
+    concat([json.encode(Plot.new(2027, 30, 20))]),
+    concat([heading]),
+    concat(["<!doctype html>\n<title>{heading}</title>\n<h1>{heading}</h1>\n<p>My notes</p>"]),
+    concat(["Keep this copy:\n", own]),
+    concat([printed(Plot.new(2026, 30, 20))]),
+    concat([own.replace("<h1>grove", "<h1>east grove")]),
+    concat([own.replace("grove", "Grove")]),
+    concat([own.replace(heading, "{heading}: harvest of 2027")]),
+  )
+  scenarios.run(main, autostart: false, () => {
+    write_file("grove-2027.html", found)
+    shown = print_after("grove.json", "")
+    expect read_file_bytes("grove-2027.html") == found and shown.contains("Move grove-2027.html")
+  })
+}
+
+test "I'm told to move a folder, or a file that can't be read, that has the sheet's name"
+    with scenarios {
+  kept = each("grove-2027.html/notes.txt", "grove-2027.html")
+  scenarios.run(main, autostart: false, () => {
+    write_file(kept, "my notes")
+    main_host().edit_disk(disk => disk.denied = [kept])
+    expect print_after("grove.json", "").contains("Move grove-2027.html")
+    main_host().edit_disk(disk => disk.denied = [])
+    expect read_file(kept) == "my notes"
+  })
+}
+
+test "of two maps that are printed to one name at once, one gets it and the other is warned"
+    with scenarios {
+  scenarios.run(main, autostart: false, () => {
+    make_plot_folders()
+    names = ["north/grove", "north-grove"]
+    copies = names.map(name => start("{name}.json --year 2027"))
+    simulate(only: [], () => {
+      for process in copies { process.type_text("p") }
+      expect becomes_true(30s, () => copies.all(process => screen(process).contains("-2027.html")))
+    })
+
+    winner = if screen(copies[0]).contains("Wrote") { 0 } else { 1 }
+    expect screen(copies[winner]).contains("Wrote north-grove-2027.html")
+    expect screen(copies[1 - winner]).contains("Move north-grove-2027.html")
+    expect heading_of("north-grove-2027.html") == "{names[winner]}: harvest of 2027"
   })
 }
 
