@@ -6,7 +6,6 @@
 - **May a grower mark a young stem by hand?** The spec only forbids suggesting one. Marking one is refused too, as the safer reading.
 - **How fine is the map?** A square is half a metre across and holds one stem. That suits running bamboo, and is too coarse for a tight clump.
 - **Should a lane keep further from a standing stem?** It's measured to the middle of that stem's square, whatever either's thickness. A slanting lane can pass 27 cm from that middle, through a corner of the square, and its tip can land 7 cm past a closed edge. Keeping out of the whole square would be safer, and would block more stems.
-- **Should a field map be named after its plot's folder too?** From one working folder, `north/grove.json` and `south/grove.json` both print to `grove-2027.html`, with the same heading, and the second replaces the first with no warning. The sheet could take the folder's name, or be written beside its map.
 - **May a map be reached by a link that leads out of the working folder?** It's refused with "access is denied", and has to be opened by its real path. Following such a link would need wider limits in package.stet.
 
 ## Rules that must always hold
@@ -17,6 +16,7 @@
 5. The year's end records exactly the stems that I chose, each once, and carries every other stem on as it was mapped.
 6. The printed map gives the same numbers and directions as the screen.
 7. My map is never lost or overwritten without my being told.
+8. Printing never replaces a file that isn't a field map with the same heading.
 
 ## Other rules
 - A stem's age is the plan's year less the year that it came up. A new plot's year is the current one in UTC.
@@ -34,5 +34,8 @@
 - The last 100 changes can be undone, including going on to next year, until the program ends. Undoing a step of path leaves the cursor where that step ended, and drawing goes on from there.
 - If something else changes the file, it isn't overwritten, and if it removes the file, that's made again. This is noticed at the next save, and at the end of a run that changed the map.
 - A map that can't be saved shows a warning, and is printed as JSON at the end, with exit code 1.
-- Printing replaces that year's field map. A plot over 30 m across is split into pages, and those with no stem or path are left out.
+- A field map's heading has the map's path as it was typed, without `.json` or any `./`. Its file's name has that path's parts joined by `-`, without any `..` or empty part, and then the year. If that's too long for the disk, `p` says that it can't write it.
+- A file is taken for the same field map if it begins as that does, up to the end of the heading. Changes further down are lost when it's replaced. A folder, a link or a protected file of that name has to be moved.
+- A warning that's too long for one line goes on to the next.
+- A printed plot over 30 m across is split into pages, and those with no stem or path are left out.
 - Years run from 1000 to 9999, a thickness from 1 to 400 mm, the cutting age from 1 to 99, and a side of the plot from 1 to 10,000 m.

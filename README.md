@@ -24,7 +24,7 @@ For a first look, type `J5l1L6JdLLdsp`. That maps three stems, draws a path, tak
 | Tab, Shift-Tab | Go through the cuts in order, and then the blocked stems, showing each one's lane. |
 | `v` | Show every lane. |
 | `e` | Let stems fall past the plot's edges, or stop letting them. |
-| `p` | Write the field map to the working folder, as `grove-2027.html`, to print from a browser. |
+| `p` | Write the field map to the working folder, to print from a browser. `grove.json` gives `grove-2027.html`, and `north/grove.json` gives `north-grove-2027.html`. Only a field map with the same heading is replaced. If anything else has that name, you're told to move it. |
 | `n` | Go on to next year. `y` records the planned cuts as harvested. If some marked stems are blocked but you brought them down anyway, `b` records every marked stem. |
 | `u` `r` `?` `q` | Undo, redo, help, quit. |
 
@@ -52,6 +52,7 @@ The proofs are about the map and the plan as the program holds them. They stop s
 - **The order, the suggestions, the gaps' sizes, a blocked stem's best lane, and the keys with undo** are compared with plain models, on random plots.
 - **The screen.** Every square of the map is compared with the plan. The sidebar's order is compared with the printed list, also when it has scrolled.
 - **The printed sheet.** Its marks, numbers, lanes, arrowheads and list are read back and compared with the plan. No test shows it in a browser, so its page layout isn't checked.
+- **Printing.** The sheet's name and heading, and that it replaces only a field map with the same heading, also when two maps are printed at once.
 - **Saving,** after Ctrl-Z, a signal, a kill or a power cut, on a failing disk, with several copies saving at once, and when something else replaces or removes the file.
 - **Size.** The built program plans and harvests four hectares, and the widest plot that's allowed.
 

@@ -12,7 +12,7 @@ import extra/tui { Style }
 import ./app { App, Notice }
 import ./plot { Metres, Plot, Year }
 import ./plot_file { PlotFile }
-import ./sheet
+import ./sheet_file
 import ./view
 
 // Maps a bamboo plot and plans its harvest. The map is kept in FILE.
@@ -26,7 +26,7 @@ data Options {
 Options is cli.Cli { file as "FILE" }
 
 // Nothing is written but the map, by a save that looks for others' changes, and the field map.
-claim never uses files except [files.read, PlotFile.save, print_field_map]
+claim never uses files except [files.read, PlotFile.save, sheet_file.save]
 
 // How long the program has to finish after a signal such as SIGTERM.
 const time_to_stop = 5s
@@ -125,23 +125,20 @@ fn autosave(edit state: State) {
   }
 }
 
-// The file's name, without its folder or ".json".
-fn plot_name(file: cli.File) -> Text {
-  (before, after) = file.text().cut_last('/')
-  (after else before).trim_suffix(".json")
-}
-
 fn print_field_map(name: Str, shown: App) -> Notice {
-  file_name = "{name}-{shown.plot().year}.html"
-  io.save("./{file_name}", sheet.field_map(name, shown.plan(), shown.gaps()).text()) catch e {
-    return :warning("Can't write the field map: {e}")
+  file_name = sheet_file.file_name(name, shown.plot().year)
+  sheet_file.save(name, shown.plan(), shown.gaps()) catch e {
+    return :warning(match e {
+      sheet_file.InTheWay(_) => "Move {file_name}, then press p. It isn't this map's to replace."
+      io.Error(reason) => "Can't write the field map: {reason}"
+    })
   }
 
   :news("Wrote {file_name}. Open it in a browser to print it.")
 }
 
 fn run(options: Options) -> ui.Ending {
-  name = plot_name(options.file)
+  name = sheet_file.plot_name(options.file.text())
   var state = open(options)
   (ending, received) = terminal.full_screen(time_to_stop, screen => with ScreenIo = screen.io() {
     ui.run(edit state, ui_options, (edit draft, edit provider) => with ui.View = edit provider {

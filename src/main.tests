@@ -300,19 +300,20 @@ test "p writes the field map to the working folder, or says why it can't" with s
   scenarios.run(main, autostart: false, () => {
     write_file("plots/readme.txt", "")
     process = start("plots/east.json --year 2027")
-    press(process, "5mp", "Wrote east-2027.html")
-    expect read_file("east-2027.html") is some(page)
-      and page.contains("<h1>east: harvest of 2027</h1>")
+    press(process, "5mp", "Wrote plots-east-2027.html")
+    expect read_file("plots-east-2027.html") is some(page)
+      and page.contains("<h1>plots/east: harvest of 2027</h1>")
 
     // Printing again replaces it with the plan as it is now.
     press(process, "L7mp", "To cut 2")
     expect becomes_true(
       5s,
-      () => read_file("east-2027.html") is some(again) and again.contains("Cut 2 stems"),
+      () => read_file("plots-east-2027.html") is some(again) and again.contains("Cut 2 stems"),
     )
 
     main_host().edit_disk(disk => disk.free_bytes = 0)
-    press(process, "p", "Can't write the field map")
+    press(process, "mp", "Can't write the field map")
+    expect read_file("plots-east-2027.html") is some(kept) and kept.contains("Cut 2 stems")
   })
 }
 
@@ -362,6 +363,16 @@ test "another map's sheet of the same name is left alone until I move it" with s
     remove_file("north-grove-2027.html")
     press(process, "p", "Wrote north-grove-2027.html")
     expect heading_of("north-grove-2027.html") == "north-grove: harvest of 2027"
+  })
+}
+
+test "the warning names the file in full, even if that takes more than a line" with scenarios {
+  folder = "far-".repeat(20)
+  scenarios.run(main, autostart: false, () => {
+    for file in ["{folder}/readme.txt", "{folder}-grove-2027.html"] { write_file(file, "") }
+    process = start("{folder}/grove.json --year 2027")
+    press(process, "p", "Move")
+    expect screen(process).replace(" ", "").contains("Move{folder}-grove-2027.html")
   })
 }
 

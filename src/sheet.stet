@@ -15,12 +15,9 @@ const legend: Html = """
   """
 
 pub fn field_map(name: Str, harvest: Plan, opened: Gaps) -> Html {
-  title = "{name}: harvest of {harvest.plot.year}"
   figures = sheet_map.drawings(harvest, opened).map(drawing => figure(drawing))
   """
-    <!doctype html>
-    <html lang='en'><meta charset='utf-8'><title>{title}</title>{style}
-    <h1>{title}</h1>
+    {opening(name, harvest.plot.year)}
     {summary(harvest, opened)}
     {figures}
     {cutting_list(harvest)}
@@ -28,6 +25,22 @@ pub fn field_map(name: Str, harvest: Plan, opened: Gaps) -> Html {
     </html>
 
     """
+}
+
+// A field map is known by this, so after any change to it or to the style, those that were printed
+// earlier have to be moved by hand.
+fn opening(name: Str, year: Int) -> Html {
+  title = "{name}: harvest of {year}"
+  """
+    <!doctype html>
+    <html lang='en'><meta charset='utf-8'><title>{title}</title>{style}
+    <h1>{title}</h1>
+    """
+}
+
+// Whether a file holds a field map with this name and year in its heading.
+pub fn is_field_map(contents: [u8], name: Str, year: Int) -> Bool {
+  contents.starts_with(opening(name, year).text())
 }
 
 fn figure(drawing: Html) -> Html { "<figure>{drawing}{legend}</figure>" }

@@ -59,6 +59,13 @@ test "a plot's name can't add markup" {
   expect field_map("<b>", harvest, Gaps.new(harvest)).text().contains("<h1>&lt;b&gt;: harvest")
 }
 
+test "a field map is known by its own heading, and by no other" (name: Text, other: Text) {
+  harvest = Plan.new(Plot.new(2027, 1, 1))
+  page = field_map(name, harvest, Gaps.new(harvest)).into_text()
+  expect is_field_map(page, name, 2027) and not is_field_map(page, name, 2028)
+  expect is_field_map(page, other, 2027) == (other == name)
+}
+
 test "the map and the list both have the plan's numbers, places and directions" (sketch: Sketch) {
   map = sketch.to_plot()
   (page, cuts) = (printed(map), Plan.new(map).cuts)

@@ -85,6 +85,6 @@ fn status_line(state: App) {
       ui.label("Drawing the hauling path. Move to lay it, and press d to stop.")
     :quiet => ui.key_help()
     :news(text) => ui.label(text, style: Style { bold: true })
-    :warning(text) => ui.label(text, style: Style { color: :red, bold: true })
+    :warning(text) => ui.text(text, style: Style { color: :red, bold: true })
   }
 }
