@@ -299,6 +299,28 @@ test "u undoes a change and goes to its place, and r redoes it" {
   expect after("5mnyu").shows("Plan for 2027") and after("5mnyu").shows("To cut 1")
 }
 
+// Each square as (x, y), from the north-west.
+fn Screen.path(self) -> List<(Int, Int)> {
+  @state.plot().path.map(spot => (spot.x, spot.y)).sorted()
+}
+
+test "after I undo a step of path, drawing goes on from where that step began" {
+  expect after("dllluj").path() == [(0, 0), (1, 0), (2, 0), (2, 1)]
+  expect after("dLul").path() == [(0, 0), (1, 0)]
+}
+
+test "after I redo a step of path, drawing goes on from where that step ended" {
+  screen = after("dlllurl")
+  expect screen.path() == [(0, 0), (1, 0), (2, 0), (3, 0), (4, 0)] and screen.state.is_drawing
+}
+
+test "undoing the square that d laid stops the drawing" {
+  expect not after("5Jdu").state.is_drawing and after("5Jdu").shows("Standing 1")
+  screen = after("5Jduul")
+  expect screen.path().is_empty() and screen.state.plot().stems.is_empty()
+  expect screen.state.cursor == Spot { x: 1, y: 0 }
+}
+
 test "the last hundred changes can be undone" {
   expect after("7" + "45".repeat(50) + "u".repeat(101)).shows("age 7")
 }
