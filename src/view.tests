@@ -321,6 +321,30 @@ test "undoing the square that d laid stops the drawing" {
   expect screen.state.cursor == Spot { x: 1, y: 0 }
 }
 
+// Whether the whole path can be walked from square to square, side to side. It may skip a stem.
+fn is_joined(map: Plot) -> Bool {
+  var reached = Set<Spot>(), waiting = copy map.path.keys().first_items(1)
+  while waiting.pop() is some(spot) {
+    if reached.has(spot) or not (map.path.has(spot) or map.stems.has(spot)) { continue }
+    reached.add(spot)
+    for move in Move.all { waiting.push(spot.moved(move.dx, move.dy)) }
+  }
+
+  reached.has_all(map.path)
+}
+
+test "whatever I undo or redo, a path that I only draw on from itself has no hole" (seed: u64) {
+  var screen = after(""), rng = random.new(seed)
+  keys = "hjjkllHJKLdd5e+uuuurrr".char_list()
+  for _ in 0..40 {
+    (key, path) = (keys[rng.below(keys.size)], screen.state.plot().path)
+    is_apart = not path.is_empty() and not path.has(screen.state.cursor)
+    if key == 'd' and is_apart and not screen.state.is_drawing { continue }
+    screen.press("{key}")
+    expect is_joined(screen.state.plot())
+  }
+}
+
 test "the last hundred changes can be undone" {
   expect after("7" + "45".repeat(50) + "u".repeat(101)).shows("age 7")
 }
@@ -348,24 +372,31 @@ type Model {
   cursor: Spot = Spot { x: 0, y: 0 },
   is_drawing: Bool = false,
   thickness: plot.Millimetres,
-  past: List<(Plot, Spot)> = [],
-  undone: List<(Plot, Spot)> = [],
+  past: List<Pressed> = [],
+  undone: List<Pressed> = [],
 }
+
+// A key that changed the map, and where the cursor was before and after it.
+data Pressed { key: Char, before: Plot, after: Plot, began: Spot, ended: Spot }
+
+fn Pressed.is_step(self) -> Bool { @key is 'h' | 'j' | 'k' | 'l' | 'L' }
 
 fn Model.press(edit self, key: Char) {
   if key == 'u' {
-    (map, cursor) = @past.pop() else return
-    @undone.push((@map, cursor))
-    (@map, @cursor) = (map, cursor)
+    pressed = @past.pop() else return
+    if not pressed.is_step() { @is_drawing = false }
+    (@map, @cursor) = (pressed.before, if @is_drawing { pressed.began } else { pressed.ended })
+    @undone.push(pressed)
   } else if key == 'r' {
-    (map, cursor) = @undone.pop() else return
-    @past.push((@map, cursor))
-    (@map, @cursor) = (map, cursor)
+    pressed = @undone.pop() else return
+    if not pressed.is_step() { @is_drawing = false }
+    (@map, @cursor) = (pressed.after, pressed.ended)
+    @past.push(pressed)
   } else {
-    before = copy @map
+    (before, began) = (copy @map, @cursor)
     @apply(key) catch _ {}  // A refusal changes nothing.
     if @map == before { return }
-    @past.push((before, @cursor))
+    @past.push(Pressed { key, before, after: @map, began, ended: @cursor })
     @undone.clear()
   }
 }
@@ -426,6 +457,7 @@ test "each key changes the map as a plain model says" (sketch: Sketch, seed: u64
     if screen.state.dialog is :next_year { screen.press("\x1b") }
     model.press(key)
     expect screen.state.plot() == model.map and screen.state.cursor == model.cursor
+    expect screen.state.is_drawing == model.is_drawing
   }
 }
 
