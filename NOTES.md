@@ -31,7 +31,8 @@
 - In the sidebar's cutting order, a place that wouldn't fit is written without its units, as `197.5E 176.5S`.
 - A blocked stem has no number and opens no gap. It's harvested only by `b`, which the year's-end box offers just when some stem is blocked. Next year starts with no marks.
 - The mapped total includes the harvests of all past years. Erasing a stem lowers it.
-- The last 100 changes can be undone, including going on to next year, until the program ends. Undoing a step of path leaves the cursor where that step ended, and drawing goes on from there.
+- The last 100 changes can be undone, including going on to next year, until the program ends. Undo and redo put the cursor where the change was made, which for a step of path is where it ended.
+- While I'm drawing, undoing a step of path puts the cursor where that step began, and drawing goes on, as it does after a step is redone. Undoing or redoing anything else stops the drawing, even the square that `d` laid. A move that lays no new path isn't a change, so undo passes over it.
 - If something else changes the file, it isn't overwritten, and if it removes the file, that's made again. This is noticed at the next save, and at the end of a run that changed the map.
 - A map that can't be saved shows a warning, and is printed as JSON at the end, with exit code 1.
 - A field map's heading has the map's path as it was typed, without `.json` or any `./`. Its file's name has that path's parts joined by `-`, without any `..` or empty part, and then the year. If that's too long for the disk, `p` says that it can't write it.

@@ -26,7 +26,8 @@ For a first look, type `J5l1L6JdLLdsp`. That maps three stems, draws a path, tak
 | `e` | Let stems fall past the plot's edges, or stop letting them. |
 | `p` | Write the field map to the working folder, to print from a browser. `grove.json` gives `grove-2027.html`, and `north/grove.json` gives `north-grove-2027.html`. Only a field map with the same heading is replaced. If anything else has that name, you're told to move it. |
 | `n` | Go on to next year. `y` records the planned cuts as harvested. If some marked stems are blocked but you brought them down anyway, `b` records every marked stem. |
-| `u` `r` `?` `q` | Undo, redo, help, quit. |
+| `u` `r` | Undo, redo. While you're drawing, these take back or repeat a step of path, and you draw on from there. Undoing or redoing anything else stops the drawing. |
+| `?` `q` | Help, quit. |
 
 A stem is drawn as `•`, `o` or `O`, by thickness, with its age. A cut shows its number, `!!` is a marked stem with nowhere to fall, `==` is the path and `░░` is a new gap.
 
@@ -50,6 +51,7 @@ The proofs are about the map and the plan as the program holds them. They stop s
 ## What's only tested
 
 - **The order, the suggestions, the gaps' sizes, a blocked stem's best lane, and the keys with undo** are compared with plain models, on random plots.
+- **The path.** Undo and redo leave no hole in a path that's being drawn, under random keys.
 - **The screen.** Every square of the map is compared with the plan. The sidebar's order is compared with the printed list, also when it has scrolled.
 - **The printed sheet.** Its marks, numbers, lanes, arrowheads and list are read back and compared with the plan. No test shows it in a browser, so its page layout isn't checked.
 - **Printing.** The sheet's name and heading, and that it replaces only a field map with the same heading, also when two maps are printed at once.

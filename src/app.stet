@@ -19,8 +19,9 @@ fn Outlook.new(take map: Plot) -> Outlook {
   Outlook { gaps: Gaps.new(harvest), plan: harvest }
 }
 
-// A version of the map to go back to, and where the cursor was when it changed.
-type Version { outlook: Frozen<Outlook>, cursor: Spot }
+// A version of the map to go back to, and where the cursor was when it changed. If the change was a
+// step of path, that's where the step ended, and `step_start` is where it began.
+type Version { outlook: Frozen<Outlook>, cursor: Spot, step_start: Spot? }
 
 // Each version holds a whole plot, so the oldest are let go.
 const max_undo_steps = 100
@@ -52,7 +53,11 @@ pub fn App.plot(self) -> read Plot { @current.plan.plot }
 pub fn App.gaps(self) -> read Gaps { @current.gaps }
 
 // Every change to the map goes through here. One that's refused leaves only a warning.
-fn App.change(edit self, apply: fn(edit Plot) fails Refusal) -> ignorable Bool {
+fn App.change(
+  edit self,
+  step_start: Spot? = none,
+  apply: fn(edit Plot) fails Refusal,
+) -> ignorable Bool {
   var changed = copy @plot()
   apply(edit changed) catch refusal {
     @notice = :warning(refusal.message)
@@ -61,7 +66,7 @@ fn App.change(edit self, apply: fn(edit Plot) fails Refusal) -> ignorable Bool {
 
   if changed != @plot() {
     if @past.size == max_undo_steps { @past.remove(0) }
-    @past.push(Version { outlook: @current, cursor: @cursor })
+    @past.push(Version { outlook: @current, cursor: @cursor, step_start })
     @undone.clear()
     @current = Frozen.of(Outlook.new(changed))
   }
@@ -76,6 +81,7 @@ pub fn App.undo(edit self) {
   }
 
   @undone.push(@switch_to(version))
+  if @is_drawing and version.step_start is some(start) { @cursor = start }
 }
 
 pub fn App.redo(edit self) {
@@ -87,14 +93,16 @@ pub fn App.redo(edit self) {
   @past.push(@switch_to(version))
 }
 
-// Returns the version that it replaces.
+// Returns the version that it replaces. Only a step of path leaves a place to draw on from.
 fn App.switch_to(edit self, take version: Version) -> Version {
   @cursor = version.cursor
-  Version { outlook: replace(edit @current, version.outlook), cursor: @cursor }
+  if version.step_start is none { @is_drawing = false }
+  Version { ..version, outlook: replace(edit @current, version.outlook) }
 }
 
 // Stops at the edge of the plot.
 pub fn App.move(edit self, east: Int, south: Int, squares: Int) {
+  start = @cursor
   var passed = List<Spot>()
   for _ in 0..squares {
     next = @cursor.moved(east, south)
@@ -103,21 +111,21 @@ pub fn App.move(edit self, east: Int, south: Int, squares: Int) {
     passed.push(next)
   }
 
-  if @is_drawing { @lay_path(passed) }
+  if @is_drawing { @lay_path(passed, step_start: start) }
 }
 
 pub fn App.toggle_drawing(edit self) {
   @is_drawing = not @is_drawing
-  if @is_drawing { @lay_path([@cursor]) }
+  if @is_drawing { @lay_path([@cursor], step_start: none) }
 }
 
-fn App.lay_path(edit self, spots: [Spot]) {
+fn App.lay_path(edit self, spots: [Spot], step_start: Spot?) {
   free = spots.filter(spot => not @plot().stems.has(spot))
   if free.size < spots.size {
     @notice = :warning("The path skips a square where a stem stands.")
   }
 
-  @change((edit changed) => {
+  @change(step_start, (edit changed) => {
     for spot in free { changed.lay_path(spot) }
   })
 }

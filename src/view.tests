@@ -321,6 +321,19 @@ test "undoing the square that d laid stops the drawing" {
   expect screen.state.cursor == Spot { x: 1, y: 0 }
 }
 
+test "drawing stops if anything but a step is undone or redone, and goes on if nothing is" {
+  for keys in ["dlxu", "dleu", "dlnyu", "dleudr", "5lduhdr"] {
+    expect not after(keys).state.is_drawing
+  }
+
+  expect after("dlr").state.is_drawing and after_on("==\n..", "du").state.is_drawing
+}
+
+test "when I'm not drawing, undo and redo both go to where a step ended" {
+  screen = after(each("dLdJu", "dLdJuJr", "dLudJr"))
+  expect screen.state.cursor == Spot { x: 10, y: 0 } and not screen.state.is_drawing
+}
+
 // Whether the whole path can be walked from square to square, side to side. It may skip a stem.
 fn is_joined(map: Plot) -> Bool {
   var reached = Set<Spot>(), waiting = copy map.path.keys().first_items(1)
