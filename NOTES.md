@@ -1,12 +1,7 @@
 # Notes
 
 ## Open questions about the spec
-- **How long is a stem?** The spec records only year and thickness. A lane is taken to be 3 m long plus 1.25 m for each centimetre of thickness, and half a metre wide. A taller or bushier species would need more.
-- **May a stem fall past the edge of the map?** Nothing is known about that ground, so it may not, until the grower says that it's open.
-- **May a grower mark a young stem by hand?** The spec only forbids suggesting one. Marking one is refused too, as the safer reading.
-- **How fine is the map?** A square is half a metre across and holds one stem. That suits running bamboo, and is too coarse for a tight clump.
-- **Should a lane keep further from a standing stem?** It's measured to the middle of that stem's square, whatever either's thickness. A slanting lane can pass 27 cm from that middle, through a corner of the square, and its tip can land 7 cm past a closed edge. Keeping out of the whole square would be safer, and would block more stems.
-- **May a map be reached by a link that leads out of the working folder?** It's refused with "access is denied", and has to be opened by its real path. Following such a link would need wider limits in package.stet.
+None.
 
 ## Rules that must always hold
 1. No stem below the chosen age is ever suggested, marked or put in the cutting order.

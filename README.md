@@ -31,7 +31,16 @@ For a first look, type `J5l1L6JdLLdsp`. That maps three stems, draws a path, tak
 
 A stem is drawn as `•`, `o` or `O`, by thickness, with its age. A cut shows its number, `!!` is a marked stem with nowhere to fall, `==` is the path and `░░` is a new gap.
 
-A lane is half a metre wide, and its length is **estimated** from the stem's thickness: 3 m, plus 1.25 m for each centimetre. Look along it before you cut. NOTES.md has the other choices that were made.
+## Limits
+
+- **A stem's length is estimated** from its thickness: 3 m, plus 1.25 m for each centimetre. A taller or bushier species needs more room, so look along each lane before you cut.
+- **Lanes go by the middles of squares.** A lane is half a metre wide, whatever the thickness of the stems. A slanting one can pass 27 cm from the middle of a standing stem's square, and its tip can land 7 cm past a closed edge.
+- **The edges start closed.** No stem may fall outside the plot until you press `e`.
+- **A stem below the cutting age can't be marked,** even by hand. To cut one, lower the age with `-`.
+- **A square is half a metre across and holds one stem.** So the program is for running bamboo, and not for tight clumps.
+- **A link that leads out of the working folder is refused,** with "access is denied". Open the map by its real path.
+
+NOTES.md has the other choices that were made.
 
 ## What's proved
 
