@@ -65,7 +65,7 @@ The proofs are about the map and the plan as the program holds them. They stop s
 - **The printed sheet.** Its marks, numbers, lanes, arrowheads and list are read back and compared with the plan. No test shows it in a browser, so its page layout isn't checked.
 - **Printing.** The sheet's name and heading, and that it replaces only a field map with the same heading, also when two maps are printed at once.
 - **Saving,** after Ctrl-Z, a signal, a kill or a power cut, on a failing disk, with several copies saving at once, and when something else replaces or removes the file.
-- **Size.** The built program plans and harvests four hectares, and the widest plot that's allowed.
+- **Size.** The built program plans and harvests four hectares, with `y` and with `b`, and the widest plot that's allowed.
 
 ## What's checked at run time
 

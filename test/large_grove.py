@@ -34,7 +34,7 @@ def type_keys(file, keys):
     assert program.wait() == 0
 
 
-def check_harvest(name, metres, stems, path, least_cuts):
+def write_plot(name, metres, stems, path, marked=()):
     plot = {
         "year": 2027,
         "width": metres,
@@ -42,13 +42,17 @@ def check_harvest(name, metres, stems, path, least_cuts):
         "stems": [[{"x": x, "y": y}, stem] for (x, y), stem in stems.items()],
         "path": [{"x": x, "y": y} for x, y in path],
         "cutting_age": 4,
-        "marked": [],
+        "marked": [{"x": x, "y": y} for x, y in marked],
         "has_open_edges": False,
         "harvested": [],
         "mapped": len(stems),
     }
     with open(f"{name}.json", "w") as file:
         json.dump(plot, file)
+
+
+def check_harvest(name, metres, stems, path, least_cuts):
+    write_plot(name, metres, stems, path)
 
     # Suggest, show every lane, print, go on to next year and quit.
     type_keys(f"{name}.json", b"svpnyq")
@@ -78,6 +82,23 @@ def check_harvest(name, metres, stems, path, least_cuts):
     assert len(after["harvested"]) == len(rows) and after["mapped"] == len(stems)
 
 
+def check_blocked_harvest(name, metres, stems, path):
+    marked = {spot for spot, stem in stems.items() if 2027 - stem["year"] >= 4}
+    write_plot(name, metres, stems, path, marked)
+
+    # Print, record every marked stem, undo that, redo it and quit.
+    type_keys(f"{name}.json", b"pnburq")
+    with open(f"{name}-2027.html", encoding="utf-8") as file:
+        assert 0 < len(re.findall(ROW, file.read())) < len(marked)
+
+    with open(f"{name}.json") as file:
+        after = json.load(file)
+    standing = {(spot["x"], spot["y"]): stem for spot, stem in after["stems"]}
+    cut = {(each["spot"]["x"], each["spot"]["y"]): each["stem"] for each in after["harvested"]}
+    assert cut.keys() == marked and {**standing, **cut} == stems
+    assert len(standing) + len(after["harvested"]) == after["mapped"] == len(stems)
+
+
 rng = random.Random(1)
 path = [(x, y) for y in (100, 300) for x in range(400)]
 four_hectares = {
@@ -87,6 +108,9 @@ four_hectares = {
     if y not in (100, 300) and rng.random() < 0.08
 }
 check_harvest("hectares", 200, four_hectares, path, least_cuts=2500)
+
+# This has the same name, so it replaces that large sheet.
+check_blocked_harvest("hectares", 200, four_hectares, path)
 
 corners = {(x, y): {"year": 1000, "thickness": 400} for x in (0, 19999) for y in (0, 19999)}
 check_harvest("widest", 10000, corners, [], least_cuts=2)
