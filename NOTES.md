@@ -12,12 +12,23 @@ None.
 6. The printed map gives the same numbers and directions as the screen.
 7. My map is never lost or overwritten without my being told.
 8. Printing never replaces a file that isn't a field map with the same heading.
+9. No planned lane crosses an obstacle or goes beyond the clear ground.
 
 ## Other rules
 - A stem's age is the plan's year less the year that it came up. A new plot's year is the current one in UTC.
 - Raising the cutting age, or correcting a stem to be too young, takes its mark off, with a warning.
 - A new stem starts from the thickness of the last one that was mapped or corrected. When a map is opened, that's the latest to have been mapped of those that still stand, or 50 mm if there are none.
-- A stem and the path never share a square. Drawing skips a stem.
+- A stem and the path never share a square. Drawing the path skips a stem.
+- An obstacle may share a square with a stem or the path, whichever came first, so drawing one skips nothing. It's shown over path and gaps. A stem on it is still shown, and the sidebar names all that's under the cursor.
+- `x` on a shared square erases only the obstacle, and a second `x` erases the rest.
+- No lane crosses an obstacle's square, even once a stem there has been cut. A stem's own square isn't part of its lane, so a stem on an obstacle may fall away from it. Obstacles don't change the totals or the gaps.
+- Each side has from 0 to 99 whole metres of clear ground beyond it, where 99 means no limit, and starts with 0. Every square of a lane lies in the plot's rectangle, grown on each side by that side's figure. So the ground beyond a corner is clear as far as both of its sides are.
+- In the box that `g` opens, Enter keeps a field as shown and Esc cancels. The numbers are checked at the last field, as in a stem's box, and a bad one gives a warning and leaves the box open. All four are one change for undo.
+- `e` sets all four figures to 0 if any is above 0, and otherwise to 99. A map that was saved before there were figures opens with 99s if its edges were open, and otherwise with 0s.
+- The screen and the sheet give the four figures, or say "open edges" for four 99s, or nothing for four 0s.
+- Widening the plot takes the added metres off the east figure, and deepening it takes them off the south one, down to 0. A 99 stays, and shrinking changes no figure. Resizing is refused if it would leave an obstacle outside.
+- A file with an obstacle outside the plot, or a figure out of range, is refused and left alone. Obstacles and figures are saved, and carried into next year.
+- Suggestions and a blocked stem's best lane keep to the obstacles and the clear ground too. If no lane of a stem does, none is shown, and the sidebar says that obstacles or edges leave it no room.
 - A lane keeps 25 cm from the middle of every standing stem's square, beside it and beyond its tip. It may cross the path and earlier lanes, since each stem is hauled away before the next is cut.
 - Of its clear lanes, a stem takes the one that points most nearly at the nearest square of path, or at the middle of the plot if there's no path.
 - The order starts at the marked stem nearest the path and walks on to the nearest each time. It comes round again for stems that had to wait.
@@ -26,12 +37,14 @@ None.
 - In the sidebar's cutting order, a place that wouldn't fit is written without its units, as `197.5E 176.5S`.
 - A blocked stem has no number and opens no gap. It's harvested only by `b`, which the year's-end box offers just when some stem is blocked. Next year starts with no marks.
 - The mapped total includes the harvests of all past years. Erasing a stem lowers it.
-- The last 100 changes can be undone, including going on to next year, until the program ends. Undo and redo put the cursor where the change was made, which for a step of path is where it ended.
-- While I'm drawing, undoing a step of path puts the cursor where that step began, and drawing goes on, as it does after a step is redone. Undoing or redoing anything else stops the drawing, even the square that `d` laid. A move that lays no new path isn't a change, so undo passes over it.
+- The last 100 changes can be undone, including going on to next year, until the program ends. Undo and redo put the cursor where the change was made, which for a step of drawing is where it ended.
+- Starting to draw the path or an obstacle stops the other, and the status line says which is on.
+- While I'm drawing, undoing a step of the same kind puts the cursor where that step began, and drawing goes on, as it does after such a step is redone. Undoing or redoing anything else stops the drawing, even a step of the other kind, or the square that `d` or `o` laid. A move that lays nothing new isn't a change, so undo passes over it.
 - If something else changes the file, it isn't overwritten, and if it removes the file, that's made again. This is noticed at the next save, and at the end of a run that changed the map.
 - A map that can't be saved shows a warning, and is printed as JSON at the end, with exit code 1.
 - A field map's heading has the map's path as it was typed, without `.json` or any `./`. Its file's name has that path's parts joined by `-`, without any `..` or empty part, and then the year. If that's too long for the disk, `p` says that it can't write it.
 - A file is taken for the same field map if it begins as that does, up to the end of the heading. Changes further down are lost when it's replaced. A folder, a link or a protected file of that name has to be moved.
 - A warning that's too long for one line goes on to the next.
-- A printed plot over 30 m across is split into pages, and those with no stem or path are left out.
+- A printed plot over 30 m across is split into pages, and those with no stem, path or obstacle are left out.
+- On the sheet an obstacle differs from the path in black and white, also under a stem, and the legend explains it.
 - Years run from 1000 to 9999, a thickness from 1 to 400 mm, the cutting age from 1 to 99, and a side of the plot from 1 to 10,000 m.
