@@ -366,6 +366,33 @@ test "another map's sheet of the same name is left alone until I move it" with s
   })
 }
 
+// How a field map began before the program had obstacles or clear ground.
+const earlier_opening = """
+  <!doctype html>
+  <html lang='en'><meta charset='utf-8'><title>grove: harvest of 2027</title><style>
+    body \{ font: 10pt sans-serif; max-width: 190mm; margin: 0 auto; print-color-adjust: exact }
+    h1 \{ font-size: 15pt }
+    h2 \{ font-size: 12pt; break-after: avoid }
+    figure \{ margin: 0; break-inside: avoid }
+    svg \{ display: block; width: 100%; max-height: 190mm }
+    .legend \{ font-size: 8.5pt }
+    table \{ width: 100%; border-collapse: collapse }
+    tr \{ break-inside: avoid }
+    th, td \{ padding: 1mm 2mm; border-bottom: 0.2mm solid #999; text-align: left }
+    td:nth-child(2), td:nth-child(6) \{ font-weight: bold }
+  </style>
+
+  <h1>grove: harvest of 2027</h1>
+  """
+
+test "a sheet that an earlier version printed is replaced" with scenarios {
+  scenarios.run(main, autostart: false, () => {
+    write_file("grove-2027.html", "{earlier_opening}\n<p>0 standing</p>\n</html>\n")
+    expect print_after("grove.json", "5m").contains("Wrote grove-2027.html")
+    expect read_file("grove-2027.html") is some(page) and page.contains("Cut 1 stem")
+  })
+}
+
 test "the warning names the file in full, even if that takes more than a line" with scenarios {
   folder = "far-".repeat(20)
   scenarios.run(main, autostart: false, () => {

@@ -1,3 +1,5 @@
+import codec
+import sha256
 import ./groves { Sketch, drawn }
 import ./lane { Direction, Lane, length_for }
 import ./plot { Plot, Stem }
@@ -109,4 +111,31 @@ test "it takes the oldest stems that can fall and aren't crowded, until half are
   }
 
   expect suggest(harvest) == expected
+}
+
+// Each cut, each blocked stem's best lane and each suggestion, on a hundred plots.
+fn digest_of_plans(has_open_edges: Bool) -> Text {
+  var choices = ""
+  for seed in 0..100 {
+    sketch = Sketch {
+      seed: u64(seed),
+      crowding: 3 + seed % 40,
+      marking: seed * 7 % 60,
+      cutting_age: 1 + seed % 7,
+      path: groves.PathShape.all[seed % 3],
+      has_open_edges,
+    }
+
+    harvest = Plan.new(sketch.to_plot())
+    best_lanes = harvest.blocked().filter_map(stump => harvest.way_out(stump)?.lane)
+    choices.add("{harvest.cuts} {best_lanes} {suggest(harvest)}\n")
+  }
+
+  codec.hex(sha256.sha256(choices)[..8])
+}
+
+// These digests come from the program as it was before it had obstacles or clear ground.
+test "a map whose edges are all closed or all open gets the plan and suggestions that it always did" {
+  expect digest_of_plans(has_open_edges: false) == "50cd3adc100bf3b0"
+  expect digest_of_plans(has_open_edges: true) == "95de44c421fb99b1"
 }
