@@ -17,7 +17,7 @@ const gap_style = Style { color: :yellow, dim: true }
 const ground_style = Style { dim: true }
 const lane_style = Style { color: :magenta }
 const chosen_lane_style = Style { color: :magenta, bold: true }
-const obstacle_style = Style { color: :red, bold: true, underline: true }
+const in_the_way_style = Style { color: :red, bold: true, underline: true }
 
 pub fn draw(edit frame: Frame, state: App) {
   map = state.plot()
@@ -59,8 +59,8 @@ fn lane_cells(state: App, sight: Int) -> Map<Spot, Cell> {
     add_lane(edit cells, current.plot, current.cuts[at], chosen_lane_style)
   } else if current.way_out(state.cursor) is some(way) {
     add_lane(edit cells, current.plot, way.lane, Style { color: :red })
-    for spot in way.obstacles {
-      cells[spot] = Cell { ..cell_at(state, spot), style: obstacle_style }
+    for spot in way.stems {
+      cells[spot] = Cell { ..cell_at(state, spot), style: in_the_way_style }
     }
   }
 

@@ -211,7 +211,7 @@ pub fn Plan.blocked(self) -> List<Spot> {
 }
 
 // A lane that a blocked stem could take, if these stems were cut as well.
-pub data WayOut { lane: Lane, obstacles: List<Spot> }
+pub data WayOut { lane: Lane, stems: List<Spot> }
 
 // Returns a blocked stem's least obstructed lane, or none if every lane would leave the plot.
 pub fn Plan.way_out(self, stump: Spot) -> WayOut? {
@@ -222,11 +222,11 @@ pub fn Plan.way_out(self, stump: Spot) -> WayOut? {
     way = Lane { stump, direction, length }
     squares = way.squares()
     if not @plot.has_open_edges and not squares.all(spot => @plot.contains(spot)) { continue }
-    obstacles = squares.filter(spot => @plot.stems.has(spot) and not @positions.has(spot))
-    ways.push(WayOut { lane: way, obstacles })
+    stems = squares.filter(spot => @plot.stems.has(spot) and not @positions.has(spot))
+    ways.push(WayOut { lane: way, stems })
   }
 
-  ways.min_by(way => way.obstacles.size)
+  ways.min_by(way => way.stems.size)
 }
 
 // Which stems the grower brought down: those in the cutting order, or the blocked ones as well.

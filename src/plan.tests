@@ -67,7 +67,7 @@ test "two stems that each block the other are both left standing" {
 
 test "a blocked stem's way out has the fewest stems in it" {
   way = Plan.new(drawn("..y.y...X..o....\n................")).way_out(Spot { x: 8, y: 0 })
-  expect way?.lane.direction == :e and way?.obstacles == some([Spot { x: 11, y: 0 }])
+  expect way?.lane.direction == :e and way?.stems == some([Spot { x: 11, y: 0 }])
   expect Plan.new(drawn("X.\n..")).way_out(Spot { x: 0, y: 0 }) is none
 }
 
@@ -168,8 +168,8 @@ test "a way out names just the stems that would still be in it, and no lane has 
   for stump in plan.blocked().first_items(10) {
     lanes = lanes_within_edges(left, stump)
     if plan.way_out(stump) is some(way) {
-      expect lanes.has(way.lane) and way.obstacles == stems_in(left, way.lane)
-      expect lanes.all(other => stems_in(left, other).size >= way.obstacles.size)
+      expect lanes.has(way.lane) and way.stems == stems_in(left, way.lane)
+      expect lanes.all(other => stems_in(left, other).size >= way.stems.size)
     } else {
       expect lanes.is_empty()
     }

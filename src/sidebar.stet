@@ -64,7 +64,7 @@ fn under_cursor(current: Plan, spot: Spot) {
 
 fn why_blocked(current: Plan, spot: Spot) -> Text {
   way = current.way_out(spot) else return "Too tall to fall inside the plot. e opens its edges."
-  "Blocked. Its best lane, {way.lane.direction.label}, has {way.obstacles.size.with_noun("stem", "stems")} in it."
+  "Blocked. Its best lane, {way.lane.direction.label}, has {way.stems.size.with_noun("stem", "stems")} in it."
 }
 
 // Scrolls to the cut that's under the cursor.
