@@ -1,4 +1,5 @@
 // The state of the interface, and what the user can do to it. There are no ports here.
+import ./clear_ground { closed_edges, open_edges }
 import ./gaps { Gaps }
 import ./ground { Spot }
 import ./plan { Felled, Plan }
@@ -209,8 +210,10 @@ fn App.warn_of_lost_marks(edit self, marks_before: Int) {
 }
 
 pub fn App.toggle_open_edges(edit self) {
-  is_open = not @plot().has_open_edges
-  @change((edit changed) => changed.set_open_edges(is_open))
+  is_open = @plot().clear_ground == closed_edges
+  @change(
+    (edit changed) => changed.set_clear_ground(if is_open { open_edges } else { closed_edges })
+  )
   @notice = :news(
     if is_open {
       "Stems may now fall past the edge. Check that the ground there is clear."

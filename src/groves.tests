@@ -1,5 +1,7 @@
 // Plots for tests.
+import arrays
 import random
+import ./clear_ground { ClearGround, Clearance, open_edges }
 import ./ground { Spot }
 import ./plot { Plot, Stem }
 
@@ -24,6 +26,7 @@ pub fn drawn(picture: Str) -> Plot {
 type Percent = Int where 0 <= it <= 100
 type Age = Int where 1 <= it <= 7
 pub type PathShape = missing | straight | scattered
+pub type Edges = closed | open | mixed
 
 // Describes a random plot, from a bare one to a solid thicket.
 pub data Sketch {
@@ -32,12 +35,11 @@ pub data Sketch {
   marking: Percent,
   cutting_age: Age,
   path: PathShape,
-  has_open_edges: Bool,
+  edges: Edges,
 }
 
 pub fn Sketch.to_plot(self) -> Plot {
   var rng = random.new(@seed), map = Plot.new(2027, 8, 6)
-  map.set_open_edges(@has_open_edges)
   map.set_cutting_age(@cutting_age)
   for y in 0..map.rows() {
     for x in 0..map.columns() {
@@ -60,5 +62,25 @@ pub fn Sketch.to_plot(self) -> Plot {
     }
   }
 
+  if @edges is :open { map.set_clear_ground(open_edges) }
+  if @edges is :mixed {
+    // Most are short enough to stop some lanes and not others.
+    figures: [Clearance; 8] = [0, 0, 1, 2, 3, 5, 30, 99]
+    [north, east, south, west] = arrays.map([0; 4], _ => figures[rng.below(figures.size)])
+    map.set_clear_ground(ClearGround { north, east, south, west })
+  }
+
   map
+}
+
+// Whether a lane may lie on this square. It measures in metres, and uses nothing of Plot's code.
+pub fn has_plain_room(map: Plot, spot: Spot) -> Bool {
+  ClearGround { north, east, south, west } = map.clear_ground
+  (x, y) = (F64(spot.x) / 2.0 + 0.25, F64(spot.y) / 2.0 + 0.25)
+  -plain_metres(west) < x < F64(map.width) + plain_metres(east)
+    and -plain_metres(north) < y < F64(map.depth) + plain_metres(south)
+}
+
+fn plain_metres(figure: Int) -> F64 {
+  if figure == 99 { F64.infinity() } else { F64(figure) }
 }

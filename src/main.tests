@@ -6,6 +6,7 @@ import server/scenarios {
   HostProcess, becomes_true, main_host, read_file, read_file_bytes, remove_file, run_command,
   start_command, write_file,
 }
+import ./clear_ground { closed_edges, open_edges }
 import ./plan { Plan }
 import ./printouts { printed }
 
@@ -228,6 +229,10 @@ test "a file that isn't a valid map is refused and left alone" with scenarios {
     (`"mapped":1`, `"mapped":2`),
     (`"year":2023`, `"year":23`),
     (`"x":0`, `"x":60`),
+    (`"north":0`, `"north":100`),
+    (`"west":0`, `"west":-1`),
+    (`"east":0`, `"east":2.5`),
+    (`"south":0,`, ""),
     (`"width"`, `"owner":"Mei","width"`),
   )
   scenarios.run(main, autostart: false, () => {
@@ -237,6 +242,45 @@ test "a file that isn't a valid map is refused and left alone" with scenarios {
     result = run_command("grove.json")
     expect result.exit_code == 1 and result.stderr.contains("doesn't hold a valid map")
     expect read_file("grove.json") == damaged
+  })
+}
+
+// The program saved this before it had clear ground, after `5mnyl6mjdlde` on 12 × 1 m.
+const earlier_map = `{"year":2028,"width":12,"depth":1,"stems":[[{"x":1,"y":0},{"year":2022,"thickness":50}]],"path":[{"x":1,"y":1},{"x":2,"y":1}],"cutting_age":3,"marked":[{"x":1,"y":0}],"has_open_edges":true,"harvested":[{"spot":{"x":0,"y":0},"stem":{"year":2022,"thickness":50},"year":2027}],"mapped":2}`
+
+test "a map that an earlier version saved opens whole, with 99s or 0s for its edges"
+    with scenarios {
+  (is_open, clear) = each((true, open_edges), (false, closed_edges))
+  earlier = earlier_map.replace("true", "{is_open}")
+  scenarios.run(main, autostart: false, () => {
+    quit_after(
+      "grove.json --year 2027 --width 12 --depth 1",
+      "5mnyl6mjdld" + if is_open { "e" } else { "" },
+    )
+    expected = saved_plot()
+    write_file("grove.json", earlier)
+    expect saved_plot() == expected and expected.clear_ground == clear
+
+    // It's only rewritten once it changes.
+    quit_after("grove.json", "l")
+    expect read_file("grove.json") == earlier
+    quit_after("grove.json", "4")
+    expect saved_plot().stems.size == 2 and saved_plot().clear_ground == clear
+  })
+}
+
+test "a damaged map of that version is still refused and left alone" with scenarios {
+  (good, bad) = each(
+    (`"cutting_age":3`, `"cutting_age":7`),
+    (`"mapped":2`, `"mapped":3`),
+    (`"x":2`, `"x":24`),
+    (`"has_open_edges":true,`, ""),
+  )
+  scenarios.run(main, autostart: false, () => {
+    write_file("grove.json", earlier_map.replace(good, bad))
+    result = run_command("grove.json")
+    expect result.exit_code == 1 and result.stderr.contains("doesn't hold a valid map")
+    expect read_file("grove.json") == earlier_map.replace(good, bad)
   })
 }
 

@@ -4,7 +4,7 @@
 // them can fall takes every stem that any order could.
 import ./ground { Spot }
 import ./lane { Direction, Lane, crosses, length_for }
-import ./plot { Plot }
+import ./plot { Plot, is_on_clear_ground }
 
 // A plan holds the plot that it was made for, so the two can't drift apart. `positions` finds a
 // stem's place in `cuts`.
@@ -47,7 +47,7 @@ spec fn is_full_length(map: Plot, cut: Lane) -> Bool {
 spec fn is_clear_at(map: Plot, cut: Lane, positions: Map<Spot, Size>, done: Int) -> Bool {
   every spot: Spot {
     if crosses(cut, spot) {
-      (map.has_open_edges or map.contains(spot))
+      is_on_clear_ground(map, spot)
         and (not map.stems.has(spot) or (positions.get(spot) is some(at) and at < done))
     }
   }
@@ -156,7 +156,7 @@ fn is_clear(map: Plot, cut: Lane, positions: Map<Spot, Size>) -> Bool {
   }
 
   cut.squares().all(spot => {
-    (map.has_open_edges or map.contains(spot)) and (not map.stems.has(spot) or positions.has(spot))
+    map.has_room_at(spot) and (not map.stems.has(spot) or positions.has(spot))
   })
 }
 
@@ -213,7 +213,8 @@ pub fn Plan.blocked(self) -> List<Spot> {
 // A lane that a blocked stem could take, if these stems were cut as well.
 pub data WayOut { lane: Lane, stems: List<Spot> }
 
-// Returns a blocked stem's least obstructed lane, or none if every lane would leave the plot.
+// Returns a blocked stem's least obstructed lane, or none if every lane would leave the clear
+// ground.
 pub fn Plan.way_out(self, stump: Spot) -> WayOut? {
   if not @is_blocked(stump) { return none }
   length = length_for(@plot.stems[stump].thickness)
@@ -221,7 +222,7 @@ pub fn Plan.way_out(self, stump: Spot) -> WayOut? {
   for direction in Direction.all {
     way = Lane { stump, direction, length }
     squares = way.squares()
-    if not @plot.has_open_edges and not squares.all(spot => @plot.contains(spot)) { continue }
+    if not squares.all(spot => @plot.has_room_at(spot)) { continue }
     stems = squares.filter(spot => @plot.stems.has(spot) and not @positions.has(spot))
     ways.push(WayOut { lane: way, stems })
   }
@@ -252,7 +253,7 @@ pub fn Plan.next_year(self, felled: Felled) -> Plot {
     }
   }
 
-  // **Choices.** The cutting age, the edges and the path carry over, and the marks don't.
+  // **Choices.** The cutting age, the clear ground and the path carry over, and the marks don't.
   claim if succeeds {
     plot.is_year_after(result, @plot) and result.marked.is_empty()
   }

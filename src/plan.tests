@@ -1,4 +1,5 @@
-import ./groves { Sketch, drawn }
+import ./clear_ground { ClearGround, closed_edges, open_edges }
+import ./groves { Sketch, drawn, has_plain_room }
 
 // Stems in a drawing reach 3.5 m, which is seven squares.
 fn order(picture: Str) -> List<(Int, Int, Direction)> {
@@ -46,7 +47,7 @@ test "the order walks on to the nearest stem, even past one that's nearer the pa
     ...................X
     X...................
     """)
-  map.set_open_edges(true)
+  map.set_clear_ground(open_edges)
   expect Plan.new(map).cuts.map(cut => (cut.stump.x, cut.stump.y)) == [(0, 1), (0, 3), (19, 2)]
 }
 
@@ -74,8 +75,33 @@ test "a blocked stem's way out has the fewest stems in it" {
 test "a lane leaves the plot only if its edges are open" {
   var map = drawn("X.\n..")
   expect Plan.new(map).cuts.is_empty()
-  map.set_open_edges(true)
+  map.set_clear_ground(open_edges)
   expect Plan.new(map).cuts.size == 1
+}
+
+// Where a stem of 50 mm, whose lane is 9.5 m long, falls on a plot of 1 × 1 m.
+fn fall_from(x: Int, y: Int, clear: ClearGround) -> Direction? {
+  var map = Plot.new(2027, 1, 1)
+  map.put_stem(Spot { x, y }, plot.Stem { year: 2022, thickness: 50 })
+  map.mark(Spot { x, y })
+  map.set_clear_ground(clear)
+  Plan.new(map).cuts.first()?.direction
+}
+
+test "a lane may reach the far side of the clear ground on any side, but no further" {
+  expect fall_from(0, 1, ClearGround { ..closed_edges, north: 9 }) == :n
+  expect fall_from(0, 0, ClearGround { ..closed_edges, north: 9 }) is none
+  expect fall_from(0, 0, ClearGround { ..closed_edges, east: 9 }) == :e
+  expect fall_from(1, 0, ClearGround { ..closed_edges, east: 9 }) is none
+  expect fall_from(0, 0, ClearGround { ..closed_edges, south: 9 }) == :s
+  expect fall_from(0, 1, ClearGround { ..closed_edges, south: 9 }) is none
+  expect fall_from(1, 0, ClearGround { ..closed_edges, west: 9 }) == :w
+  expect fall_from(0, 0, ClearGround { ..closed_edges, west: 9 }) is none
+}
+
+test "the ground beyond a corner is clear as far as both of its sides are" {
+  expect fall_from(0, 0, ClearGround { ..closed_edges, north: 7, west: 7 }) == :nw
+  expect fall_from(0, 0, ClearGround { ..closed_edges, north: 7, west: 6 }) is none
 }
 
 test "next year has the stems that weren't cut, a year older, and a record of those that were" {
@@ -126,7 +152,7 @@ fn plain_goal(map: Plot, stump: Spot) -> Spot {
 fn lanes_within_edges(map: Plot, stump: Spot) -> List<Lane> {
   length = length_for(map.stems[stump].thickness)
   lanes = Direction.all.map(direction => Lane { stump, direction, length })
-  lanes.filter(way => map.has_open_edges or way.squares().all(spot => map.contains(spot)))
+  lanes.filter(way => way.squares().all(spot => has_plain_room(map, spot)))
 }
 
 fn stems_in(map: Plot, way: Lane) -> List<Spot> {

@@ -1,5 +1,6 @@
 // The grower's map: the stems that stand in the plot, the hauling path and the harvest marks.
 import json { Json }
+import ./clear_ground { ClearGround, closed_edges, open_edges, reaches }
 import ./ground { Spot, squares_per_metre }
 
 // A year is written in full. Taken literally, "24" would make a young stem look very old.
@@ -35,8 +36,7 @@ pub type Plot {
   pub readonly path: Set<Spot>,
   pub readonly cutting_age: CuttingAge,
   pub readonly marked: Set<Spot>,
-  // Whether the ground all around the plot is clear, so that stems may fall onto it.
-  pub readonly has_open_edges: Bool,
+  pub readonly clear_ground: ClearGround,
   pub readonly harvested: List<Harvested>,
   // Counts every stem that has been mapped, less those that were erased as mistakes.
   pub readonly mapped: Int,
@@ -52,7 +52,47 @@ pub type Plot {
   // **History.** No edit to the map changes its year or the record of harvests.
   claim every method { @year == old @year and @harvested == old @harvested }
 
-pub Plot is Json { is_saved = true }
+pub Plot is Json {
+  is_saved = true
+  version = 2
+
+  fn upgrade(take earlier: PlotV1) -> Plot {
+    Plot {
+      year: earlier.year,
+      width: earlier.width,
+      depth: earlier.depth,
+      stems: earlier.stems,
+      path: earlier.path,
+      cutting_age: earlier.cutting_age,
+      marked: earlier.marked,
+      clear_ground: if earlier.has_open_edges { open_edges } else { closed_edges },
+      harvested: earlier.harvested,
+      mapped: earlier.mapped,
+    }
+  }
+}
+
+// A plot as it was saved when its edges were all closed or all open.
+type PlotV1 {
+  year: Year,
+  width: Metres,
+  depth: Metres,
+  stems: Map<Spot, Stem>,
+  path: Set<Spot>,
+  cutting_age: CuttingAge,
+  marked: Set<Spot>,
+  has_open_edges: Bool,
+  harvested: List<Harvested>,
+  mapped: Int,
+}
+  claim @stems.size + @harvested.size == @mapped
+  claim every spot, stem in @stems { is_within(spot, @width, @depth) and stem.year <= @year }
+  claim every spot in @path { is_within(spot, @width, @depth) and not @stems.has(spot) }
+  claim every spot in @marked {
+    @stems.get(spot) is some(stem) and stem.year + @cutting_age <= @year
+  }
+
+pub PlotV1 is Json
 
 // **Saving.** A map reads back just as it was written.
 claim every map: Plot { json.try_decode<Plot>(json.encode(map)) == map }
@@ -77,7 +117,7 @@ pub fn Plot.new(year: Year, width: Metres, depth: Metres) -> Plot {
     path: Set(),
     cutting_age: usual_cutting_age,
     marked: Set(),
-    has_open_edges: false,
+    clear_ground: closed_edges,
     harvested: [],
     mapped: 0,
   }
@@ -91,6 +131,28 @@ pub fn Plot.contains(self, spot: Spot) -> Bool {
   claim result == (0 <= spot.x < @columns() and 0 <= spot.y < @rows())
 
   is_within(spot, @width, @depth)
+}
+
+// Whether the whole square, 500 mm across, is in the plot's rectangle once that's grown on each
+// side by that side's metres of clear ground. 99 means no limit.
+pub spec fn is_on_clear_ground(map: Plot, spot: Spot) -> Bool {
+  ClearGround { north, east, south, west } = map.clear_ground
+  (north == 99 or spot.y * 500 >= -north * 1000)
+    and (east == 99 or (spot.x + 1) * 500 <= (map.width + east) * 1000)
+    and (south == 99 or (spot.y + 1) * 500 <= (map.depth + south) * 1000)
+    and (west == 99 or spot.x * 500 >= -west * 1000)
+}
+
+// Whether a lane may cross this square, once any stem there has been cut.
+pub fn Plot.has_room_at(self, spot: Spot) -> Bool {
+  claim result == is_on_clear_ground(self, spot)
+  claim if @clear_ground == closed_edges { result == @contains(spot) }
+  claim if @clear_ground == open_edges { result }
+
+  reaches(@clear_ground.north, -spot.y)
+    and reaches(@clear_ground.east, spot.x + 1 - @columns())
+    and reaches(@clear_ground.south, spot.y + 1 - @rows())
+    and reaches(@clear_ground.west, -spot.x)
 }
 
 pub fn Plot.is_old_enough(self, stem: Stem) -> Bool {
@@ -116,7 +178,7 @@ pub fn Plot.nearest_path(self, from: Spot) -> Spot? {
 spec fn differs_only_at(now: Plot, before: Plot, spot: Spot) -> Bool {
   (now.width, now.depth) == (before.width, before.depth)
     and now.cutting_age == before.cutting_age
-    and now.has_open_edges == before.has_open_edges
+    and now.clear_ground == before.clear_ground
     and every other: Spot {
       if other != spot {
         now.stems.get(other) == before.stems.get(other)
@@ -214,10 +276,10 @@ pub fn Plot.set_cutting_age(edit self, age: CuttingAge) {
   @cutting_age = age
 }
 
-pub fn Plot.set_open_edges(edit self, is_open: Bool) {
-  claim identical(self, Plot { ..old self, has_open_edges: is_open })
+pub fn Plot.set_clear_ground(edit self, clear_ground: ClearGround) {
+  claim identical(self, Plot { ..old self, clear_ground })
 
-  @has_open_edges = is_open
+  @clear_ground = clear_ground
 }
 
 // The year has gone up by one, and only the stems, the marks and the record of harvests may differ.
@@ -226,7 +288,7 @@ pub spec fn is_year_after(next: Plot, last: Plot) -> Bool {
     and (next.width, next.depth) == (last.width, last.depth)
     and next.path == last.path
     and next.cutting_age == last.cutting_age
-    and next.has_open_edges == last.has_open_edges
+    and next.clear_ground == last.clear_ground
     and next.mapped == last.mapped
 }
 

@@ -1,3 +1,4 @@
+import ./clear_ground { open_edges }
 import ./groves { Sketch, drawn }
 import ./plot { Plot, Stem }
 import ./printouts { printed, table_rows }
@@ -34,7 +35,7 @@ test "it warns of a blocked stem, and of a lane that leaves the plot" {
   var map = drawn("X.\n..")
   expect printed(map).contains("nowhere to fall: 0 m E, 0 m S.")
     and table_rows(printed(map)).is_empty()
-  map.set_open_edges(true)
+  map.set_clear_ground(open_edges)
   expect printed(map).contains("3.5 m, past the edge")
 }
 

@@ -1,5 +1,6 @@
 // These tests read a drawing back, and see what a grower would in its shapes.
 import html { Tag }
+import ./clear_ground { closed_edges, open_edges }
 import ./groves { Sketch }
 import ./plot { Stem }
 
@@ -203,7 +204,7 @@ test "the drawing has each stem, lane, gap and square of path, as the legend say
 test "so do the pages of a larger plot, whose lanes cross from one to the next" {
   (width, depth) = each((30, 30), (31, 5), (7, 61), (60, 91))
   var map = Plot.new(2027, plot.Metres(width), plot.Metres(depth))
-  map.set_open_edges(each(false, true))
+  map.set_clear_ground(each(closed_edges, open_edges))
   for y in 0..map.rows() by 9 {
     for x in y % 7..map.columns() by 7 {
       spot = Spot { x, y }

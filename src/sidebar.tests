@@ -1,3 +1,4 @@
+import ./clear_ground { open_edges }
 import ./groves { Sketch, drawn }
 import ./plot { Stem }
 import ./printouts { printed, table_rows }
@@ -67,7 +68,7 @@ fn grove_of(stems: Int, side: plot.Metres) -> Plot {
     map.mark(spot)
   }
 
-  map.set_open_edges(true)
+  map.set_clear_ground(open_edges)
   map
 }
 

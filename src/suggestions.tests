@@ -1,6 +1,6 @@
 import codec
 import sha256
-import ./groves { Sketch, drawn }
+import ./groves { Sketch, drawn, has_plain_room }
 import ./lane { Direction, Lane, length_for }
 import ./plot { Plot, Stem }
 
@@ -77,7 +77,7 @@ fn has_clear_lane(map: Plot, stump: Spot) -> Bool {
   length = length_for(map.stems[stump].thickness)
   Direction.all.any(direction => {
     squares = Lane { stump, direction, length }.squares()
-    squares.all(spot => (map.has_open_edges or map.contains(spot)) and not map.stems.has(spot))
+    squares.all(spot => has_plain_room(map, spot) and not map.stems.has(spot))
   })
 }
 
@@ -114,7 +114,7 @@ test "it takes the oldest stems that can fall and aren't crowded, until half are
 }
 
 // Each cut, each blocked stem's best lane and each suggestion, on a hundred plots.
-fn digest_of_plans(has_open_edges: Bool) -> Text {
+fn digest_of_plans(edges: groves.Edges) -> Text {
   var choices = ""
   for seed in 0..100 {
     sketch = Sketch {
@@ -123,7 +123,7 @@ fn digest_of_plans(has_open_edges: Bool) -> Text {
       marking: seed * 7 % 60,
       cutting_age: 1 + seed % 7,
       path: groves.PathShape.all[seed % 3],
-      has_open_edges,
+      edges,
     }
 
     harvest = Plan.new(sketch.to_plot())
@@ -136,6 +136,6 @@ fn digest_of_plans(has_open_edges: Bool) -> Text {
 
 // These digests come from the program as it was before it had obstacles or clear ground.
 test "a map whose edges are all closed or all open gets the plan and suggestions that it always did" {
-  expect digest_of_plans(has_open_edges: false) == "50cd3adc100bf3b0"
-  expect digest_of_plans(has_open_edges: true) == "95de44c421fb99b1"
+  expect digest_of_plans(:closed) == "50cd3adc100bf3b0"
+  expect digest_of_plans(:open) == "95de44c421fb99b1"
 }

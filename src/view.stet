@@ -2,6 +2,7 @@
 import extra/term_ui as ui
 import extra/tui { Key, Style }
 import ./app { App, Notice }
+import ./clear_ground { open_edges }
 import ./dialogs
 import ./ground
 import ./map_view
@@ -35,7 +36,7 @@ pub fn show(edit state: App, print: fn(App) -> Notice) {
   if ui.is_pressed(:char('q'), help: "quit") { ui.quit() }
   ui.row(height: :fill, () => {
     map = state.plot()
-    edges = if map.has_open_edges { ", open edges" } else { "" }
+    edges = if map.clear_ground == open_edges { ", open edges" } else { "" }
     title = "Plan for {map.year}, {map.width} × {map.depth} m{edges}"
     ui.panel(title, width: :fill, () => ui.canvas((edit frame) => map_view.draw(edit frame, state)))
     sidebar.show(state)

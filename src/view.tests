@@ -1,6 +1,7 @@
 // A Session runs the view with no terminal.
 import json
 import random
+import ./clear_ground { ClearGround }
 import ./ground { Spot }
 import ./groves { Sketch, drawn }
 import ./plan { Plan }
@@ -432,7 +433,11 @@ fn Model.apply(edit self, key: Char) {
     'c' => @map.clear_marks()
     '+' => @map.set_cutting_age(@map.cutting_age + 1)
     '-' => @map.set_cutting_age(max(@map.cutting_age - 1, 1))
-    'e' => @map.set_open_edges(not @map.has_open_edges)
+    'e' => {
+      ClearGround { north, east, south, west } = @map.clear_ground
+      all = if north > 0 or east > 0 or south > 0 or west > 0 { 0 } else { 99 }
+      @map.set_clear_ground(ClearGround { north: all, east: all, south: all, west: all })
+    }
     'n' => @map = Plan.new(@map).next_year(:planned)
     'b' if not Plan.new(@map).blocked().is_empty() => @map = @map.next_year(@map.marked)
     'b' | 'v' | 'p' => {}

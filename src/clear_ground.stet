@@ -1,0 +1,29 @@
+// The ground beyond each edge of a plot that stems may fall onto.
+import json { Json }
+import ./ground { squares_per_metre }
+
+// In whole metres.
+pub type Clearance = Int where 0 <= it <= 99
+
+pub const no_limit: Clearance = 99
+
+pub data ClearGround is Json {
+  north: Clearance,
+  east: Clearance,
+  south: Clearance,
+  west: Clearance,
+}
+
+pub const closed_edges = ClearGround { north: 0, east: 0, south: 0, west: 0 }
+
+pub const open_edges = ClearGround {
+  north: no_limit,
+  east: no_limit,
+  south: no_limit,
+  west: no_limit,
+}
+
+// Whether a side's clear ground goes out that many squares past its edge.
+pub fn reaches(clearance: Clearance, squares: Int) -> Bool {
+  clearance == no_limit or squares <= clearance * squares_per_metre
+}
