@@ -1,5 +1,6 @@
 // The state of the interface, and what the user can do to it. There are no ports here.
 import ./clear_ground { closed_edges, open_edges }
+import ./clear_ground_form { ClearGroundForm }
 import ./gaps { Gaps }
 import ./ground { Spot }
 import ./plan { Felled, Plan }
@@ -8,7 +9,7 @@ import ./stem_form { StemForm }
 import ./suggestions
 
 pub type Notice = quiet | news(Text) | warning(Text)
-pub type Dialog = closed | stem(StemForm) | next_year | help
+pub type Dialog = closed | stem(StemForm) | clear_ground(ClearGroundForm) | next_year | help
 
 // All that follows from a plot. It's worked out once for each change, and not for each frame.
 type Outlook { plan: Plan, gaps: Gaps }
@@ -221,6 +222,17 @@ pub fn App.toggle_open_edges(edit self) {
       "Stems now fall only inside the plot."
     }
   )
+}
+
+// The form stays open if it has a mistake.
+pub fn App.submit_clear_ground(edit self, form: ClearGroundForm) {
+  figures = form.to_clear_ground(@plot().clear_ground) catch mistake {
+    @notice = :warning("Give the clear ground to the {mistake.side} in whole metres, from 0 to 99.")
+    return
+  }
+
+  @change((edit changed) => changed.set_clear_ground(figures))
+  @dialog = :closed
 }
 
 // Moves forward or back through the cuts in their order, and then the blocked stems.

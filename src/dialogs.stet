@@ -1,6 +1,7 @@
 // The boxes that open over the map.
 import extra/term_ui as ui
 import ./app { App }
+import ./clear_ground_form { ClearGroundForm }
 import ./plan { Felled, Plan }
 import ./stem_form { StemForm }
 
@@ -8,6 +9,7 @@ pub fn show(edit state: App) {
   match state.dialog {
     :closed => {}
     :stem(typed) => stem_dialog(edit state, typed)
+    :clear_ground(typed) => clear_ground_dialog(edit state, typed)
     :help => help_dialog(edit state)
     :next_year => next_year_dialog(edit state)
   }
@@ -22,6 +24,22 @@ fn stem_dialog(edit state: App, take typed: StemForm) {
     if is_entered { state.submit_stem(typed) }
     if ui.is_pressed(:escape) { state.dialog = :closed }
     ui.label("")
+    ui.label("Enter keeps a field as shown. Esc cancels.")
+  })
+}
+
+fn clear_ground_dialog(edit state: App, take typed: ClearGroundForm) {
+  offered = state.plot().clear_ground
+  ui.dialog("clear ground", "Metres of clear ground beyond each edge", () => {
+    if field("north", "North", edit typed.north, offered.north) { ui.focus("east") }
+    if field("east", "East ", edit typed.east, offered.east) { ui.focus("south") }
+    if field("south", "South", edit typed.south, offered.south) { ui.focus("west") }
+    is_entered = field("west", "West ", edit typed.west, offered.west)
+    state.dialog = :clear_ground(typed)
+    if is_entered { state.submit_clear_ground(typed) }
+    if ui.is_pressed(:escape) { state.dialog = :closed }
+    ui.label("")
+    ui.label("Each is from 0 to 99, and 99 means no limit.")
     ui.label("Enter keeps a field as shown. Esc cancels.")
   })
 }
@@ -75,8 +93,9 @@ const help_text = """
   d             start or stop the path    + -       change the cutting age
   x             erase a stem or path      Tab       go to the next cut
   e             open or shut the edges    v         show every lane
-  u, r          undo, redo                p         print the field map
-  q             quit; all is saved        n         go on to next year
+  g             set the clear ground      p         print the field map
+  u, r          undo, redo                n         go on to next year
+  q             quit; all is saved
 
   North is up, and a square is half a metre across.
   •2 o4 O7  a thin, middling or thick stem, and its age (+ is over 9)

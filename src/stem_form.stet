@@ -17,7 +17,7 @@ pub fn StemForm.to_stem(self, offered: Stem) -> Stem {
   }
 }
 
-fn number_or(typed: Str, offered: Int) -> Int? {
+pub fn number_or(typed: Str, offered: Int) -> Int? {
   if typed.is_blank() { offered } else { typed.trim().to_int() }
 }
 

@@ -3,6 +3,7 @@ import extra/term_ui as ui
 import extra/tui { Key, Style }
 import ./app { App, Notice }
 import ./clear_ground { open_edges }
+import ./clear_ground_form { ClearGroundForm }
 import ./dialogs
 import ./ground
 import ./map_view
@@ -74,6 +75,7 @@ fn harvest_keys(edit state: App) {
   if ui.is_pressed(:char('+')) or ui.is_pressed(:char('=')) { state.shift_cutting_age(1) }
   if ui.is_pressed(:char('-')) { state.shift_cutting_age(-1) }
   if ui.is_pressed(:char('e')) { state.toggle_open_edges() }
+  if ui.is_pressed(:char('g')) { state.dialog = :clear_ground(ClearGroundForm {}) }
   if ui.is_pressed(:char('v')) { state.shows_all_lanes = not state.shows_all_lanes }
   if ui.is_pressed(:tab, help: "next cut") { state.visit_marked(1) }
   if ui.is_pressed(:tab, mods: :shift) { state.visit_marked(-1) }

@@ -323,7 +323,7 @@ test "undoing the square that d laid stops the drawing" {
 }
 
 test "drawing stops if anything but a step is undone or redone, and goes on if nothing is" {
-  for keys in ["dlxu", "dleu", "dlnyu", "dleudr", "5lduhdr"] {
+  for keys in ["dlxu", "dleu", "dlg1\r\r\r\ru", "dlnyu", "dleudr", "5lduhdr"] {
     expect not after(keys).state.is_drawing
   }
 
@@ -368,7 +368,7 @@ test "whatever keys are pressed, undoing them all gives the map back" (
   choices: List<u8>,
 ) {
   var screen = Screen.new(sketch.to_plot())
-  keys = "hjklLJ0359xdmmsc+-evnybur\t\r\x1b".char_list()
+  keys = "hjklLJ0359xdmmsc+-egvnybur\t\r\x1b".char_list()
   for choice in choices.first_items(60) {
     screen.press("{keys[choice % keys.size]}")
     map = screen.state.plot()
@@ -438,6 +438,7 @@ fn Model.apply(edit self, key: Char) {
       all = if north > 0 or east > 0 or south > 0 or west > 0 { 0 } else { 99 }
       @map.set_clear_ground(ClearGround { north: all, east: all, south: all, west: all })
     }
+    'g' => @map.set_clear_ground(ClearGround { ..@map.clear_ground, north: 2, south: 0 })
     'n' => @map = Plan.new(@map).next_year(:planned)
     'b' if not Plan.new(@map).blocked().is_empty() => @map = @map.next_year(@map.marked)
     'b' | 'v' | 'p' => {}
@@ -463,12 +464,13 @@ test "each key changes the map as a plain model says" (sketch: Sketch, seed: u64
   last = map.stems.entry_list().max_by(each => (each.key.y, each.key.x))
   var screen = Screen.new(map), model = Model { map, thickness: last?.value.thickness else 50 }
   var rng = random.new(seed)
-  keys = "hjjkllL0369dxmmsc+-enbvpuuurr".char_list()
+  keys = "hjjkllL0369dxmmsc+-egnbvpuuurr".char_list()
   for _ in 0..30 {
     key = keys[rng.below(keys.size)]
     screen.press(match key {
       'n' => "ny"
       'b' => "nb"
+      'g' => "g2\r\r0\r\r"
       else => "{key}"
     })
 
@@ -525,6 +527,7 @@ test "there's no year before 1000 or after 9999, and the grower is told" {
 test "the main keys fit on the last line, and ? explains them all" {
   expect after("").shows("? help") and after("").shows("q quit")
   expect after("?").shows("change the cutting age") and after("?").shows("a new gap")
+  expect after("?").shows("g set the clear ground")
   for key in ["\x1b", "?", "q"] { expect after("?{key}").state.dialog is :closed }
 }
 
@@ -534,6 +537,73 @@ test "e lets a stem fall past the edge" {
   expect screen.shows("To cut 1") and screen.shows("open edges")
   expect screen.shows("Check that the ground there is clear")
   expect after("ee").shows("only inside the plot") and not after("ee").shows("open edges")
+}
+
+// The keys that fill in the box of clear ground.
+fn setting(north: Int, east: Int, south: Int, west: Int) -> Text {
+  "g{north}\r{east}\r{south}\r{west}\r"
+}
+
+fn Screen.figures(self) -> (Int, Int, Int, Int) {
+  ClearGround { north, east, south, west } = @state.plot().clear_ground
+  (north, east, south, west)
+}
+
+fn Screen.falls(self) -> List<Text> { @state.plan().cuts.map(cut => "{cut.direction.label}") }
+
+// Types the keys on an empty plot of 1 × 1 m.
+fn after_on_patch(keys: Str) -> Screen { after_on("..\n..", keys) }
+
+test "g sets the clear ground that a stem needs, and one u takes back all four figures" {
+  var screen = after_on_patch("5m")
+  expect screen.figures() == (0, 0, 0, 0) and screen.shows("Marked but blocked 1")
+  screen.press(setting(9, 0, 0, 0))
+  expect screen.shows("Marked but blocked 1")
+  screen.press(setting(10, 0, 0, 0))
+  expect screen.falls() == ["N"] and screen.state.dialog is :closed
+  screen.press("u")
+  expect screen.figures() == (9, 0, 0, 0)
+  screen.press(setting(1, 2, 3, 4) + "u")
+  expect screen.figures() == (9, 0, 0, 0)
+  screen.press("r")
+  expect screen.figures() == (1, 2, 3, 4)
+  expect after_on_patch("j5m" + setting(9, 0, 0, 0)).falls() == ["N"]
+}
+
+test "the box shows the figures, Enter keeps each as shown, and Esc cancels" {
+  var screen = after(setting(1, 8, 99, 2) + "g")
+  for shown in ["North 1 ", "East 8 ", "South 99 ", "West 2 "] { expect screen.shows(shown) }
+  screen.press("\r 0\r\r\r")
+  expect screen.figures() == (1, 0, 99, 2)
+  screen.press("g5\r5\r5\r5\x1b")
+  expect screen.figures() == (1, 0, 99, 2) and screen.state.dialog is :closed
+
+  // Keeping all four isn't a change.
+  screen.press("g\r\r\r\ru")
+  expect screen.figures() == (1, 8, 99, 2)
+}
+
+test "a bad figure gives a warning that names its side, changes nothing and leaves the box open" {
+  (field, bad) = (each(0..4), each("100", "-1", "2.5", "x"))
+  var screen = after("g" + "7\r".repeat(field) + "{bad}\r" + "7\r".repeat(3 - field))
+  side = ["north", "east", "south", "west"][field]
+  expect screen.shows("to the {side} in whole metres, from 0 to 99.")
+  expect screen.figures() == (0, 0, 0, 0) and screen.state.dialog is :clear_ground(_)
+
+  // Up goes back to the field, and Ctrl-U empties it.
+  screen.press("\x1b[A".repeat(3 - field) + "\x157" + "\r".repeat(4 - field))
+  expect screen.figures() == (7, 7, 7, 7) and screen.state.dialog is :closed
+}
+
+test "e shuts the edges if any has clear ground, and otherwise opens them all" {
+  var screen = after_on_patch("5m" + setting(7, 0, 0, 7))
+  expect screen.falls() == ["NW"]
+  screen.press(setting(7, 0, 0, 6))
+  expect screen.shows("Marked but blocked 1")
+  screen.press("e")
+  expect screen.figures() == (0, 0, 0, 0)
+  screen.press("e")
+  expect screen.figures() == (99, 99, 99, 99) and screen.shows("open edges")
 }
 
 test "the map scrolls to the cursor" {
