@@ -27,3 +27,9 @@ pub const open_edges = ClearGround {
 pub fn reaches(clearance: Clearance, squares: Int) -> Bool {
   clearance == no_limit or squares <= clearance * squares_per_metre
 }
+
+// Returns none if the edges are all closed or all open.
+pub fn ClearGround.describe(self) -> Text? {
+  if self == closed_edges or self == open_edges { return none }
+  "Clear ground: N {@north} m, E {@east} m, S {@south} m, W {@west} m"
+}

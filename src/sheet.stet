@@ -1,5 +1,6 @@
 // The field map: a page to print, with the numbered map and a list to tick off.
 import markup
+import ./clear_ground { ClearGround, open_edges }
 import ./gaps { Gaps }
 import ./ground { Spot, metres, square_metres, squares_per_metre }
 import ./lane { Lane }
@@ -18,7 +19,7 @@ pub fn field_map(name: Str, harvest: Plan, opened: Gaps) -> Html {
   figures = sheet_map.drawings(harvest, opened).map(drawing => figure(drawing))
   """
     {opening(name, harvest.plot.year)}
-    {summary(harvest, opened)}
+    {summary(harvest, opened)}{edges(harvest.plot.clear_ground)}
     {figures}
     {cutting_list(harvest)}
     {blocked_list(harvest)}
@@ -52,6 +53,12 @@ fn summary(harvest: Plan, opened: Gaps) -> Html {
     Cut {harvest.cuts.size.with_noun("stem", "stems")} of age {map.cutting_age} and up, leaving {map.stems.size - harvest.cuts.size}.
     This opens {opened.sizes.size.with_noun("gap", "gaps")}, {square_metres(opened.squares.size)} in all.</p>
     """
+}
+
+fn edges(clear: ClearGround) -> Html {
+  if clear == open_edges { return "<p>The plot has open edges.</p>" }
+  figures = clear.describe() else return ""
+  "<p>{figures}. These are measured from each edge, and 99 means no limit.</p>"
 }
 
 fn cutting_list(harvest: Plan) -> Html {

@@ -1,4 +1,4 @@
-import ./clear_ground { open_edges }
+import ./clear_ground { ClearGround, closed_edges, open_edges }
 import ./groves { Sketch, drawn }
 import ./plot { Plot, Stem }
 import ./printouts { printed, table_rows }
@@ -37,6 +37,22 @@ test "it warns of a blocked stem, and of a lane that leaves the plot" {
     and table_rows(printed(map)).is_empty()
   map.set_clear_ground(open_edges)
   expect printed(map).contains("3.5 m, past the edge")
+}
+
+test "it gives the four figures, or says that the edges are open, or says nothing of them" {
+  var map = drawn("..\n..")
+  map.put_stem(Spot { x: 0, y: 0 }, Stem { year: 2022, thickness: 50 })
+  map.mark(Spot { x: 0, y: 0 })
+  expect not printed(map).contains("Clear ground") and not printed(map).contains("open edges")
+  map.set_clear_ground(open_edges)
+  expect not printed(map).contains("Clear ground") and printed(map).contains("open edges")
+  map.set_clear_ground(ClearGround { north: 1, east: 8, south: 99, west: 2 })
+  expect printed(map).contains("Clear ground: N 1 m, E 8 m, S 99 m, W 2 m.")
+  expect printed(map).contains("99 means no limit") and not printed(map).contains("open edges")
+
+  map.set_clear_ground(ClearGround { ..closed_edges, north: 10 })
+  expect printed(map).contains("Clear ground: N 10 m, E 0 m, S 0 m, W 0 m.")
+  expect table_rows(printed(map)) == ["1|0 m E, 0 m S|2022|50 mm|N|9.5 m, past the edge||"]
 }
 
 test "every blocked stem is listed, from the north-west" {

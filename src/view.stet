@@ -39,7 +39,11 @@ pub fn show(edit state: App, print: fn(App) -> Notice) {
     map = state.plot()
     edges = if map.clear_ground == open_edges { ", open edges" } else { "" }
     title = "Plan for {map.year}, {map.width} × {map.depth} m{edges}"
-    ui.panel(title, width: :fill, () => ui.canvas((edit frame) => map_view.draw(edit frame, state)))
+    ui.panel(title, width: :fill, () => {
+      ui.canvas((edit frame) => map_view.draw(edit frame, state))
+      if map.clear_ground.describe() is some(figures) { ui.text(figures) }
+    })
+
     sidebar.show(state)
   })
 

@@ -606,6 +606,21 @@ test "e shuts the edges if any has clear ground, and otherwise opens them all" {
   expect screen.figures() == (99, 99, 99, 99) and screen.shows("open edges")
 }
 
+test "the screen gives the four figures, even on the largest plot, unless all are 0 or all are 99" {
+  side = each(1, 10_000)
+  var screen = Screen.new(Plot.new(2027, plot.Metres(side), plot.Metres(side)))
+  expect not screen.shows("Clear ground") and not screen.shows("open edges")
+  screen.press(setting(10, 80, 99, 20))
+  expect screen.shows("Clear ground: N 10 m, E 80 m, S 99 m, W 20 m")
+    and not screen.shows("open edges")
+  screen.press(setting(99, 99, 99, 99))
+  expect not screen.shows("Clear ground") and screen.shows("open edges")
+}
+
+test "the figures don't hide the plot's last row" {
+  expect after(setting(1, 0, 0, 0) + "JJJJ7").shows("o7")
+}
+
 test "the map scrolls to the cursor" {
   screen = after("1LLLLLLJJJJ7")
   expect screen.shows("o7") and not screen.shows("o1") and screen.shows("29.5 m E, 19.5 m S")
