@@ -28,6 +28,12 @@ pub fn reaches(clearance: Clearance, squares: Int) -> Bool {
   clearance == no_limit or squares <= clearance * squares_per_metre
 }
 
+// What's left of a side's clear ground once the plot has grown that many metres into it. A plot
+// that shrinks gains none, since nobody has said that the ground it gives up is clear.
+pub fn left_after(clearance: Clearance, growth: Int) -> Clearance {
+  if clearance == no_limit or growth <= 0 { clearance } else { max(clearance - growth, 0) }
+}
+
 // Returns none if the edges are all closed or all open.
 pub fn ClearGround.describe(self) -> Text? {
   if self == closed_edges or self == open_edges { return none }

@@ -1,6 +1,6 @@
 // The grower's map: the stems that stand in the plot, the hauling path and the harvest marks.
 import json { Json }
-import ./clear_ground { ClearGround, closed_edges, open_edges, reaches }
+import ./clear_ground { ClearGround, closed_edges, left_after, open_edges, reaches }
 import ./ground { Spot, squares_per_metre }
 
 // A year is written in full. Taken literally, "24" would make a young stem look very old.
@@ -213,10 +213,37 @@ pub fn Plot.resize(edit self, width: Metres, depth: Metres) {
     == ((every spot, _ in @stems { is_within(spot, width, depth) })
       and (every spot in @path { is_within(spot, width, depth) }))
 
-  claim identical(self, if succeeds { Plot { ..old self, width, depth } } else { old self })
+  claim identical(
+    self,
+    if succeeds {
+      Plot { ..old self, width, depth, clear_ground: @clear_ground }
+    } else {
+      old self
+    },
+  )
+
+  // **Clear ground.** The metres that are added come off the east and south figures.
+  claim if succeeds {
+    before = old @clear_ground
+    (wider, deeper) = (max(width - old @width, 0), max(depth - old @depth, 0))
+    (@clear_ground.north, @clear_ground.west) == (before.north, before.west)
+      and @clear_ground.east == (if before.east == 99 { 99 } else { max(before.east - wider, 0) })
+      and @clear_ground.south
+        == (if before.south == 99 { 99 } else { max(before.south - deeper, 0) })
+  }
+
+  // Resizing never lets a stem fall further out than it could before, except onto the plot itself.
+  claim every spot: Spot {
+    if is_on_clear_ground(self, spot) {
+      (spot.x < @columns() or is_on_clear_ground(old self, Spot { x: spot.x, y: 0 }))
+        and (spot.y < @rows() or is_on_clear_ground(old self, Spot { x: 0, y: spot.y }))
+    }
+  }
 
   if not @stems.all((spot, _) => is_within(spot, width, depth)) { fail Refusal.outside }
   if not @path.all(spot => is_within(spot, width, depth)) { fail Refusal.outside }
+  @clear_ground.east = left_after(@clear_ground.east, width - @width)
+  @clear_ground.south = left_after(@clear_ground.south, depth - @depth)
   (@width, @depth) = (width, depth)
 }
 

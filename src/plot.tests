@@ -38,6 +38,20 @@ test "the path stays inside the plot, and a plot isn't shrunk from under it" {
   expect (plot.columns(), plot.rows()) == (4, 6) and plot.path.has(here)
 }
 
+test "growing takes the added metres off the east and south figures, but not off a 99" {
+  (before, side, after) =
+    each((8, 15, 3), (8, 18, 0), (8, 10_000, 0), (98, 11, 97), (99, 500, 99), (8, 10, 8), (8, 1, 8))
+  (figure, left) = (clear_ground.Clearance(before), clear_ground.Clearance(after))
+  all = ClearGround { north: figure, east: figure, south: figure, west: figure }
+  var wider = Plot.new(2027, 10, 10)
+  wider.set_clear_ground(all)
+  var deeper = copy wider
+  wider.resize(Metres(side), 10)
+  deeper.resize(10, Metres(side))
+  expect wider.clear_ground == ClearGround { ..all, east: left }
+  expect deeper.clear_ground == ClearGround { ..all, south: left }
+}
+
 test "the nearest path doesn't depend on which way it was drawn" {
   var plot = Plot.new(2027, 10, 5)
   first = each(-1, 1)
