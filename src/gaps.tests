@@ -19,6 +19,10 @@ test "a cut opens the ground that no other crown covers" {
     == [2]
 }
 
+test "an obstacle neither shades the ground nor takes from a gap" {
+  expect sizes("X...........\n#...........") == [5]
+}
+
 test "neighbouring cuts open one gap" { expect sizes("X..X............\n................") == [11] }
 
 // Merges each square with all the groups that it touches, even at a corner.

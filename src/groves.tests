@@ -6,7 +6,7 @@ import ./ground { Spot }
 import ./plot { Plot, Stem }
 
 // Makes a plot for 2027 with a square for each character: X is an old stem that's marked, o is one
-// that isn't, y is a young one and = is the path. All are as thin as can be.
+// that isn't, y is a young one, = is the path and # is an obstacle. All are as thin as can be.
 pub fn drawn(picture: Str) -> Plot {
   lines = picture.lines()
   var map = Plot.new(2027, lines[0].size / 2, lines.size / 2)
@@ -17,6 +17,7 @@ pub fn drawn(picture: Str) -> Plot {
       if char == 'y' { map.put_stem(spot, Stem { year: 2026, thickness: 1 }) }
       if char == 'X' { map.mark(spot) }
       if char == '=' { map.lay_path(spot) }
+      if char == '#' { map.put_obstacle(spot) }
     }
   }
 
@@ -27,6 +28,7 @@ type Percent = Int where 0 <= it <= 100
 type Age = Int where 1 <= it <= 7
 pub type PathShape = missing | straight | scattered
 pub type Edges = closed | open | mixed
+pub type Obstacles = missing | fence | scattered
 
 // Describes a random plot, from a bare one to a solid thicket.
 pub data Sketch {
@@ -36,6 +38,7 @@ pub data Sketch {
   cutting_age: Age,
   path: PathShape,
   edges: Edges,
+  obstacles: Obstacles,
 }
 
 pub fn Sketch.to_plot(self) -> Plot {
@@ -70,6 +73,19 @@ pub fn Sketch.to_plot(self) -> Plot {
     map.set_clear_ground(ClearGround { north, east, south, west })
   }
 
+  // These land on stems and path as well as on open ground.
+  for y in 0..map.rows() {
+    for x in 0..map.columns() {
+      is_obstacle = match @obstacles {
+        :missing => false
+        :fence => x == 11
+        :scattered => rng.below(15) == 0
+      }
+
+      if is_obstacle { map.put_obstacle(Spot { x, y }) }
+    }
+  }
+
   map
 }
 
@@ -79,8 +95,16 @@ pub fn has_plain_room(map: Plot, spot: Spot) -> Bool {
   (x, y) = (F64(spot.x) / 2.0 + 0.25, F64(spot.y) / 2.0 + 0.25)
   -plain_metres(west) < x < F64(map.width) + plain_metres(east)
     and -plain_metres(north) < y < F64(map.depth) + plain_metres(south)
+    and not map.obstacles.has(spot)
 }
 
 fn plain_metres(figure: Int) -> F64 {
   if figure == 99 { F64.infinity() } else { F64(figure) }
+}
+
+// Takes a stem off the map, and leaves any obstacle that it stood on.
+pub fn cut_down(edit map: Plot, stump: Spot) {
+  is_on_obstacle = map.obstacles.has(stump)
+  while map.stems.has(stump) { map.erase(stump) }
+  if is_on_obstacle { map.put_obstacle(stump) }
 }

@@ -59,7 +59,7 @@ fn resumed_plot(take map: Plot, options: Options) -> Plot {
   }
 
   map.resize(options.width else map.width, options.depth else map.depth) catch _ {
-    fail Failure { message: "a stem or the path would be outside a plot of that size" }
+    fail Failure { message: "a stem, the path or an obstacle would be outside a plot of that size" }
   }
 
   map

@@ -229,6 +229,8 @@ test "a file that isn't a valid map is refused and left alone" with scenarios {
     (`"mapped":1`, `"mapped":2`),
     (`"year":2023`, `"year":23`),
     (`"x":0`, `"x":60`),
+    (`"obstacles":[]`, `"obstacles":[{"x":60,"y":0}]`),
+    (`"obstacles":[]`, `"obstacles":[{"x":0,"y":-1}]`),
     (`"north":0`, `"north":100`),
     (`"west":0`, `"west":-1`),
     (`"east":0`, `"east":2.5`),
@@ -260,6 +262,7 @@ test "a map that an earlier version saved opens whole, with 99s or 0s for its ed
     expected = saved_plot()
     write_file("grove.json", earlier)
     expect saved_plot() == expected and expected.clear_ground == clear
+    expect expected.obstacles.is_empty()
 
     // It's only rewritten once it changes.
     quit_after("grove.json", "l")

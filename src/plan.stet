@@ -24,6 +24,8 @@ pub type Plan {
   claim every at, cut in @cuts {
     is_full_length(@plot, cut) and is_clear_at(@plot, cut, @positions, at)
   }
+  // **Room.** No lane crosses an obstacle or goes beyond the clear ground, whatever has been cut.
+  claim every cut in @cuts { has_room(@plot, cut) }
   // **Nothing is left out needlessly.** A marked stem stays only if it would still have nowhere to
   // fall after every cut.
   claim every spot in @plot.marked {
@@ -43,11 +45,20 @@ spec fn is_full_length(map: Plot, cut: Lane) -> Bool {
   map.stems.get(cut.stump) is some(stem) and cut.length == length_for(stem.thickness)
 }
 
+spec fn has_room(map: Plot, cut: Lane) -> Bool {
+  every spot: Spot {
+    if crosses(cut, spot) {
+      is_on_clear_ground(map, spot) and not map.obstacles.has(spot)
+    }
+  }
+}
+
 // Whether a stem could fall along the lane once `done` cuts have been made.
 spec fn is_clear_at(map: Plot, cut: Lane, positions: Map<Spot, Size>, done: Int) -> Bool {
   every spot: Spot {
     if crosses(cut, spot) {
       is_on_clear_ground(map, spot)
+        and not map.obstacles.has(spot)
         and (not map.stems.has(spot) or (positions.get(spot) is some(at) and at < done))
     }
   }
@@ -213,9 +224,21 @@ pub fn Plan.blocked(self) -> List<Spot> {
 // A lane that a blocked stem could take, if these stems were cut as well.
 pub data WayOut { lane: Lane, stems: List<Spot> }
 
-// Returns a blocked stem's least obstructed lane, or none if every lane would leave the clear
-// ground.
+// Returns a blocked stem's least obstructed lane, or none if every lane would meet an obstacle or
+// leave the clear ground.
 pub fn Plan.way_out(self, stump: Spot) -> WayOut? {
+  claim if result is some(way) {
+    way.lane.stump == stump and is_full_length(@plot, way.lane) and has_room(@plot, way.lane)
+  } else {
+    not @is_blocked(stump) or every direction: Direction {
+      not has_room(@plot, Lane {
+        stump,
+        direction,
+        length: length_for(@plot.stems[stump].thickness),
+      })
+    }
+  }
+
   if not @is_blocked(stump) { return none }
   length = length_for(@plot.stems[stump].thickness)
   var ways = List<WayOut>()
@@ -253,7 +276,8 @@ pub fn Plan.next_year(self, felled: Felled) -> Plot {
     }
   }
 
-  // **Choices.** The cutting age, the clear ground and the path carry over, and the marks don't.
+  // **Choices.** The cutting age, the clear ground, the path and the obstacles carry over, and the
+  // marks don't.
   claim if succeeds {
     plot.is_year_after(result, @plot) and result.marked.is_empty()
   }

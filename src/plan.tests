@@ -1,5 +1,5 @@
 import ./clear_ground { ClearGround, closed_edges, open_edges }
-import ./groves { Sketch, drawn, has_plain_room }
+import ./groves { Sketch, cut_down, drawn, has_plain_room }
 
 // Stems in a drawing reach 3.5 m, which is seven squares.
 fn order(picture: Str) -> List<(Int, Int, Direction)> {
@@ -104,6 +104,17 @@ test "the ground beyond a corner is clear as far as both of its sides are" {
   expect fall_from(0, 0, ClearGround { ..closed_edges, north: 7, west: 6 }) is none
 }
 
+test "a stem falls away from an obstacle, even if the path is beyond it" {
+  expect order("=..#....X.......\n................") == [(8, 0, :e)]
+  expect order("#=......X.......\n................") == [(8, 0, :w)]
+}
+
+test "a way out never goes through an obstacle, even if that lane has fewer stems" {
+  stump = Spot { x: 8, y: 0 }
+  expect Plan.new(drawn("..y.y...X..#....\n................")).way_out(stump)?.lane.direction == :w
+  expect Plan.new(drawn("..y.#...X..#....\n................")).way_out(stump) is none
+}
+
 test "next year has the stems that weren't cut, a year older, and a record of those that were" {
   next = Plan.new(drawn("Xy......X.......\n=...............")).next_year(:planned)
   expect next.year == 2028 and next.stems.keys().map(spot => spot.x) == [0, 1]
@@ -141,6 +152,38 @@ test "felling in the order given hits no stem that's still standing" (sketch: Sk
   }
 }
 
+test "no stem lands on an obstacle, whether or not a stem stood there" (sketch: Sketch) {
+  map = sketch.to_plot()
+  for cut in Plan.new(map).cuts {
+    thickness = map.stems[cut.stump].thickness
+    for spot in map.obstacles {
+      expect not would_hit(cut.stump, cut.direction, thickness, spot)
+    }
+  }
+}
+
+// A fence that's drawn with the keys goes in steps, so its squares join up side to side.
+test "no lane slips through a slanting fence" {
+  (slope, distance, side) = (each(-1, 1), each(1..9), each(-1, 1))
+  var map = Plot.new(2027, 30, 30)
+  stump = Spot { x: 30, y: 30 }
+  map.put_stem(stump, plot.Stem { year: 2020, thickness: 30 })
+  map.mark(stump)
+  for along in -20..20 {
+    for across in [distance, distance + 1] {
+      map.put_obstacle(stump.moved(along, slope * along + side * across))
+    }
+  }
+
+  // A square of path draws the stem toward each point of the compass in turn.
+  for direction in Direction.all {
+    var tempted = copy map
+    tempted.lay_path(stump.moved(direction.east / 40, direction.south / 40))
+    tip = Plan.new(tempted).cuts[0].squares().last() else panic("a lane has squares")
+    expect (tip.y - stump.y - slope * (tip.x - stump.x)) * side < distance
+  }
+}
+
 // The nearest square of path, looking from the north-west, or else the middle of the plot.
 fn plain_goal(map: Plot, stump: Spot) -> Spot {
   squares = map.path.keys().sorted_by(spot => (spot.y, spot.x))
@@ -148,8 +191,8 @@ fn plain_goal(map: Plot, stump: Spot) -> Spot {
     else Spot { x: map.width, y: map.depth }
 }
 
-// The lanes from a stump that aren't stopped by an edge.
-fn lanes_within_edges(map: Plot, stump: Spot) -> List<Lane> {
+// The lanes from a stump that aren't stopped by an obstacle or an edge.
+fn lanes_with_room(map: Plot, stump: Spot) -> List<Lane> {
   length = length_for(map.stems[stump].thickness)
   lanes = Direction.all.map(direction => Lane { stump, direction, length })
   lanes.filter(way => way.squares().all(spot => has_plain_room(map, spot)))
@@ -169,13 +212,13 @@ test "the order follows the walk, comes round for stems that waited, and aims at
     done_before = expected.size
     for stump in walk.filter(spot => map.stems.has(spot)) {
       goal = plain_goal(map, stump)
-      clear = lanes_within_edges(map, stump).filter(way => stems_in(map, way).is_empty())
+      clear = lanes_with_room(map, stump).filter(way => stems_in(map, way).is_empty())
       best = clear.max_by(way => {
         way.direction.east * (goal.x - stump.x) + way.direction.south * (goal.y - stump.y)
       }) else continue
 
       expected.push(best)
-      map.erase(stump)
+      cut_down(edit map, stump)
     }
 
     if expected.size == done_before { break }
@@ -189,10 +232,10 @@ test "a way out names just the stems that would still be in it, and no lane has 
 ) {
   plan = Plan.new(sketch.to_plot())
   var left = copy plan.plot
-  for cut in plan.cuts { left.erase(cut.stump) }
+  for cut in plan.cuts { cut_down(edit left, cut.stump) }
   expect plan.blocked() == left.marked.keys().sorted_by(spot => (spot.y, spot.x))
   for stump in plan.blocked().first_items(10) {
-    lanes = lanes_within_edges(left, stump)
+    lanes = lanes_with_room(left, stump)
     if plan.way_out(stump) is some(way) {
       expect lanes.has(way.lane) and way.stems == stems_in(left, way.lane)
       expect lanes.all(other => stems_in(left, other).size >= way.stems.size)

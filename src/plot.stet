@@ -1,4 +1,5 @@
-// The grower's map: the stems that stand in the plot, the hauling path and the harvest marks.
+// The grower's map: the stems that stand in the plot, the hauling path, the obstacles, the clear
+// ground around it and the harvest marks.
 import json { Json }
 import ./clear_ground { ClearGround, closed_edges, left_after, open_edges, reaches }
 import ./ground { Spot, squares_per_metre }
@@ -34,6 +35,8 @@ pub type Plot {
   // In the order that they were mapped, so that a new run can go on from the last one.
   pub readonly stems: Map<Spot, Stem>,
   pub readonly path: Set<Spot>,
+  // These may share squares with the stems and the path.
+  pub readonly obstacles: Set<Spot> = Set(),
   pub readonly cutting_age: CuttingAge,
   pub readonly marked: Set<Spot>,
   pub readonly clear_ground: ClearGround,
@@ -45,6 +48,7 @@ pub type Plot {
   claim @stems.size + @harvested.size == @mapped
   claim every spot, stem in @stems { is_within(spot, @width, @depth) and stem.year <= @year }
   claim every spot in @path { is_within(spot, @width, @depth) and not @stems.has(spot) }
+  claim every spot in @obstacles { is_within(spot, @width, @depth) }
   // **Age.** Only a standing stem that has reached the cutting age is ever marked.
   claim every spot in @marked {
     @stems.get(spot) is some(stem) and stem.year + @cutting_age <= @year
@@ -145,14 +149,15 @@ pub spec fn is_on_clear_ground(map: Plot, spot: Spot) -> Bool {
 
 // Whether a lane may cross this square, once any stem there has been cut.
 pub fn Plot.has_room_at(self, spot: Spot) -> Bool {
-  claim result == is_on_clear_ground(self, spot)
-  claim if @clear_ground == closed_edges { result == @contains(spot) }
-  claim if @clear_ground == open_edges { result }
+  claim result == (is_on_clear_ground(self, spot) and not @obstacles.has(spot))
+  claim if @obstacles.is_empty() and @clear_ground == closed_edges { result == @contains(spot) }
+  claim if @obstacles.is_empty() and @clear_ground == open_edges { result }
 
   reaches(@clear_ground.north, -spot.y)
     and reaches(@clear_ground.east, spot.x + 1 - @columns())
     and reaches(@clear_ground.south, spot.y + 1 - @rows())
     and reaches(@clear_ground.west, -spot.x)
+    and not @obstacles.has(spot)
 }
 
 pub fn Plot.is_old_enough(self, stem: Stem) -> Bool {
@@ -183,6 +188,7 @@ spec fn differs_only_at(now: Plot, before: Plot, spot: Spot) -> Bool {
       if other != spot {
         now.stems.get(other) == before.stems.get(other)
           and now.path.has(other) == before.path.has(other)
+          and now.obstacles.has(other) == before.obstacles.has(other)
           and now.marked.has(other) == before.marked.has(other)
       }
     }
@@ -197,7 +203,9 @@ pub fn Plot.put_stem(edit self, spot: Spot, stem: Stem) {
     @marked.has(spot) == ((old @marked).has(spot) and @is_old_enough(stem))
   }
 
-  claim differs_only_at(self, old self, spot) and @path == old @path
+  claim differs_only_at(self, old self, spot)
+    and @path == old @path
+    and @obstacles == old @obstacles
 
   if not @contains(spot) { fail Refusal.outside }
   if @path.has(spot) { fail Refusal.on_path }
@@ -211,7 +219,8 @@ pub fn Plot.put_stem(edit self, spot: Spot, stem: Stem) {
 pub fn Plot.resize(edit self, width: Metres, depth: Metres) {
   claim succeeds
     == ((every spot, _ in @stems { is_within(spot, width, depth) })
-      and (every spot in @path { is_within(spot, width, depth) }))
+      and (every spot in @path { is_within(spot, width, depth) })
+      and (every spot in @obstacles { is_within(spot, width, depth) }))
 
   claim identical(
     self,
@@ -242,6 +251,7 @@ pub fn Plot.resize(edit self, width: Metres, depth: Metres) {
 
   if not @stems.all((spot, _) => is_within(spot, width, depth)) { fail Refusal.outside }
   if not @path.all(spot => is_within(spot, width, depth)) { fail Refusal.outside }
+  if not @obstacles.all(spot => is_within(spot, width, depth)) { fail Refusal.outside }
   @clear_ground.east = left_after(@clear_ground.east, width - @width)
   @clear_ground.south = left_after(@clear_ground.south, depth - @depth)
   (@width, @depth) = (width, depth)
@@ -250,17 +260,39 @@ pub fn Plot.resize(edit self, width: Metres, depth: Metres) {
 pub fn Plot.lay_path(edit self, spot: Spot) {
   claim succeeds == (@contains(spot) and not @stems.has(spot))
   claim if succeeds { @path.has(spot) } else { identical(self, old self) }
-  claim differs_only_at(self, old self, spot) and @stems == old @stems
+  claim differs_only_at(self, old self, spot)
+    and @stems == old @stems
+    and @obstacles == old @obstacles
 
   if not @contains(spot) { fail Refusal.outside }
   if @stems.has(spot) { fail Refusal.stem_in_path }
   @path.add(spot)
 }
 
-// Takes back something that was mapped by mistake.
-pub fn Plot.erase(edit self, spot: Spot) {
-  claim not @stems.has(spot) and not @path.has(spot)
+pub fn Plot.put_obstacle(edit self, spot: Spot) {
+  claim succeeds == @contains(spot)
+  claim if succeeds { @obstacles.has(spot) } else { identical(self, old self) }
+  claim identical(self, Plot { ..old self, obstacles: @obstacles })
   claim differs_only_at(self, old self, spot)
+
+  if not @contains(spot) { fail Refusal.outside }
+  @obstacles.add(spot)
+}
+
+// Takes back something that was mapped by mistake. Where there's an obstacle, only that goes.
+pub fn Plot.erase(edit self, spot: Spot) {
+  claim if (old @obstacles).has(spot) {
+    identical(self, Plot { ..old self, obstacles: @obstacles })
+  } else {
+    not @stems.has(spot) and not @path.has(spot)
+  }
+
+  claim not @obstacles.has(spot) and differs_only_at(self, old self, spot)
+
+  if @obstacles.has(spot) {
+    @obstacles.swap_remove(spot)
+    return
+  }
 
   if @stems.has(spot) { @mapped -= 1 }
   @stems.retain((other, _) => other != spot)
@@ -314,6 +346,7 @@ pub spec fn is_year_after(next: Plot, last: Plot) -> Bool {
   next.year == last.year + 1
     and (next.width, next.depth) == (last.width, last.depth)
     and next.path == last.path
+    and next.obstacles == last.obstacles
     and next.cutting_age == last.cutting_age
     and next.clear_ground == last.clear_ground
     and next.mapped == last.mapped

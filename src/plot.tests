@@ -38,6 +38,31 @@ test "the path stays inside the plot, and a plot isn't shrunk from under it" {
   expect (plot.columns(), plot.rows()) == (4, 6) and plot.path.has(here)
 }
 
+test "an obstacle shares a square with a stem or the path, whichever came first, and is erased first" {
+  (is_stem, is_first) = (each(false, true), each(false, true))
+  var plot = Plot.new(2027, 10, 5)
+  if is_first { plot.put_obstacle(here) }
+  if is_stem { plot.put_stem(here, stem_from(2020)) } else { plot.lay_path(here) }
+  if is_stem { plot.mark(here) }
+  if not is_first { plot.put_obstacle(here) }
+  expect plot.obstacles.has(here)
+  plot.erase(here)
+  expect plot.obstacles.is_empty() and plot.path.has(here) != is_stem
+  expect plot.marked.has(here) == is_stem and plot.mapped == if is_stem { 1 } else { 0 }
+  plot.erase(here)
+  expect plot == Plot.new(2027, 10, 5)
+}
+
+test "an obstacle stays inside the plot, and a plot isn't shrunk from under it" {
+  var plot = Plot.new(2027, 10, 5)
+  expect plot.put_obstacle(Spot { x: 20, y: 0 }) fails :outside
+  plot.put_obstacle(here)
+  expect plot.resize(1, 5) fails :outside
+  expect plot.resize(10, 2) fails :outside
+  plot.resize(2, 3)
+  expect plot.obstacles.has(here)
+}
+
 test "growing takes the added metres off the east and south figures, but not off a 99" {
   (before, side, after) =
     each((8, 15, 3), (8, 18, 0), (8, 10_000, 0), (98, 11, 97), (99, 500, 99), (8, 10, 8), (8, 1, 8))

@@ -63,7 +63,7 @@ fn under_cursor(current: Plan, spot: Spot) {
 }
 
 fn why_blocked(current: Plan, spot: Spot) -> Text {
-  way = current.way_out(spot) else return "Too tall to fall inside the plot. e opens its edges."
+  way = current.way_out(spot) else return "Blocked. Obstacles or edges leave it no room."
   "Blocked. Its best lane, {way.lane.direction.label}, has {way.stems.size.with_noun("stem", "stems")} in it."
 }
 

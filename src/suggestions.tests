@@ -1,6 +1,6 @@
 import codec
 import sha256
-import ./groves { Sketch, drawn, has_plain_room }
+import ./groves { Sketch, cut_down, drawn, has_plain_room }
 import ./lane { Direction, Lane, length_for }
 import ./plot { Plot, Stem }
 
@@ -29,6 +29,10 @@ test "the grower's own marks count toward the half" {
 test "a stem that's hemmed in or beside a marked one is passed over" {
   expect suggested_columns("oy......o.......\n................") == [8]
   expect suggested_columns("........o.X.......o..o......\n............................") == [18]
+}
+
+test "so is one that obstacles leave no room" {
+  expect suggested_columns("o..#....o.......\n...#............") == [8]
 }
 
 test "a stem is suggested once another suggestion has cleared its lane" {
@@ -88,7 +92,7 @@ test "it takes the oldest stems that can fall and aren't crowded, until half are
   harvest = Plan.new(sketch.to_plot())
   map = harvest.plot
   var left = copy map, expected = List<Spot>()
-  for cut in harvest.cuts { left.erase(cut.stump) }
+  for cut in harvest.cuts { cut_down(edit left, cut.stump) }
 
   old_stems = map.stems.entry_list().filter(each => map.year - each.value.year >= map.cutting_age)
   oldest_first =
@@ -104,7 +108,7 @@ test "it takes the oldest stems that can fall and aren't crowded, until half are
         expected.push(spot)
       }
 
-      left.erase(spot)
+      cut_down(edit left, spot)
     }
 
     if left.stems.size == standing { break }
@@ -124,6 +128,7 @@ fn digest_of_plans(edges: groves.Edges) -> Text {
       cutting_age: 1 + seed % 7,
       path: groves.PathShape.all[seed % 3],
       edges,
+      obstacles: :missing,
     }
 
     harvest = Plan.new(sketch.to_plot())

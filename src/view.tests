@@ -532,7 +532,7 @@ test "the main keys fit on the last line, and ? explains them all" {
 }
 
 test "e lets a stem fall past the edge" {
-  expect after_on("X.\n..", "").shows("Too tall to fall inside")
+  expect after_on("X.\n..", "").shows("Blocked. Obstacles or edges")
   screen = after_on("X.\n..", "e")
   expect screen.shows("To cut 1") and screen.shows("open edges")
   expect screen.shows("Check that the ground there is clear")
