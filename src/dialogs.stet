@@ -101,6 +101,7 @@ const help_text = """
   •2 o4 O7  a thin, middling or thick stem, and its age (+ is over 9)
   01        a cut, by its number (## is over 99)
   !!        marked, but with nowhere to fall
+  XX        an obstacle, which no lane crosses
   → →       a falling lane     ==  the hauling path     ░░  a new gap
   """
 

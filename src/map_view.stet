@@ -13,6 +13,7 @@ const mature_style = Style { color: :yellow }
 const cut_style = Style { color: :black, background: :yellow, underline: true }
 const blocked_style = Style { color: :white, background: :red, bold: true }
 const path_style = Style { color: :cyan }
+const obstacle_style = Style { color: :blue, bold: true }
 const gap_style = Style { color: :yellow, dim: true }
 const ground_style = Style { dim: true }
 const lane_style = Style { color: :magenta }
@@ -83,6 +84,7 @@ fn cell_at(state: App, spot: Spot) -> Cell {
   if current.positions.get(spot) is some(at) { return cut_cell(at + 1) }
   if current.is_blocked(spot) { return Cell { text: "!!", style: blocked_style } }
   if map.stems.get(spot) is some(stem) { return stem_cell(map, stem) }
+  if map.obstacles.has(spot) { return Cell { text: "XX", style: obstacle_style } }
   if map.path.has(spot) { return Cell { text: "==", style: path_style } }
   if state.gaps().squares.has(spot) { return Cell { text: "░░", style: gap_style } }
   is_whole_metre = spot.x % squares_per_metre == 0 and spot.y % squares_per_metre == 0

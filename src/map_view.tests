@@ -49,6 +49,7 @@ fn plain_text(state: App, lanes: [Lane], spot: Spot) -> Text {
     return if map.year - stem.year > 9 { "{mark}+" } else { "{mark}{map.year - stem.year}" }
   }
 
+  if map.obstacles.has(spot) { return "XX" }
   if lanes.last_where(way => way.squares().has(spot)) is some(top) {
     return top.direction.arrow + if map.path.has(spot) { "=" } else { " " }
   }

@@ -12,9 +12,12 @@ pub fn show(state: App) {
   ui.column(width: :fixed(width), () => {
     ui.panel("{state.plot().mapped.with_noun("stem", "stems")} mapped", () => totals(state.plot()))
     ui.panel("Harvest at age {state.plot().cutting_age} and up", () => harvest(state))
+
+    // A blocked stem takes three lines, so an obstacle under it needs one more.
+    needs_line = state.plot().obstacles.has(state.cursor) and state.plan().is_blocked(state.cursor)
     ui.panel(
       state.cursor.describe(),
-      height: :fixed(5),
+      height: :fixed(if needs_line { 6 } else { 5 }),
       () => under_cursor(state.plan(), state.cursor),
     )
     ui.panel(
@@ -49,8 +52,13 @@ fn harvest(state: App) {
 
 fn under_cursor(current: Plan, spot: Spot) {
   map = current.plot
+  if map.obstacles.has(spot) { ui.label("Obstacle") }
   if map.path.has(spot) { return ui.label("Hauling path") }
-  stem = map.stems.get(spot) else return ui.label("Open ground")
+  stem = map.stems.get(spot) else {
+    if not map.obstacles.has(spot) { ui.label("Open ground") }
+    return
+  }
+
   ui.label("{stem.year}, age {map.age(stem)}, {stem.thickness} mm")
   if current.positions.get(spot) is some(at) {
     cut = current.cuts[at]

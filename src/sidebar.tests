@@ -97,3 +97,20 @@ test "it says whether the stem under the cursor may be cut" {
     state.move(1, 0, 1)
   }
 }
+
+test "it names an obstacle, and all that shares its square" {
+  (picture, expected) = each(
+    ("..\n..", ""),
+    ("=.\n..", "Hauling path"),
+    ("y.\n..", "2026, age 1, 1 mm Too young to cut"),
+    ("X.......\n........", "2020, age 7, 1 mm Cut 1: falls E, 3.5 m"),
+    ("X.y.....\n........", "2020, age 7, 1 mm Blocked. Its best lane, E, has 1 stem in it."),
+    ("X.#.....\n........", "2020, age 7, 1 mm Blocked. Obstacles or edges leave it no room."),
+  )
+  var map = drawn(picture)
+  map.put_obstacle(Spot { x: 0, y: 0 })
+  lines = sidebar_of(App.new(map)).lines
+  title =
+    lines.find_where(line => line.contains("╭ 0 m E, 0 m S")) else panic("it has no such panel")
+  expect squeezed(lines[title + 1..].join(" ").cut_text("╰").0) == squeezed("Obstacle {expected}")
+}
