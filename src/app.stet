@@ -9,6 +9,7 @@ import ./stem_form { StemForm }
 import ./suggestions
 
 pub type Notice = quiet | news(Text) | warning(Text)
+pub type Drawing = path | obstacle
 pub type Dialog = closed | stem(StemForm) | clear_ground(ClearGroundForm) | next_year | help
 
 // All that follows from a plot. It's worked out once for each change, and not for each frame.
@@ -21,9 +22,12 @@ fn Outlook.new(take map: Plot) -> Outlook {
   Outlook { gaps: Gaps.new(harvest), plan: harvest }
 }
 
+// A move of the cursor that drew something, and where it began.
+type Step { drawing: Drawing, start: Spot }
+
 // A version of the map to go back to, and where the cursor was when it changed. If the change was a
-// step of path, that's where the step ended, and `step_start` is where it began.
-type Version { outlook: Frozen<Outlook>, cursor: Spot, step_start: Spot? }
+// step, that's where the step ended.
+type Version { outlook: Frozen<Outlook>, cursor: Spot, step: Step? }
 
 // Each version holds a whole plot, so the oldest are let go.
 const max_undo_steps = 100
@@ -35,8 +39,8 @@ pub type App {
   past: List<Version> = [],
   undone: List<Version> = [],
   pub readonly cursor: Spot = Spot { x: 0, y: 0 },
-  // While this is set, the cursor lays path wherever it goes.
-  pub readonly is_drawing: Bool = false,
+  // While this is set, the cursor lays path or obstacles wherever it goes.
+  pub readonly drawing: Drawing? = none,
   // Neighbours tend to be alike, so a new stem starts from the last one that was mapped.
   last_stem: Stem,
   pub shows_all_lanes: Bool = false,
@@ -55,11 +59,7 @@ pub fn App.plot(self) -> read Plot { @current.plan.plot }
 pub fn App.gaps(self) -> read Gaps { @current.gaps }
 
 // Every change to the map goes through here. One that's refused leaves only a warning.
-fn App.change(
-  edit self,
-  step_start: Spot? = none,
-  apply: fn(edit Plot) fails Refusal,
-) -> ignorable Bool {
+fn App.change(edit self, step: Step? = none, apply: fn(edit Plot) fails Refusal) -> ignorable Bool {
   var changed = copy @plot()
   apply(edit changed) catch refusal {
     @notice = :warning(refusal.message)
@@ -68,7 +68,7 @@ fn App.change(
 
   if changed != @plot() {
     if @past.size == max_undo_steps { @past.remove(0) }
-    @past.push(Version { outlook: @current, cursor: @cursor, step_start })
+    @past.push(Version { outlook: @current, cursor: @cursor, step })
     @undone.clear()
     @current = Frozen.of(Outlook.new(changed))
   }
@@ -83,7 +83,7 @@ pub fn App.undo(edit self) {
   }
 
   @undone.push(@switch_to(version))
-  if @is_drawing and version.step_start is some(start) { @cursor = start }
+  if @drawing is not none and version.step is some(step) { @cursor = step.start }
 }
 
 pub fn App.redo(edit self) {
@@ -95,10 +95,11 @@ pub fn App.redo(edit self) {
   @past.push(@switch_to(version))
 }
 
-// Returns the version that it replaces. Only a step of path leaves a place to draw on from.
+// Returns the version that it replaces. Only a step of what's being drawn leaves a place to draw on
+// from.
 fn App.switch_to(edit self, take version: Version) -> Version {
   @cursor = version.cursor
-  if version.step_start is none { @is_drawing = false }
+  if version.step?.drawing != @drawing { @drawing = none }
   Version { ..version, outlook: replace(edit @current, version.outlook) }
 }
 
@@ -113,21 +114,37 @@ pub fn App.move(edit self, east: Int, south: Int, squares: Int) {
     passed.push(next)
   }
 
-  if @is_drawing { @lay_path(passed, step_start: start) }
+  if @drawing is some(drawing) { @draw(drawing, passed, Step { drawing, start }) }
 }
 
-pub fn App.toggle_drawing(edit self) {
-  @is_drawing = not @is_drawing
-  if @is_drawing { @lay_path([@cursor], step_start: none) }
+pub fn App.toggle_drawing(edit self, drawing: Drawing) {
+  if @drawing == drawing { return @stop_drawing() }
+  @drawing = drawing
+  @draw(drawing, [@cursor], step: none)
 }
 
-fn App.lay_path(edit self, spots: [Spot], step_start: Spot?) {
+pub fn App.stop_drawing(edit self) { @drawing = none }
+
+fn App.draw(edit self, drawing: Drawing, spots: [Spot], step: Step?) {
+  match drawing {
+    :path => @lay_path(spots, step)
+    :obstacle => @put_obstacles(spots, step)
+  }
+}
+
+fn App.put_obstacles(edit self, spots: [Spot], step: Step?) {
+  @change(step, (edit changed) => {
+    for spot in spots { changed.put_obstacle(spot) }
+  })
+}
+
+fn App.lay_path(edit self, spots: [Spot], step: Step?) {
   free = spots.filter(spot => not @plot().stems.has(spot))
   if free.size < spots.size {
     @notice = :warning("The path skips a square where a stem stands.")
   }
 
-  @change(step_start, (edit changed) => {
+  @change(step, (edit changed) => {
     for spot in free { changed.lay_path(spot) }
   })
 }
@@ -245,7 +262,7 @@ pub fn App.visit_marked(edit self, step: Int) {
 
   next = if stops.find(@cursor) is some(at) { at + step } else { min(step, 0) }
   @cursor = stops[next.floor_mod(stops.size)]
-  @is_drawing = false
+  @stop_drawing()
 }
 
 pub fn App.start_next_year(edit self, felled: Felled) {

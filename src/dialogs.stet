@@ -91,11 +91,11 @@ const help_text = """
   Enter         map or correct a stem     s         suggest stems to cut
   0 to 9        map a stem of that age    c         clear the marks
   d             start or stop the path    + -       change the cutting age
-  x             erase a stem or path      Tab       go to the next cut
-  e             open or shut the edges    v         show every lane
+  o             start or stop obstacles   Tab       go to the next cut
+  x             erase, an obstacle first  v         show every lane
   g             set the clear ground      p         print the field map
-  u, r          undo, redo                n         go on to next year
-  q             quit; all is saved
+  e             open or shut the edges    n         go on to next year
+  u, r          undo, redo                q         quit; all is saved
 
   North is up, and a square is half a metre across.
   •2 o4 O7  a thin, middling or thick stem, and its age (+ is over 9)

@@ -6,7 +6,7 @@ import server/scenarios {
   HostProcess, becomes_true, main_host, read_file, read_file_bytes, remove_file, run_command,
   start_command, write_file,
 }
-import ./clear_ground { closed_edges, open_edges }
+import ./clear_ground { ClearGround, closed_edges, open_edges }
 import ./plan { Plan }
 import ./printouts { printed }
 
@@ -105,7 +105,7 @@ type Leaving = ctrl_c | ctrl_z | closed_input | sigterm | sighup | sigint | sigq
 test "however the program gives up the screen, and whatever is open, the map is saved at once"
     with scenarios {
   sim.set_max_delay(0ms)  // Otherwise the save itself would take time.
-  (way, last_key) = (each(Leaving.all), each("", "d", "\r", "n", "?"))
+  (way, last_key) = (each(Leaving.all), each("", "d", "o", "\r", "g", "n", "?"))
   scenarios.run(main, autostart: false, () => {
     quit_after("grove.json", "")
     process = start("grove.json")
@@ -340,6 +340,28 @@ test "a plot can be resized around its stems, but keeps its year" with scenarios
     expect (saved_plot().width, saved_plot().depth) == (6, 50)
     quit_after("grove.json", "")
     expect (saved_plot().width, saved_plot().depth) == (6, 50)
+  })
+}
+
+test "obstacles and figures are saved, and resizing keeps to both" with scenarios {
+  figures = ClearGround { north: 1, east: 8, south: 99, west: 2 }
+  scenarios.run(main, autostart: false, () => {
+    quit_after("grove.json --year 2027", "g1\r8\r99\r2\rLLoo")
+    expect saved_plot().clear_ground == figures
+    quit_after("grove.json --width 35 --depth 25", "")
+    expect saved_plot().clear_ground == ClearGround { ..figures, east: 3 }
+    quit_after("grove.json --width 40", "")
+    expect saved_plot().clear_ground == ClearGround { ..figures, east: 0 }
+
+    before = read_file("grove.json")
+    refused = run_command("grove.json --width 10")
+    expect refused.exit_code == 1 and refused.stderr.contains("an obstacle would be outside")
+    expect read_file("grove.json") == before
+
+    quit_after("grove.json --width 11", "")
+    expect saved_plot().width == 11
+      and saved_plot().clear_ground == ClearGround { ..figures, east: 0 }
+    expect saved_plot().obstacles.map(spot => (spot.x, spot.y)) == [(20, 0)]
   })
 }
 

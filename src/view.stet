@@ -67,8 +67,9 @@ fn map_keys(edit state: App) {
   }
 
   if ui.is_pressed(:enter, help: "stem") { state.dialog = :stem(StemForm {}) }
-  if ui.is_pressed(:char('d'), help: "path") { state.toggle_drawing() }
-  if state.is_drawing and ui.is_pressed(:escape) { state.toggle_drawing() }
+  if ui.is_pressed(:char('d'), help: "path") { state.toggle_drawing(:path) }
+  if ui.is_pressed(:char('o')) { state.toggle_drawing(:obstacle) }
+  if state.drawing is not none and ui.is_pressed(:escape) { state.stop_drawing() }
   if ui.is_pressed(:char('x')) or ui.is_pressed(:delete) { state.erase() }
 }
 
@@ -88,8 +89,10 @@ fn harvest_keys(edit state: App) {
 
 fn status_line(state: App) {
   match state.notice {
-    :quiet if state.is_drawing =>
+    :quiet if state.drawing == :path =>
       ui.label("Drawing the hauling path. Move to lay it, and press d to stop.")
+    :quiet if state.drawing == :obstacle =>
+      ui.label("Drawing an obstacle. Move to lay it, and press o to stop.")
     :quiet => ui.key_help()
     :news(text) => ui.label(text, style: Style { bold: true })
     :warning(text) => ui.text(text, style: Style { color: :red, bold: true })

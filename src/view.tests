@@ -1,6 +1,7 @@
 // A Session runs the view with no terminal.
 import json
 import random
+import ./app { Drawing }
 import ./clear_ground { ClearGround }
 import ./ground { Spot }
 import ./groves { Sketch, drawn }
@@ -152,7 +153,7 @@ test "Tab and Shift-Tab go round the cuts in order, and then the blocked stems" 
   }
 
   expect after("\t").shows("No stem is marked.")
-  expect not after_on(picture, "jd\t").state.is_drawing
+  expect after_on(picture, each("jd\t", "jo\t")).state.drawing is none
 }
 
 test "a blocked stem says what's in its way, and falls once that's marked too" {
@@ -312,11 +313,11 @@ test "after I undo a step of path, drawing goes on from where that step began" {
 
 test "after I redo a step of path, drawing goes on from where that step ended" {
   screen = after("dlllurl")
-  expect screen.path() == [(0, 0), (1, 0), (2, 0), (3, 0), (4, 0)] and screen.state.is_drawing
+  expect screen.path() == [(0, 0), (1, 0), (2, 0), (3, 0), (4, 0)] and screen.state.drawing == :path
 }
 
 test "undoing the square that d laid stops the drawing" {
-  expect not after("5Jdu").state.is_drawing and after("5Jdu").shows("Standing 1")
+  expect after("5Jdu").state.drawing is none and after("5Jdu").shows("Standing 1")
   screen = after("5Jduul")
   expect screen.path().is_empty() and screen.state.plot().stems.is_empty()
   expect screen.state.cursor == Spot { x: 1, y: 0 }
@@ -324,38 +325,51 @@ test "undoing the square that d laid stops the drawing" {
 
 test "drawing stops if anything but a step is undone or redone, and goes on if nothing is" {
   for keys in ["dlxu", "dleu", "dlg1\r\r\r\ru", "dlnyu", "dleudr", "5lduhdr"] {
-    expect not after(keys).state.is_drawing
+    expect after(keys).state.drawing is none
   }
 
-  expect after("dlr").state.is_drawing and after_on("==\n..", "du").state.is_drawing
+  expect after("dlr").state.drawing == :path and after_on("==\n..", "du").state.drawing == :path
 }
 
 test "when I'm not drawing, undo and redo both go to where a step ended" {
   screen = after(each("dLdJu", "dLdJuJr", "dLudJr"))
-  expect screen.state.cursor == Spot { x: 10, y: 0 } and not screen.state.is_drawing
+  expect screen.state.cursor == Spot { x: 10, y: 0 } and screen.state.drawing is none
 }
 
-// Whether the whole path can be walked from square to square, side to side. It may skip a stem.
-fn is_joined(map: Plot) -> Bool {
-  var reached = Set<Spot>(), waiting = copy map.path.keys().first_items(1)
+// Whether all of a line can be walked from square to square, side to side, by way of `skipped`.
+fn is_joined(line: Set<Spot>, skipped: [Spot]) -> Bool {
+  var reached = Set<Spot>(), waiting = copy line.keys().first_items(1)
   while waiting.pop() is some(spot) {
-    if reached.has(spot) or not (map.path.has(spot) or map.stems.has(spot)) { continue }
+    if reached.has(spot) or not (line.has(spot) or skipped.has(spot)) { continue }
     reached.add(spot)
     for move in Move.all { waiting.push(spot.moved(move.dx, move.dy)) }
   }
 
-  reached.has_all(map.path)
+  reached.has_all(line)
 }
 
 test "whatever I undo or redo, a path that I only draw on from itself has no hole" (seed: u64) {
   var screen = after(""), rng = random.new(seed)
-  keys = "hjjkllHJKLdd5e+uuuurrr".char_list()
+  keys = "hjjkllHJKLddo5e+uuuurrr".char_list()
   for _ in 0..40 {
     (key, path) = (keys[rng.below(keys.size)], screen.state.plot().path)
     is_apart = not path.is_empty() and not path.has(screen.state.cursor)
-    if key == 'd' and is_apart and not screen.state.is_drawing { continue }
+    if key == 'd' and is_apart and screen.state.drawing != :path { continue }
     screen.press("{key}")
-    expect is_joined(screen.state.plot())
+    expect is_joined(screen.state.plot().path, skipped: screen.state.plot().stems.keys())
+  }
+}
+
+// A lane could slip through a hole, so a fence may not even skip a stem.
+test "nor has a fence" (seed: u64) {
+  var screen = after(""), rng = random.new(seed)
+  keys = "hjjkllHJKLood5e+uuuurrr".char_list()
+  for _ in 0..40 {
+    (key, fence) = (keys[rng.below(keys.size)], screen.state.plot().obstacles)
+    is_apart = not fence.is_empty() and not fence.has(screen.state.cursor)
+    if key == 'o' and is_apart and screen.state.drawing != :obstacle { continue }
+    screen.press("{key}")
+    expect is_joined(screen.state.plot().obstacles, skipped: [])
   }
 }
 
@@ -368,7 +382,7 @@ test "whatever keys are pressed, undoing them all gives the map back" (
   choices: List<u8>,
 ) {
   var screen = Screen.new(sketch.to_plot())
-  keys = "hjklLJ0359xdmmsc+-egvnybur\t\r\x1b".char_list()
+  keys = "hjklLJ0359xdommsc+-egvnybur\t\r\x1b".char_list()
   for choice in choices.first_items(60) {
     screen.press("{keys[choice % keys.size]}")
     map = screen.state.plot()
@@ -384,33 +398,33 @@ test "whatever keys are pressed, undoing them all gives the map back" (
 type Model {
   map: Plot,
   cursor: Spot = Spot { x: 0, y: 0 },
-  is_drawing: Bool = false,
+  drawing: Drawing? = none,
   thickness: plot.Millimetres,
   past: List<Pressed> = [],
   undone: List<Pressed> = [],
 }
 
-// A key that changed the map, and where the cursor was before and after it.
-data Pressed { key: Char, before: Plot, after: Plot, began: Spot, ended: Spot }
+// A key that changed the map, what was being drawn, and where the cursor was before and after it.
+data Pressed { key: Char, drawing: Drawing?, before: Plot, after: Plot, began: Spot, ended: Spot }
 
 fn Pressed.is_step(self) -> Bool { @key is 'h' | 'j' | 'k' | 'l' | 'L' }
 
 fn Model.press(edit self, key: Char) {
   if key == 'u' {
     pressed = @past.pop() else return
-    if not pressed.is_step() { @is_drawing = false }
-    (@map, @cursor) = (pressed.before, if @is_drawing { pressed.began } else { pressed.ended })
+    if not pressed.is_step() or pressed.drawing != @drawing { @drawing = none }
+    (@map, @cursor) = (pressed.before, if @drawing is none { pressed.ended } else { pressed.began })
     @undone.push(pressed)
   } else if key == 'r' {
     pressed = @undone.pop() else return
-    if not pressed.is_step() { @is_drawing = false }
+    if not pressed.is_step() or pressed.drawing != @drawing { @drawing = none }
     (@map, @cursor) = (pressed.after, pressed.ended)
     @past.push(pressed)
   } else {
     (before, began) = (copy @map, @cursor)
     @apply(key) catch _ {}  // A refusal changes nothing.
     if @map == before { return }
-    @past.push(Pressed { key, before, after: @map, began, ended: @cursor })
+    @past.push(Pressed { key, drawing: @drawing, before, after: @map, began, ended: @cursor })
     @undone.clear()
   }
 }
@@ -422,8 +436,9 @@ fn Model.apply(edit self, key: Char) {
     'k' => @walk(0, -1)
     'l' => @walk(1, 0)
     'L' => for _ in 0..10 { @walk(1, 0) }
-    'd' => {
-      @is_drawing = not @is_drawing
+    'd' | 'o' => {
+      asked: Drawing = if key == 'd' { :path } else { :obstacle }
+      @drawing = if @drawing == asked { none } else { asked }
       @walk(0, 0)
     }
     'x' => @map.erase(@cursor)
@@ -455,7 +470,8 @@ fn Model.walk(edit self, east: Int, south: Int) {
   next = @cursor.moved(east, south)
   if not @map.contains(next) { return }
   @cursor = next
-  if @is_drawing and not @map.stems.has(next) { @map.lay_path(next) }
+  if @drawing == :path and not @map.stems.has(next) { @map.lay_path(next) }
+  if @drawing == :obstacle { @map.put_obstacle(next) }
 }
 
 test "each key changes the map as a plain model says" (sketch: Sketch, seed: u64) {
@@ -464,7 +480,7 @@ test "each key changes the map as a plain model says" (sketch: Sketch, seed: u64
   last = map.stems.entry_list().max_by(each => (each.key.y, each.key.x))
   var screen = Screen.new(map), model = Model { map, thickness: last?.value.thickness else 50 }
   var rng = random.new(seed)
-  keys = "hjjkllL0369dxmmsc+-egnbvpuuurr".char_list()
+  keys = "hjjkllL0369doxmmsc+-egnbvpuuurr".char_list()
   for _ in 0..30 {
     key = keys[rng.below(keys.size)]
     screen.press(match key {
@@ -477,7 +493,7 @@ test "each key changes the map as a plain model says" (sketch: Sketch, seed: u64
     if screen.state.dialog is :next_year { screen.press("\x1b") }
     model.press(key)
     expect screen.state.plot() == model.map and screen.state.cursor == model.cursor
-    expect screen.state.is_drawing == model.is_drawing
+    expect screen.state.drawing == model.drawing
   }
 }
 
@@ -528,6 +544,8 @@ test "the main keys fit on the last line, and ? explains them all" {
   expect after("").shows("? help") and after("").shows("q quit")
   expect after("?").shows("change the cutting age") and after("?").shows("a new gap")
   expect after("?").shows("g set the clear ground")
+    and after("?").shows("o start or stop obstacles")
+  expect after("?").shows("XX an obstacle") and not after("?").shows("…")
   for key in ["\x1b", "?", "q"] { expect after("?{key}").state.dialog is :closed }
 }
 
@@ -619,6 +637,85 @@ test "the screen gives the four figures, even on the largest plot, unless all ar
 
 test "the figures don't hide the plot's last row" {
   expect after(setting(1, 0, 0, 0) + "JJJJ7").shows("o7")
+}
+
+// Each square as (x, y), from the north-west.
+fn Screen.obstacles(self) -> List<(Int, Int)> {
+  @state.plot().obstacles.map(spot => (spot.x, spot.y)).sorted()
+}
+
+test "o draws an obstacle wherever the cursor goes, until o or Esc" {
+  expect after("oll").shows("XXXXXX") and after("oll").shows("Drawing an obstacle")
+  screen = after(each("olol", "ol\x1bl"))
+  expect screen.obstacles() == [(0, 0), (1, 0)] and not screen.shows("Drawing")
+  expect after("ll4HoL").shows("XXXXo4XX") and after("ll4HoL").obstacles().size == 11
+  expect not after("ll4HoL").shows("skips")
+}
+
+test "starting one kind of drawing stops the other" {
+  screen = after("dlloj")
+  expect screen.path() == [(0, 0), (1, 0), (2, 0)] and screen.obstacles() == [(2, 0), (2, 1)]
+  expect screen.shows("Drawing an obstacle") and after("olldj").shows("Drawing the hauling path")
+  expect after("olldj").path() == [(2, 0), (2, 1)] and after("olldj").obstacles().size == 3
+}
+
+test "undo and redo go on drawing an obstacle, unless they take back or repeat something else" {
+  screen = after("ollluj")
+  expect screen.obstacles() == [(0, 0), (1, 0), (2, 0), (2, 1)]
+    and screen.state.drawing == :obstacle
+  expect after("ollurj").obstacles() == [(0, 0), (1, 0), (2, 0), (2, 1)]
+
+  // In the last three, the key that starts the drawing lays nothing, and the step is of the other
+  // kind.
+  for keys in ["ou", "olxu", "oodlhou", "ddolhdu", "oodluor"] {
+    expect after(keys).state.drawing is none
+  }
+}
+
+test "x on a shared square erases only the obstacle, and another x erases the rest" {
+  var screen = after("5ldldohho")
+  expect screen.path() == [(1, 0), (2, 0)] and screen.obstacles() == [(0, 0), (1, 0), (2, 0)]
+  expect screen.shows("o5XXXX") and screen.shows("Obstacle") and screen.shows("2022, age 5")
+  screen.press("x")
+  expect screen.shows("1 stem mapped") and screen.shows("Standing 1")
+  expect screen.obstacles() == [(1, 0), (2, 0)] and not screen.shows("Obstacle")
+  screen.press("llx")
+  expect screen.path() == [(1, 0), (2, 0)] and screen.obstacles() == [(1, 0)]
+  screen.press("x")
+  expect screen.path() == [(1, 0)]
+}
+
+test "a fence leaves a stem no lane and no suggestion, until there's a way through it" {
+  var screen = after_on_strip("5m")
+  expect screen.falls() == ["E"]
+  screen.press("Lojo")
+  expect screen.obstacles() == [(10, 0), (10, 1)] and screen.shows("Marked but blocked 1")
+  screen.press("\t")
+  expect screen.shows("Blocked. Obstacles or edges") and screen.shows("leave it no room.")
+  expect not screen.shows("best lane") and not screen.shows("→")
+  screen.press("Ljcs")
+  expect screen.state.plot().marked.is_empty()
+  screen.press("kxs")
+  expect screen.obstacles() == [(10, 1)] and screen.falls() == ["E"]
+}
+
+test "an obstacle at a lane's tip blocks it, and one just beyond doesn't" {
+  (at_tip, beyond) = (after_on_strip("5mLLhoo"), after_on_strip("5mLLoo"))
+  expect at_tip.obstacles() == [(19, 0)] and at_tip.shows("Marked but blocked 1")
+  expect beyond.obstacles() == [(20, 0)] and beyond.falls() == ["E"]
+}
+
+test "a stem falls away from its own obstacle, which still blocks others, and is there next year" {
+  var screen = after_on_strip("l5mh5m")
+  expect screen.falls() == ["E", "E"]
+  for keys in ["loo", setting(3, 0, 0, 0)] {
+    screen.press(keys)
+    expect screen.falls() == ["E"] and screen.state.plan().blocked() == [Spot { x: 0, y: 0 }]
+  }
+
+  screen.press("ny")
+  expect screen.shows("Plan for 2028") and screen.shows("Standing 1") and screen.shows("so far 1")
+  expect screen.obstacles() == [(1, 0)] and screen.figures() == (3, 0, 0, 0)
 }
 
 test "the map scrolls to the cursor" {
