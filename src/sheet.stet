@@ -12,7 +12,8 @@ const style: Html = embed "sheet_style.html"
 const legend: Html = """
   <p class='legend'>North is up. Distances are metres east (E) and south (S) of the north-west corner.
   ① cut in this order, and fell along the arrow. ● old enough, but stays. ○ too young.
-  ✕ marked, but has nowhere to fall. Grey is the hauling path, and yellow is a new gap.</p>
+  ✕ marked, but has nowhere to fall. Grey is the hauling path, and yellow is a new gap.
+  □ A square in a heavy black frame is an obstacle, also where a stem stands in it.</p>
   """
 
 pub fn field_map(name: Str, harvest: Plan, opened: Gaps) -> Html {

@@ -27,6 +27,7 @@ test "the heading, the totals and the legend say what the map and the list mean"
   expect page.contains(
     "✕ marked, but has nowhere to fall. Grey is the hauling path, and yellow is a new gap."
   )
+  expect page.contains("A square in a heavy black frame is an obstacle")
   expect page.replace("</th><th>", "|")
     .contains("|No.|Place|Year|Thickness|Falls|Lane|To path|Only after<")
 }

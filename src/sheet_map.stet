@@ -17,17 +17,19 @@ const margin = 50
 // Draws a part of the plot that's `columns` by `rows` squares, from `corner`.
 data Page { corner: Spot, columns: Int, rows: Int, shapes: List<Html> = [] }
 
-// Returns a drawing for each part of the plot that has a stem or some path, from the north-west.
+// Returns a drawing for each part of the plot that has a stem, some path or an obstacle, from the
+// north-west.
 pub fn drawings(harvest: Plan, opened: Gaps) -> List<Html> {
   map = harvest.plot
   var pages = Map<Spot, Page>()
-  for spot in map.stems.keys() + map.path.keys() {
+  for spot in map.stems.keys() + map.path.keys() + map.obstacles.keys() {
     page = page_with(map, spot)
     pages[page.corner] = page
   }
 
   for spot in opened.squares { add(edit pages, map, [spot], filled_square(spot, "#ffe9a8")) }
   for spot in map.path { add(edit pages, map, [spot], filled_square(spot, "#a9b4bd")) }
+  for spot in map.obstacles { add(edit pages, map, [spot], obstacle_shape(spot)) }
   for cut in harvest.cuts {
     add(edit pages, map, [cut.stump] + cut.squares(), lane_shape(cut))
   }
@@ -92,6 +94,13 @@ fn label(x: Int, y: Int, size: Int, text: Str) -> Html {
 fn filled_square(spot: Spot, color: Str) -> Html {
   (x, y) = (spot.x * square - square / 2, spot.y * square - square / 2)
   "<rect x='{x}' y='{y}' width='{square}' height='{square}' fill='{color}'/>"
+}
+
+// A frame leaves the path or the stem on its square in sight, and this one is heavy enough to show
+// all round a number's ring.
+fn obstacle_shape(spot: Spot) -> Html {
+  (x, y) = (spot.x * square - square / 2, spot.y * square - square / 2)
+  "<rect x='{x}' y='{y}' width='{square}' height='{square}' fill='none' stroke='#000' stroke-width='4'/>"
 }
 
 // A thin line as long as the stem, with an arrow near the stump, where it's easy to match to its

@@ -17,6 +17,7 @@ data Reading {
   marks: Map<Spot, Mark> = Map(),
   grey: Set<Spot> = Set(),
   yellow: Set<Spot> = Set(),
+  framed: Set<Spot> = Set(),
   tips: Map<Spot, Point> = Map(),
   // Each arrowhead's corners, by the stump of the line that it's drawn with.
   heads: Map<Spot, List<Point>> = Map(),
@@ -69,10 +70,12 @@ fn read_drawing(drawing: Html) -> Reading {
 
     // Ground that was painted later would hide what stands or falls on it.
     expect not is_ground or (seen.marks.is_empty() and seen.tips.is_empty())
+    expect not (is_ground and tag.get("fill") != "none") or seen.framed.is_empty()
     expect_legible(tag, text)
     match (tag.name[..], tag.get("fill") else tag.get("stroke") else "") {
       ("rect", "#a9b4bd") => seen.grey.add(square_of(tag))
       ("rect", "#ffe9a8") => seen.yellow.add(square_of(tag))
+      ("rect", "none") => seen.framed.add(square_of_frame(tag))
       ("line", "#ddd") => {}
       ("line", _) => seen.tips[point_at(tag, "x1", "y1").square()] = point_at(tag, "x2", "y2")
       ("polygon", _) => seen.heads[point_at(before, "x1", "y1").square()] = corners_of(tag)
@@ -112,6 +115,13 @@ fn expect_legible(tag: Tag, text: Str) {
 fn square_of(rect: Tag) -> Spot {
   expect point_at(rect, "width", "height") == Point { x: 1.0, y: 1.0 }
   point_at(rect, "x", "y").square(0.5)
+}
+
+// A frame has to be black, and to reach past the largest circle, whose radius is 0.55.
+fn square_of_frame(rect: Tag) -> Spot {
+  expect attribute(rect, "stroke") == "#000"
+  expect 0.5 + to_squares(attribute(rect, "stroke-width")) / 2.0 > 0.58
+  square_of(rect)
 }
 
 fn corners_of(polygon: Tag) -> List<Point> {
@@ -175,7 +185,7 @@ fn expect_faithful_drawings(map: Plot) {
   harvest = Plan.new(map)
   opened = Gaps.new(harvest)
   pages = drawings(harvest, opened).map(drawing => read_drawing(drawing))
-  used = map.stems.keys() + map.path.keys()
+  used = map.stems.keys() + map.path.keys() + map.obstacles.keys()
   for spot in used { expect pages.count(page => page.covers(spot)) == 1 }
   expect pages.map(page => (page.corner.y, page.corner.x)).is_sorted()
   for page in pages {
@@ -186,6 +196,7 @@ fn expect_faithful_drawings(map: Plot) {
     stems = map.stems.keys().filter(spot => page.covers(spot))
     expect page.marks == Map.of(stems, spot => (spot, plain_mark(harvest, spot)))
     expect page.grey == Set.of(map.path.keys().filter(spot => page.covers(spot)))
+    expect page.framed == Set.of(map.obstacles.keys().filter(spot => page.covers(spot)))
     expect page.yellow == Set.of(opened.squares.keys().filter(spot => page.covers(spot)))
 
     cuts = harvest.cuts.filter(cut => (cut.squares() + [cut.stump]).any(spot => page.covers(spot)))
@@ -195,7 +206,7 @@ fn expect_faithful_drawings(map: Plot) {
   }
 }
 
-test "the drawing has each stem, lane, gap and square of path, as the legend says" (
+test "the drawing has each stem, lane, gap, obstacle and square of path, as the legend says" (
   sketch: Sketch,
 ) {
   expect_faithful_drawings(sketch.to_plot())
@@ -214,5 +225,11 @@ test "so do the pages of a larger plot, whose lanes cross from one to the next" 
   }
 
   map.lay_path(Spot { x: map.columns() - 1, y: 1 })
+  expect_faithful_drawings(map)
+}
+
+test "a page with only an obstacle is printed" {
+  var map = Plot.new(2027, 90, 90)
+  map.put_obstacle(Spot { x: 179, y: 60 })
   expect_faithful_drawings(map)
 }
