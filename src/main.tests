@@ -261,7 +261,7 @@ test "a map that an earlier version saved opens whole, with 99s or 0s for its ed
     )
     expected = saved_plot()
     write_file("grove.json", earlier)
-    expect saved_plot() == expected and expected.clear_ground == clear
+    expect saved_plot().upgrade() == expected and expected.clear_ground == clear
     expect expected.obstacles.is_empty()
 
     // It's only rewritten once it changes.
@@ -269,6 +269,10 @@ test "a map that an earlier version saved opens whole, with 99s or 0s for its ed
     expect read_file("grove.json") == earlier
     quit_after("grove.json", "4")
     expect saved_plot().stems.size == 2 and saved_plot().clear_ground == clear
+
+    // The old setting doesn't come back to undo a later choice.
+    for _ in 0..2 { quit_after("grove.json", "e") }
+    expect saved_plot().clear_ground == clear and saved_plot().upgrade() == saved_plot()
   })
 }
 
@@ -277,7 +281,7 @@ test "a damaged map of that version is still refused and left alone" with scenar
     (`"cutting_age":3`, `"cutting_age":7`),
     (`"mapped":2`, `"mapped":3`),
     (`"x":2`, `"x":24`),
-    (`"has_open_edges":true,`, ""),
+    (`"has_open_edges":true`, `"has_open_edges":99`),
   )
   scenarios.run(main, autostart: false, () => {
     write_file("grove.json", earlier_map.replace(good, bad))

@@ -242,7 +242,17 @@ pub fn Plan.way_out(self, stump: Spot) -> WayOut? {
   if not @is_blocked(stump) { return none }
   length = length_for(@plot.stems[stump].thickness)
   var ways = List<WayOut>()
-  for direction in Direction.all {
+  for tried, direction in Direction.all {
+    invariant every found in ways {
+      found.lane.stump == stump and found.lane.length == length and has_room(@plot, found.lane)
+    }
+
+    invariant if ways.is_empty() {
+      every earlier in Direction.all[..tried] {
+        not has_room(@plot, Lane { stump, direction: earlier, length })
+      }
+    }
+
     way = Lane { stump, direction, length }
     squares = way.squares()
     if not squares.all(spot => @plot.has_room_at(spot)) { continue }

@@ -39,7 +39,9 @@ pub type Plot {
   pub readonly obstacles: Set<Spot> = Set(),
   pub readonly cutting_age: CuttingAge,
   pub readonly marked: Set<Spot>,
-  pub readonly clear_ground: ClearGround,
+  pub readonly clear_ground: ClearGround = closed_edges,
+  // Only a file from before there was clear ground has this, and `upgrade` takes it away.
+  has_open_edges: Bool? = none,
   pub readonly harvested: List<Harvested>,
   // Counts every stem that has been mapped, less those that were erased as mistakes.
   pub readonly mapped: Int,
@@ -56,47 +58,8 @@ pub type Plot {
   // **History.** No edit to the map changes its year or the record of harvests.
   claim every method { @year == old @year and @harvested == old @harvested }
 
-pub Plot is Json {
-  is_saved = true
-  version = 2
-
-  fn upgrade(take earlier: PlotV1) -> Plot {
-    Plot {
-      year: earlier.year,
-      width: earlier.width,
-      depth: earlier.depth,
-      stems: earlier.stems,
-      path: earlier.path,
-      cutting_age: earlier.cutting_age,
-      marked: earlier.marked,
-      clear_ground: if earlier.has_open_edges { open_edges } else { closed_edges },
-      harvested: earlier.harvested,
-      mapped: earlier.mapped,
-    }
-  }
-}
-
-// A plot as it was saved when its edges were all closed or all open.
-type PlotV1 {
-  year: Year,
-  width: Metres,
-  depth: Metres,
-  stems: Map<Spot, Stem>,
-  path: Set<Spot>,
-  cutting_age: CuttingAge,
-  marked: Set<Spot>,
-  has_open_edges: Bool,
-  harvested: List<Harvested>,
-  mapped: Int,
-}
-  claim @stems.size + @harvested.size == @mapped
-  claim every spot, stem in @stems { is_within(spot, @width, @depth) and stem.year <= @year }
-  claim every spot in @path { is_within(spot, @width, @depth) and not @stems.has(spot) }
-  claim every spot in @marked {
-    @stems.get(spot) is some(stem) and stem.year + @cutting_age <= @year
-  }
-
-pub PlotV1 is Json
+// It has no `version`, since the claim below can't be proved of a type with both that and a Map.
+pub Plot is Json { is_saved = true }
 
 // **Saving.** A map reads back just as it was written.
 claim every map: Plot { json.try_decode<Plot>(json.encode(map)) == map }
@@ -121,9 +84,24 @@ pub fn Plot.new(year: Year, width: Metres, depth: Metres) -> Plot {
     path: Set(),
     cutting_age: usual_cutting_age,
     marked: Set(),
-    clear_ground: closed_edges,
     harvested: [],
     mapped: 0,
+  }
+}
+
+// Gives a map that an earlier version saved its figures. Those that a map already has are kept.
+pub fn Plot.upgrade(take self) -> Plot {
+  claim identical(result, Plot {
+    ..old self,
+    clear_ground: result.clear_ground,
+    has_open_edges: none,
+  })
+
+  is_open = @has_open_edges == true and @clear_ground == closed_edges
+  Plot {
+    ..self,
+    clear_ground: if is_open { open_edges } else { @clear_ground },
+    has_open_edges: none,
   }
 }
 

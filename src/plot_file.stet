@@ -23,7 +23,7 @@ pub fn PlotFile.new(path: Path) -> PlotFile { PlotFile { path } }
 pub fn PlotFile.load(edit self) -> Plot? {
   contents = io.read(@path) catch io.Error { reason: :missing, .. } { return none }
   @known = [sha256.sha256(contents)]
-  json.decode_saved<Plot>(contents)
+  json.decode_saved<Plot>(contents).upgrade()
 }
 
 // Whether the file can still be read, and holds what this run last read or wrote.
