@@ -1,6 +1,6 @@
 #!/usr/bin/env python3
 """Plans large plots with the built program, $PROGRAM, and checks the printed list and next year's
-file against the spec's three rules."""
+file against the spec's three rules, the obstacles and the clear ground."""
 import fcntl
 import json
 import math
@@ -34,7 +34,8 @@ def type_keys(file, keys):
     assert program.wait() == 0
 
 
-def write_plot(name, metres, stems, path, marked=()):
+def write_plot(name, metres, stems, path, marked=(), obstacles=(), clear=None):
+    """Without `clear`, this writes the layout from before obstacles and clear ground."""
     plot = {
         "year": 2027,
         "width": metres,
@@ -43,21 +44,29 @@ def write_plot(name, metres, stems, path, marked=()):
         "path": [{"x": x, "y": y} for x, y in path],
         "cutting_age": 4,
         "marked": [{"x": x, "y": y} for x, y in marked],
-        "has_open_edges": False,
         "harvested": [],
         "mapped": len(stems),
     }
+    if clear is None:
+        plot["has_open_edges"] = False
+    else:
+        plot["clear_ground"] = clear
+        plot["obstacles"] = [{"x": x, "y": y} for x, y in obstacles]
     with open(f"{name}.json", "w") as file:
         json.dump(plot, file)
 
 
-def check_harvest(name, metres, stems, path, least_cuts):
-    write_plot(name, metres, stems, path)
+def check_harvest(name, metres, stems, path, least_cuts, obstacles=frozenset(), clear=None):
+    write_plot(name, metres, stems, path, obstacles=obstacles, clear=clear)
+    clear = clear or {"north": 0, "east": 0, "south": 0, "west": 0}
+    reach = {side: math.inf if figure == 99 else figure * 2 for side, figure in clear.items()}
 
     # Suggest, show every lane, print, go on to next year and quit.
     type_keys(f"{name}.json", b"svpnyq")
     with open(f"{name}-2027.html", encoding="utf-8") as file:
-        rows = re.findall(ROW, file.read())
+        sheet = file.read()
+    assert sheet.count("stroke-width='4'") == len(obstacles)
+    rows = re.findall(ROW, sheet)
     assert len(rows) >= least_cuts, len(rows)
 
     standing = dict(stems)
@@ -73,11 +82,14 @@ def check_harvest(name, metres, stems, path, least_cuts):
             square = (round(at[0]), round(at[1]))
             if math.dist(at, square) < 0.48:
                 assert square not in standing, (number, square)
-                assert 0 <= min(square) and max(square) < metres * 2, (number, square)
+                assert square == (x, y) or square not in obstacles, (number, square)
+                assert -reach["west"] <= square[0] < metres * 2 + reach["east"], (number, square)
+                assert -reach["north"] <= square[1] < metres * 2 + reach["south"], (number, square)
 
     with open(f"{name}.json") as file:
         after = json.load(file)
-    assert after["year"] == 2028
+    assert after["year"] == 2028 and after["clear_ground"] == clear
+    assert {(spot["x"], spot["y"]) for spot in after["obstacles"]} == obstacles
     assert {(spot["x"], spot["y"]): stem for spot, stem in after["stems"]} == standing
     assert len(after["harvested"]) == len(rows) and after["mapped"] == len(stems)
 
@@ -112,5 +124,18 @@ check_harvest("hectares", 200, four_hectares, path, least_cuts=2500)
 # This has the same name, so it replaces that large sheet.
 check_blocked_harvest("hectares", 200, four_hectares, path)
 
+# A fence, a wire over the path, a barn and some trees, with different ground beyond each side.
+obstacles = {(200, y) for y in range(400)} | {(x, 100) for x in range(400)}
+obstacles |= {(x, y) for x in range(20, 80) for y in range(320, 360)}
+obstacles |= {(rng.randrange(400), rng.randrange(400)) for _ in range(2000)}
+clear = {"north": 99, "east": 3, "south": 0, "west": 12}
+check_harvest("fenced", 200, four_hectares, path, 2000, obstacles, clear)
+
 corners = {(x, y): {"year": 1000, "thickness": 400} for x in (0, 19999) for y in (0, 19999)}
 check_harvest("widest", 10000, corners, [], least_cuts=2)
+
+# The widest plot is fenced all round, and its stems stand on the fence.
+sides = {(at, edge) for at in range(20000) for edge in (0, 19999)}
+fence = sides | {(y, x) for x, y in sides}
+clear = {"north": 98, "east": 98, "south": 98, "west": 98}
+check_harvest("widest-fenced", 10000, corners, [], 2, fence, clear)
