@@ -97,6 +97,11 @@ pub fn Plot.upgrade(take self) -> Plot {
     has_open_edges: none,
   })
 
+  claim if old @has_open_edges != true { result.clear_ground == old @clear_ground }
+  claim if old @has_open_edges == true and old @clear_ground == closed_edges {
+    result.clear_ground == ClearGround { north: 99, east: 99, south: 99, west: 99 }
+  }
+
   is_open = @has_open_edges == true and @clear_ground == closed_edges
   Plot {
     ..self,
