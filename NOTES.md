@@ -20,14 +20,11 @@ None.
 - A new stem starts from the thickness of the last one that was mapped or corrected. When a map is opened, that's the latest to have been mapped of those that still stand, or 50 mm if there are none.
 - A stem and the path never share a square. Drawing the path skips a stem.
 - An obstacle may share a square with a stem or the path, whichever came first, so drawing one skips nothing. It's shown over path and gaps. A stem on it is still shown, and the sidebar names all that's under the cursor.
-- `x` on a shared square erases only the obstacle, and a second `x` erases the rest.
 - No lane crosses an obstacle's square, even once a stem there has been cut. A stem's own square isn't part of its lane, so a stem on an obstacle may fall away from it. Obstacles don't change the totals or the gaps.
-- Each side has from 0 to 99 whole metres of clear ground beyond it, where 99 means no limit, and starts with 0. Every square of a lane lies in the plot's rectangle, grown on each side by that side's figure. So the ground beyond a corner is clear as far as both of its sides are.
+- The ground beyond a corner is clear as far as both of its sides are.
 - In the box that `g` opens, Enter keeps a field as shown and Esc cancels. The numbers are checked at the last field, as in a stem's box, and a bad one gives a warning and leaves the box open. All four are one change for undo.
-- `e` sets all four figures to 0 if any is above 0, and otherwise to 99. A map that was saved before there were figures opens with 99s if its edges were open, and otherwise with 0s.
+- A map that was saved before there were figures opens with 99s if its edges were open, and otherwise with 0s. Its file isn't rewritten until the map changes.
 - The screen and the sheet give the four figures, or say "open edges" for four 99s, or nothing for four 0s.
-- Widening the plot takes the added metres off the east figure, and deepening it takes them off the south one, down to 0. A 99 stays, and shrinking changes no figure. Resizing is refused if it would leave an obstacle outside.
-- A file with an obstacle outside the plot, or a figure out of range, is refused and left alone. Obstacles and figures are saved, and carried into next year.
 - Suggestions and a blocked stem's best lane keep to the obstacles and the clear ground too. If no lane of a stem does, none is shown, and the sidebar says that obstacles or edges leave it no room.
 - A lane keeps 25 cm from the middle of every standing stem's square, beside it and beyond its tip. It may cross the path and earlier lanes, since each stem is hauled away before the next is cut.
 - Of its clear lanes, a stem takes the one that points most nearly at the nearest square of path, or at the middle of the plot if there's no path.
@@ -46,5 +43,5 @@ None.
 - A file is taken for the same field map if it begins as that does, up to the end of the heading. Changes further down are lost when it's replaced. A folder, a link or a protected file of that name has to be moved.
 - A warning that's too long for one line goes on to the next.
 - A printed plot over 30 m across is split into pages, and those with no stem, path or obstacle are left out.
-- On the sheet an obstacle differs from the path in black and white, also under a stem, and the legend explains it.
+- On the sheet an obstacle is a heavy black frame around its square, so that it differs from the path in black and white and shows under a stem.
 - Years run from 1000 to 9999, a thickness from 1 to 400 mm, the cutting age from 1 to 99, and a side of the plot from 1 to 10,000 m.
