@@ -39,6 +39,7 @@ A stem is drawn as `•`, `o` or `O`, by thickness, with its age. A cut shows it
 - **Lanes go by the middles of squares.** A lane is half a metre wide, whatever the thickness of the stems. A slanting one can pass 27 cm from the middle of a standing stem's square, and its tip can land 7 cm past a closed edge or the end of the clear ground.
 - **An obstacle gets no more room than a stem does.** Draw it wider to give it more. A slanting lane can pass between two squares that touch only at a corner, though not through a line that's drawn in one go. A stem that stands on an obstacle may fall away from it, to either side of a fence.
 - **The edges start closed.** No stem may fall outside the plot until you press `g` or `e`.
+- **A figure holds along its whole side.** After widening or deepening the plot, check that the ground beside the new part is as clear as the rest.
 - **A stem below the cutting age can't be marked,** even by hand. To cut one, lower the age with `-`.
 - **A square is half a metre across and holds one stem.** So the program is for running bamboo, and not for tight clumps.
 - **A link that leads out of the working folder is refused,** with "access is denied". Open the map by its real path.
@@ -55,7 +56,7 @@ The proofs are about the map and the plan as the program holds them. They stop s
 - **A blocked stem's best lane** also crosses no obstacle and stays on the clear ground. There's none only if no lane does. That it has the fewest stems in it is only tested.
 - **Totals.** Standing and harvested stems add up to the mapped total.
 - **Next year.** Exactly the stems that were chosen are gone: those in the order, or else every marked one. The rest keep their places, years and thicknesses. The plot keeps its size, path, obstacles, cutting age and clear ground, and has no marks. Each cut is recorded once, with the year that ended, and earlier harvests don't change. That `y` and `b` make those choices, and the numbers in the box and the notice, are only tested.
-- **Edits.** Mapping, erasing, marking, laying path or putting an obstacle on one square changes no other square, no setting and no past harvest. Erasing a square with an obstacle takes only that. Changing the cutting age takes off just the marks of stems that are now too young. Resizing is refused just when it would leave a stem, the path or an obstacle outside. It takes the added metres off the east and south figures, unless they're 99, and never lets a lane reach further outside the plot than it could before.
+- **Edits.** Mapping, erasing, marking, laying path or putting an obstacle on one square changes no other square, no setting and no past harvest. Erasing a square with an obstacle takes only that. Changing the cutting age takes off just the marks of stems that are now too young. Resizing is refused just when it would leave a stem, the path or an obstacle outside. It takes the added metres off the east and south figures, unless they're 99, and never lets a lane reach further east or south than it could before, except onto the plot itself.
 - **The walk.** The walk through the marked stems starts at the one nearest the path, and always goes on to the nearest of the rest. The lane that's picked for a stem is the clear one that points most nearly at the path. That the order is built from this walk and these lanes is only tested, as are measuring a distance and choosing the point to aim at.
 - **Suggestions.** They never take the marks past half of the old stems, rounded up, and none is within 1 m of a marked stem or of another. Which stems are suggested, that each has a lane, and that no more could have been, is only tested.
 - **Gaps.** The ground that's opened is exactly the plot's squares within 1 m of a cut and of no stem that stays, and it always belongs to the current plan. Grouping it into separate gaps is only tested.
