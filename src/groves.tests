@@ -1,5 +1,4 @@
 // Plots for tests.
-import arrays
 import random
 import ./clear_ground { ClearGround, Clearance, open_edges }
 import ./ground { Spot }
@@ -69,8 +68,13 @@ pub fn Sketch.to_plot(self) -> Plot {
   if @edges is :mixed {
     // Most are short enough to stop some lanes and not others.
     figures: [Clearance; 8] = [0, 0, 1, 2, 3, 5, 30, 99]
-    [north, east, south, west] = arrays.map([0; 4], _ => figures[rng.below(figures.size)])
-    map.set_clear_ground(ClearGround { north, east, south, west })
+    picked = List.filled_by(4, _ => figures[rng.below(figures.size)])
+    map.set_clear_ground(ClearGround {
+      north: picked[0],
+      east: picked[1],
+      south: picked[2],
+      west: picked[3],
+    })
   }
 
   // These land on stems and path as well as on open ground.
