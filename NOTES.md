@@ -1,7 +1,7 @@
 # Notes
 
 ## Open questions about the spec
-None.
+- **What should `a` do when the best lane has a stem below the cutting age?** Its ticket says to mark the stems in the lane, but rule 1 comes first. For now `a` marks those that are old enough, and the status line says how many young ones it left. That lane then stays shut, though the new marks may be cut. The other choice is to mark nothing in such a lane.
 
 ## Rules that must always hold
 1. No stem below the chosen age is ever suggested, marked or put in the cutting order.
@@ -13,6 +13,8 @@ None.
 7. My map is never lost or overwritten without my being told.
 8. Printing never replaces a file that isn't a field map with the same heading.
 9. No planned lane crosses an obstacle or goes beyond the clear ground.
+10. `a` marks no stem outside the lane that was shown, takes no mark off, and changes nothing else on the map.
+11. What the status line says after `a` agrees with the marks and the plan.
 
 ## Other rules
 - A stem's age is the plan's year less the year that it came up. A new plot's year is the current one in UTC.
@@ -30,6 +32,8 @@ None.
 - Of its clear lanes, a stem takes the one that points most nearly at the nearest square of path, or at the middle of the plot if there's no path.
 - The order starts at the marked stem nearest the path and walks on to the nearest each time. It comes round again for stems that had to wait.
 - A suggestion takes the oldest stems, and the thickest of equals, until half of those that are old enough are marked, rounded up. It passes over a stem that can't fall or is within 1 m of a marked one, and comes round again for those whose lanes it has cleared.
+- On a blocked stem, `a` marks the stems in its best lane, as one change for undo. It isn't held to the share or the spacing of suggestions, and doesn't go on to the lanes of the stems that it marks. The cursor stays, and the status line says how many were newly marked and whether this stem can now fall.
+- If `a` marks nothing, it leaves nothing to undo, and a warning says why: the cursor isn't on a blocked stem, the stem has no best lane, every stem in that lane is marked already, or those that aren't are too young.
 - A gap is ground within 1 m of a cut stem, and more than 1 m from every stem that stays.
 - In the sidebar's cutting order, a place that wouldn't fit is written without its units, as `197.5E 176.5S`.
 - A blocked stem has no number and opens no gap. It's harvested only by `b`, which the year's-end box offers just when some stem is blocked. Next year starts with no marks.
