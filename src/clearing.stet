@@ -1,0 +1,25 @@
+// Picks the stems to mark, so as to clear a blocked stem's best lane.
+import ./ground { Spot }
+import ./plan { Plan }
+
+// The lane's unmarked stems. Those below the cutting age have to stay, even though they're in the
+// way.
+pub data Clearing { to_mark: List<Spot>, too_young: List<Spot> }
+
+pub table NothingToMark | message: Str {
+  not_blocked           | "There's no blocked stem here, so there's no lane to clear."
+  no_lane               | "This stem has no lane to clear. Obstacles or edges leave it no room."
+  all_marked            | "Every stem in this lane is marked already."
+  only_young            | "Every unmarked stem in this lane is below the cutting age."
+}
+
+pub fn for_stem(harvest: Plan, stump: Spot) -> Clearing {
+  map = harvest.plot
+  if not harvest.is_blocked(stump) { fail NothingToMark.not_blocked }
+  way = harvest.way_out(stump) else fail NothingToMark.no_lane
+  unmarked = way.stems.filter(spot => not map.marked.has(spot))
+  if unmarked.is_empty() { fail NothingToMark.all_marked }
+  to_mark = unmarked.filter(spot => map.is_old_enough(map.stems[spot]))
+  if to_mark.is_empty() { fail NothingToMark.only_young }
+  Clearing { to_mark, too_young: unmarked.filter(spot => not map.is_old_enough(map.stems[spot])) }
+}
