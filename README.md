@@ -22,6 +22,7 @@ For a first look, type `J5l1L6JdLLdsp`. That maps three stems, draws a path, tak
 | `x` | Erase a stem, or a square of path or obstacle, that was mapped by mistake. On a shared square it erases only the obstacle, and a second `x` erases the rest. |
 | `+` `-` | Change the cutting age, which starts at 3. |
 | `m` or Space, `s`, `c` | Mark or unmark a stem, mark suggested stems, clear the marks. |
+| `a` | On a blocked stem, mark the stems in the best lane that's shown for it, except any that are below the cutting age. The status line says how many were marked, and whether the stem can now fall. If one of them is blocked too, go there and press `a` again. |
 | Tab, Shift-Tab | Go through the cuts in order, and then the blocked stems, showing each one's lane. |
 | `v` | Show every lane. |
 | `g` | Set the whole metres of clear ground beyond the north, east, south and west edges, which stems may fall onto. Each is from 0 to 99, where 99 means no limit. |

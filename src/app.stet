@@ -1,6 +1,7 @@
 // The state of the interface, and what the user can do to it. There are no ports here.
 import ./clear_ground { closed_edges, open_edges }
 import ./clear_ground_form { ClearGroundForm }
+import ./clearing
 import ./gaps { Gaps }
 import ./ground { Spot }
 import ./plan { Felled, Plan }
@@ -192,6 +193,28 @@ pub fn App.toggle_mark(edit self) {
   } else {
     changed.mark(spot)
   })
+}
+
+// Marks the stems in the best lane of the blocked stem that's under the cursor.
+pub fn App.mark_lane(edit self) {
+  found = clearing.for_stem(@plan(), @cursor) catch reason {
+    @notice = :warning(reason.message)
+    return
+  }
+
+  @change((edit changed) => {
+    for spot in found.to_mark { changed.mark(spot) }
+  })
+
+  // The new marks may be blocked themselves, or open another lane, so only the new plan can tell.
+  is_blocked = @plan().is_blocked(@cursor)
+  @notice = :news(lane_report(found.to_mark.size, found.too_young.size, is_blocked))
+}
+
+fn lane_report(marked: Int, too_young: Int, is_blocked: Bool) -> Text {
+  left = if too_young > 0 { ", but not {too_young} below the cutting age" } else { "" }
+  outcome = if is_blocked { "is still blocked" } else { "can now fall" }
+  "Marked {marked.with_noun("stem", "stems")}{left}. This stem {outcome}."
 }
 
 pub fn App.suggest(edit self) {

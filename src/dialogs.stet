@@ -88,14 +88,15 @@ fn outcome(harvest: Plan, felled: Felled, separator: Str) -> Text {
 
 const help_text = """
   arrows, hjkl  move; with Shift, 5 m     m, Space  mark or unmark a stem
-  Enter         map or correct a stem     s         suggest stems to cut
-  0 to 9        map a stem of that age    c         clear the marks
-  d             start or stop the path    + -       change the cutting age
-  o             start or stop obstacles   Tab       go to the next cut
-  x             erase, an obstacle first  v         show every lane
-  g             set the clear ground      p         print the field map
-  e             open or shut the edges    n         go on to next year
-  u, r          undo, redo                q         quit; all is saved
+  Enter         map or correct a stem     a         mark what blocks a stem
+  0 to 9        map a stem of that age    s         suggest stems to cut
+  d             start or stop the path    c         clear the marks
+  o             start or stop obstacles   + -       change the cutting age
+  x             erase, an obstacle first  Tab       go to the next cut
+  g             set the clear ground      v         show every lane
+  e             open or shut the edges    p         print the field map
+  u, r          undo, redo                n         go on to next year
+  q             quit; all is saved
 
   North is up, and a square is half a metre across.
   •2 o4 O7  a thin, middling or thick stem, and its age (+ is over 9)

@@ -75,6 +75,7 @@ fn map_keys(edit state: App) {
 
 fn harvest_keys(edit state: App) {
   if ui.is_pressed(:char('m'), help: "mark") or ui.is_pressed(:char(' ')) { state.toggle_mark() }
+  if ui.is_pressed(:char('a')) { state.mark_lane() }
   if ui.is_pressed(:char('s'), help: "suggest") { state.suggest() }
   if ui.is_pressed(:char('c')) { state.clear_marks() }
   if ui.is_pressed(:char('+')) or ui.is_pressed(:char('=')) { state.shift_cutting_age(1) }
