@@ -5,6 +5,7 @@ import ./app { Drawing }
 import ./clear_ground { ClearGround }
 import ./ground { Spot }
 import ./groves { Sketch, drawn }
+import ./lane { Direction, Lane }
 import ./plan { Plan }
 import ./plot { Plot, Stem }
 import ./suggestions
@@ -382,7 +383,7 @@ test "whatever keys are pressed, undoing them all gives the map back" (
   choices: List<u8>,
 ) {
   var screen = Screen.new(sketch.to_plot())
-  keys = "hjklLJ0359xdommsc+-egvnybur\t\r\x1b".char_list()
+  keys = "hjklLJ0359xdommasc+-egvnybur\t\r\x1b".char_list()
   for choice in choices.first_items(60) {
     screen.press("{keys[choice % keys.size]}")
     map = screen.state.plot()
@@ -444,6 +445,11 @@ fn Model.apply(edit self, key: Char) {
     'x' => @map.erase(@cursor)
     'm' if @map.marked.has(@cursor) => @map.unmark(@cursor)
     'm' => @map.mark(@cursor)
+    'a' => if Plan.new(@map).way_out(@cursor) is some(way) {
+      for spot in way.lane.squares() {
+        if @map.stems.get(spot) is some(stem) and @map.is_old_enough(stem) { @map.mark(spot) }
+      }
+    }
     's' => for spot in suggestions.suggest(Plan.new(@map)) { @map.mark(spot) }
     'c' => @map.clear_marks()
     '+' => @map.set_cutting_age(@map.cutting_age + 1)
@@ -480,7 +486,7 @@ test "each key changes the map as a plain model says" (sketch: Sketch, seed: u64
   last = map.stems.entry_list().max_by(each => (each.key.y, each.key.x))
   var screen = Screen.new(map), model = Model { map, thickness: last?.value.thickness else 50 }
   var rng = random.new(seed)
-  keys = "hjjkllL0369doxmmsc+-egnbvpuuurr".char_list()
+  keys = "hjjkllL0369doxmmaasc+-egnbvpuuurr".char_list()
   for _ in 0..30 {
     key = keys[rng.below(keys.size)]
     screen.press(match key {
@@ -809,6 +815,44 @@ test "all of a's report fits on the line, even for the longest lane when that's 
   expect screen.shows(
     "Marked 53 stems, but not 53 below the cutting age. This stem is still blocked."
   )
+}
+
+// It takes the lane from the sidebar's words, and the outcome from a plan that's made afresh.
+test "a marks just the old stems in the lane that's shown, and what it says is true" (
+  sketch: Sketch,
+  stops: List<u8>,
+) {
+  var screen = Screen.new(sketch.to_plot())
+  for stop in stops.first_items(6) {
+    blocked = screen.state.plan().blocked()
+    if blocked.is_empty() { return }
+    (before, stump) = (copy screen.state.plot(), blocked[stop % blocked.size])
+    screen.press("HHKK" + "l".repeat(stump.x) + "j".repeat(stump.y))
+    length = lane.length_for(before.stems[stump].thickness)
+    unmarked = Direction.all
+      .filter(direction => screen.shows("Its best lane, {direction.label},"))
+      .flat_map(direction => Lane { stump, direction, length }.squares())
+      .filter(spot => before.stems.has(spot) and not before.marked.has(spot))
+    grown = unmarked.filter(spot => 2027 - before.stems[spot].year >= before.cutting_age)
+    var expected = copy before
+    for spot in grown { expected.mark(spot) }
+
+    screen.press("a")
+    expect screen.state.plot() == expected and screen.state.cursor == stump
+    if grown.is_empty() {
+      expect screen.state.notice is :warning(_)
+      continue
+    }
+
+    falls = Plan.new(expected).cuts.any(cut => cut.stump == stump)
+    young = unmarked.size - grown.size
+    expect screen.shows("Marked {grown.size} stem")
+    expect screen.shows("can now fall") == falls and screen.shows("is still blocked") == not falls
+    expect screen.shows("but not {young} below") == (young > 0)
+    screen.press("u")
+    expect screen.state.plot() == before
+    screen.press("r")
+  }
 }
 
 test "an a that marks nothing doesn't lose what can be redone" {

@@ -111,6 +111,24 @@ def check_blocked_harvest(name, metres, stems, path):
     assert len(standing) + len(after["harvested"]) == after["mapped"] == len(stems)
 
 
+def check_lane_marking(name, metres, stems, path):
+    """Adds the thickest stem there can be in the north-west corner, where the cursor starts. An
+    obstacle leaves it only the lane to the east, which is full of old and young stems."""
+    lane = {(x, 0): {"year": 2026 - x % 2 * 6, "thickness": 50} for x in range(1, 107)}
+    stems = {**stems, **lane, (0, 0): {"year": 2020, "thickness": 400}}
+    old = {spot for spot, stem in stems.items() if 2027 - stem["year"] >= 4}
+    marked = old - lane.keys()
+    clear = {"north": 0, "east": 0, "south": 0, "west": 0}
+    write_plot(name, metres, stems, path, marked, {(0, 1), (1, 1), (2, 1)}, clear)
+
+    # Mark the lane, try again, undo, redo and quit.
+    type_keys(f"{name}.json", b"aaurq")
+    with open(f"{name}.json") as file:
+        after = json.load(file)
+    assert {(spot["x"], spot["y"]) for spot in after["marked"]} == old
+    assert {(spot["x"], spot["y"]): stem for spot, stem in after["stems"]} == stems
+
+
 rng = random.Random(1)
 path = [(x, y) for y in (100, 300) for x in range(400)]
 four_hectares = {
@@ -124,6 +142,8 @@ check_harvest("hectares", 200, four_hectares, path, least_cuts=2500)
 # This has the same name, so it replaces that large sheet.
 check_blocked_harvest("hectares", 200, four_hectares, path)
 
+check_lane_marking("lane", 200, four_hectares, path)
+
 # A fence, a wire over the path, a barn and some trees, with different ground beyond each side.
 obstacles = {(200, y) for y in range(400)} | {(x, 100) for x in range(400)}
 obstacles |= {(x, y) for x in range(20, 80) for y in range(320, 360)}
@@ -133,6 +153,7 @@ check_harvest("fenced", 200, four_hectares, path, 2000, obstacles, clear)
 
 corners = {(x, y): {"year": 1000, "thickness": 400} for x in (0, 19999) for y in (0, 19999)}
 check_harvest("widest", 10000, corners, [], least_cuts=2)
+check_lane_marking("widest-lane", 10000, corners, [])
 
 # The widest plot is fenced all round, and its stems stand on the fence.
 sides = {(at, edge) for at in range(20000) for edge in (0, 19999)}
