@@ -197,14 +197,25 @@ pub fn App.toggle_mark(edit self) {
 
 // Marks the stems in the best lane of the blocked stem that's under the cursor.
 pub fn App.mark_lane(edit self) {
+  // **Lane.** The marks are those from before, and the stems in that lane that are old enough.
+  claim every spot: Spot {
+    @plot().marked.has(spot)
+      == ((old self).plot().marked.has(spot)
+        or clearing.is_old_in_lane((old self).plot(), (old self).plan().way_out(old @cursor), spot))
+  }
+
+  claim plot.differs_only_in_marks(@plot(), (old self).plot()) and @cursor == old @cursor
+
+  // It warns just when it marks nothing, and then there's nothing new to undo.
+  claim (@notice is :warning(_)) == (@plot().marked == (old self).plot().marked)
+  claim if @notice is :warning(_) { identical(self, App { ..old self, notice: @notice }) }
+
   found = clearing.for_stem(@plan(), @cursor) catch reason {
     @notice = :warning(reason.message)
     return
   }
 
-  @change((edit changed) => {
-    for spot in found.to_mark { changed.mark(spot) }
-  })
+  @change((edit changed) => changed.mark_all(found.to_mark))
 
   // The new marks may be blocked themselves, or open another lane, so only the new plan can tell.
   is_blocked = @plan().is_blocked(@cursor)
@@ -225,9 +236,7 @@ pub fn App.suggest(edit self) {
   }
 
   @notice = :news("Marked {chosen.size.with_noun("stem", "stems")}, the oldest first.")
-  @change((edit changed) => {
-    for spot in chosen { changed.mark(spot) }
-  })
+  @change((edit changed) => changed.mark_all(chosen))
 }
 
 pub fn App.clear_marks(edit self) { @change((edit changed) => changed.clear_marks()) }

@@ -1,6 +1,8 @@
 // Picks the stems to mark, so as to clear a blocked stem's best lane.
 import ./ground { Spot }
-import ./plan { Plan }
+import ./lane { crosses }
+import ./plan { Plan, WayOut }
+import ./plot { Plot }
 
 // The lane's unmarked stems. Those below the cutting age have to stay, even though they're in the
 // way.
@@ -13,7 +15,23 @@ pub table NothingToMark | message: Str {
   only_young            | "Every unmarked stem in this lane is below the cutting age."
 }
 
+// Whether there's a stem at `spot` that's old enough to cut, in the best lane of the one at
+// `stump`.
+pub spec fn is_old_in_lane(map: Plot, way: WayOut?, spot: Spot) -> Bool {
+  way is some(best)
+    and crosses(best.lane, spot)
+    and map.stems.get(spot) is some(stem)
+    and stem.year + map.cutting_age <= map.year
+}
+
 pub fn for_stem(harvest: Plan, stump: Spot) -> Clearing {
+  claim if succeeds { not result.to_mark.is_empty() }
+  claim every spot: Spot {
+    (succeeds and result.to_mark.has(spot))
+      == (is_old_in_lane(harvest.plot, harvest.way_out(stump), spot)
+        and not harvest.plot.marked.has(spot))
+  }
+
   map = harvest.plot
   if not harvest.is_blocked(stump) { fail NothingToMark.not_blocked }
   way = harvest.way_out(stump) else fail NothingToMark.no_lane

@@ -239,6 +239,8 @@ pub fn Plan.way_out(self, stump: Spot) -> WayOut? {
     }
   }
 
+  claim if result is some(way) { @is_blocked(stump) and names_its_stems(self, way) }
+
   if not @is_blocked(stump) { return none }
   length = length_for(@plot.stems[stump].thickness)
   var ways = List<WayOut>()
@@ -247,6 +249,7 @@ pub fn Plan.way_out(self, stump: Spot) -> WayOut? {
       found.lane.stump == stump and found.lane.length == length and has_room(@plot, found.lane)
     }
 
+    invariant every found in ways { names_its_stems(self, found) }
     invariant if ways.is_empty() {
       every earlier in Direction.all[..tried] {
         not has_room(@plot, Lane { stump, direction: earlier, length })
@@ -261,6 +264,16 @@ pub fn Plan.way_out(self, stump: Spot) -> WayOut? {
   }
 
   ways.min_by(way => way.stems.size)
+}
+
+// Whether it lists just the stems that would still stand in its lane after every cut.
+spec fn names_its_stems(harvest: Plan, way: WayOut) -> Bool {
+  every spot: Spot {
+    way.stems.has(spot)
+      == (crosses(way.lane, spot)
+        and harvest.plot.stems.has(spot)
+        and not harvest.positions.has(spot))
+  }
 }
 
 // Which stems the grower brought down: those in the cutting order, or the blocked ones as well.

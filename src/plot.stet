@@ -177,6 +177,10 @@ spec fn differs_only_at(now: Plot, before: Plot, spot: Spot) -> Bool {
     }
 }
 
+pub spec fn differs_only_in_marks(now: Plot, before: Plot) -> Bool {
+  identical(now, Plot { ..before, marked: now.marked })
+}
+
 // Maps a new stem, or corrects the one that's there. One that turns out to be too young loses its
 // mark.
 pub fn Plot.put_stem(edit self, spot: Spot, stem: Stem) {
@@ -292,6 +296,29 @@ pub fn Plot.mark(edit self, spot: Spot) {
   found = @stems.get(spot) else fail Refusal.no_stem
   if not @is_old_enough(found) { fail Refusal.too_young }
   @marked.add(spot)
+}
+
+pub fn Plot.mark_all(edit self, spots: [Spot]) {
+  claim succeeds == every spot in spots {
+    @stems.get(spot) is some(stem) and stem.year + @cutting_age <= @year
+  }
+
+  claim if succeeds {
+    every spot: Spot {
+      @marked.has(spot) == ((old @marked).has(spot) or spots.has(spot))
+    }
+  }
+
+  claim differs_only_in_marks(self, old self)
+
+  for at, spot in spots {
+    invariant differs_only_in_marks(self, old self)
+    invariant every other: Spot {
+      @marked.has(other) == ((old @marked).has(other) or spots[..at].has(other))
+    }
+
+    @mark(spot)
+  }
 }
 
 pub fn Plot.unmark(edit self, spot: Spot) {
