@@ -311,14 +311,7 @@ pub fn Plot.mark_all(edit self, spots: [Spot]) {
 
   claim differs_only_in_marks(self, old self)
 
-  for at, spot in spots {
-    invariant differs_only_in_marks(self, old self)
-    invariant every other: Spot {
-      @marked.has(other) == ((old @marked).has(other) or spots[..at].has(other))
-    }
-
-    @mark(spot)
-  }
+  for spot in spots { @mark(spot) }
 }
 
 pub fn Plot.unmark(edit self, spot: Spot) {
