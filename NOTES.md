@@ -32,7 +32,7 @@
 - Of its clear lanes, a stem takes the one that points most nearly at the nearest square of path, or at the middle of the plot if there's no path.
 - The order starts at the marked stem nearest the path and walks on to the nearest each time. It comes round again for stems that had to wait.
 - A suggestion takes the oldest stems, and the thickest of equals, until half of those that are old enough are marked, rounded up. It passes over a stem that can't fall or is within 1 m of a marked one, and comes round again for those whose lanes it has cleared.
-- On a blocked stem, `a` marks the stems in its best lane, as one change for undo. It isn't held to the share or the spacing of suggestions, and doesn't go on to the lanes of the stems that it marks. The cursor stays, and the status line says how many were newly marked and whether this stem can now fall.
+- The marks that `a` adds are one change for undo, and aren't held to the share or the spacing of suggestions.
 - If `a` marks nothing, it leaves nothing to undo, and a warning says why: the cursor isn't on a blocked stem, the stem has no best lane, every stem in that lane is marked already, or those that aren't are too young.
 - A gap is ground within 1 m of a cut stem, and more than 1 m from every stem that stays.
 - In the sidebar's cutting order, a place that wouldn't fit is written without its units, as `197.5E 176.5S`.

@@ -41,7 +41,7 @@ A stem is drawn as `•`, `o` or `O`, by thickness, with its age. A cut shows it
 - **An obstacle gets no more room than a stem does.** Draw it wider to give it more. A slanting lane can pass between two squares that touch only at a corner, though not through a line that's drawn in one go. A stem that stands on an obstacle may fall away from it, to either side of a fence.
 - **The edges start closed.** No stem may fall outside the plot until you press `g` or `e`.
 - **A figure holds along its whole side.** After widening or deepening the plot, check that the ground beside the new part is as clear as the rest.
-- **A stem below the cutting age can't be marked,** even by hand. To cut one, lower the age with `-`.
+- **A stem below the cutting age can't be marked,** even by hand or with `a`, so a lane that has one stays shut. To cut one, lower the age with `-`.
 - **A square is half a metre across and holds one stem.** So the program is for running bamboo, and not for tight clumps.
 - **A link that leads out of the working folder is refused,** with "access is denied". Open the map by its real path.
 
@@ -54,7 +54,8 @@ The proofs are about the map and the plan as the program holds them. They stop s
 - **Age.** No stem below the cutting age is suggested, marked or put in the cutting order.
 - **Lanes.** Each lane in the order has its stem's estimated length, crosses only stems that come earlier, crosses no obstacle, and stays inside the plot's rectangle, grown on each side by that side's clear ground. No stem is cut twice. All of this goes by the middles of squares, so a lane can clip the corner of a square with a standing stem or an obstacle, or end a few centimetres past the clear ground. That a lane's direction matches its compass name is only tested, and a real stem may be longer than the estimate.
 - **Nothing is left out needlessly.** A marked stem is left out of the order only if, after every other cut, each of its 16 lanes would still hit a stem or an obstacle, or leave the clear ground.
-- **A blocked stem's best lane** also crosses no obstacle and stays on the clear ground. There's none only if no lane does. That it has the fewest stems in it is only tested.
+- **A blocked stem's best lane** also crosses no obstacle and stays on the clear ground. There's none only if no lane does. The stems that are named as in it are just those that would still stand there after every cut. That it has the fewest stems in it is only tested.
+- **Marking a lane.** `a` marks exactly the stems in the best lane that are old enough. It takes no mark off, changes nothing else on the map and leaves the cursor where it is. It warns just when it marks nothing, and then leaves undo and redo as they were. That the key does this, that the screen shows that same lane, that the new marks are one change for undo, and the words and numbers in the status line, are only tested.
 - **Totals.** Standing and harvested stems add up to the mapped total.
 - **Next year.** Exactly the stems that were chosen are gone: those in the order, or else every marked one. The rest keep their places, years and thicknesses. The plot keeps its size, path, obstacles, cutting age and clear ground, and has no marks. Each cut is recorded once, with the year that ended, and earlier harvests don't change. That `y` and `b` make those choices, and the numbers in the box and the notice, are only tested.
 - **Edits.** Mapping, erasing, marking, laying path or putting an obstacle on one square changes no other square, no setting and no past harvest. Erasing a square with an obstacle takes only that. Changing the cutting age takes off just the marks of stems that are now too young. Resizing is refused just when it would leave a stem, the path or an obstacle outside. It takes the added metres off the east and south figures, unless they're 99, and never lets a lane reach further east or south than it could before, except onto the plot itself.
@@ -66,6 +67,7 @@ The proofs are about the map and the plan as the program holds them. They stop s
 ## What's only tested
 
 - **The order, the suggestions, the gaps' sizes, a blocked stem's best lane, and the keys with undo** are compared with plain models, on random plots.
+- **What `a` says** is compared with the marks and a fresh plan, on random plots, and what it marks with the lane that the sidebar named.
 - **Drawing.** Undo and redo leave no hole in a path or a fence that's being drawn, under random keys. No lane slips through a slanting fence.
 - **Earlier versions.** A map from before there were obstacles still opens, and a sheet from then is still replaced. On 200 plots with no obstacles, and edges all closed or all open, the plan and the suggestions are what they were then.
 - **Clear ground.** The box that sets it, `e`, and the figures on the screen and the sheet.
@@ -73,7 +75,7 @@ The proofs are about the map and the plan as the program holds them. They stop s
 - **The printed sheet.** Its marks, numbers, obstacles, lanes, arrowheads and list are read back and compared with the plan. No test shows it in a browser, so its page layout isn't checked.
 - **Printing.** The sheet's name and heading, and that it replaces only a field map with the same heading, also when two maps are printed at once.
 - **Saving,** after Ctrl-Z, a signal, a kill or a power cut, on a failing disk, with several copies saving at once, and when something else replaces or removes the file.
-- **Size.** The built program plans and harvests four hectares, with `y` and with `b`, and the widest plot that's allowed, each also with obstacles and clear ground.
+- **Size.** The built program plans and harvests four hectares, with `y` and with `b`, and the widest plot that's allowed, each also with obstacles and clear ground. On both it marks the longest lane with `a`.
 
 ## What's checked at run time
 
