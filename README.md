@@ -49,20 +49,23 @@ NOTES.md has the other choices that were made.
 
 ## What's proved
 
-The proofs are about the map and the plan as the program holds them. They stop short of the keys, the screen and the printed sheet. `stet prove --list-claims` has their exact words.
+The proofs are about the map and the plan as the program holds them. The keys, undo and redo, the screen with its messages, and the printed sheet are only tested. `stet prove --list-claims` has the proofs' exact words.
+
+Every rule about lanes goes by the middles of squares and by a stem's estimated length. So a lane can clip the corner of a square with a standing stem or an obstacle, or end a few centimetres past the clear ground, and a real stem may be longer than its lane.
 
 - **Age.** No stem below the cutting age is suggested, marked or put in the cutting order.
-- **Lanes.** Each lane in the order has its stem's estimated length, crosses only stems that come earlier, crosses no obstacle, and stays inside the plot's rectangle, grown on each side by that side's clear ground. No stem is cut twice. All of this goes by the middles of squares, so a lane can clip the corner of a square with a standing stem or an obstacle, or end a few centimetres past the clear ground. That a lane's direction matches its compass name is only tested, and a real stem may be longer than the estimate.
-- **Nothing is left out needlessly.** A marked stem is left out of the order only if, after every other cut, each of its 16 lanes would still hit a stem or an obstacle, or leave the clear ground.
-- **A blocked stem's best lane** also crosses no obstacle and stays on the clear ground. There's none only if no lane does. The stems that are named as in it are just those that would still stand there after every cut. That it has the fewest stems in it is only tested.
-- **Marking a lane.** `a` marks exactly the stems in the best lane that are old enough. It takes no mark off, changes nothing else on the map and leaves the cursor where it is. It warns just when it marks nothing, and then leaves undo and redo as they were. That the key does this, that the screen shows that same lane, that the new marks are one change for undo, and the words and numbers in the status line, are only tested.
+- **Lanes.** Each lane in the order is as long as its stem, and crosses only stems that are cut earlier. It crosses no obstacle, and stays on the plot or the clear ground around it. No stem is cut twice. That a lane's direction matches its compass name is only tested.
+- **Nothing is left out needlessly.** A marked stem is blocked only if, after all the cuts, it still couldn't fall in any of the 16 directions without hitting a stem or an obstacle, or leaving the clear ground.
+- **A blocked stem's best lane** crosses no obstacle, and stays on the plot or the clear ground. A blocked stem has a best lane whenever some direction allows that. The stems that are said to be in its way are exactly those that would still stand there after all the cuts. That no other lane has fewer is only tested. Another lane may be easier to clear, since a stem that's too young to cut counts the same as any other.
+- **Marking a lane with `a`.** It marks exactly the stems in the best lane that are old enough. It takes no mark off, changes nothing else on the map and leaves the cursor where it is. If it marks nothing, it warns and leaves nothing to undo.
 - **Totals.** Standing and harvested stems add up to the mapped total.
-- **Next year.** Exactly the stems that were chosen are gone: those in the order, or else every marked one. The rest keep their places, years and thicknesses. The plot keeps its size, path, obstacles, cutting age and clear ground, and has no marks. Each cut is recorded once, with the year that ended, and earlier harvests don't change. That `y` and `b` make those choices, and the numbers in the box and the notice, are only tested.
-- **Edits.** Mapping, erasing, marking, laying path or putting an obstacle on one square changes no other square, no setting and no past harvest. Erasing a square with an obstacle takes only that. Changing the cutting age takes off just the marks of stems that are now too young. Resizing is refused just when it would leave a stem, the path or an obstacle outside. It takes the added metres off the east and south figures, unless they're 99, and never lets a lane reach further east or south than it could before, except onto the plot itself.
-- **The walk.** The walk through the marked stems starts at the one nearest the path, and always goes on to the nearest of the rest. The lane that's picked for a stem is the clear one that points most nearly at the path. That the order is built from this walk and these lanes is only tested, as are measuring a distance and choosing the point to aim at.
-- **Suggestions.** They never take the marks past half of the old stems, rounded up, and none is within 1 m of a marked stem or of another. Which stems are suggested, that each has a lane, and that no more could have been, is only tested.
-- **Gaps.** The ground that's opened is exactly the plot's squares within 1 m of a cut and of no stem that stays, and it always belongs to the current plan. Grouping it into separate gaps is only tested.
-- **Saving.** A map's JSON reads back as the same map, and one from before there was clear ground gets 99s just if its edges were open. A changed map counts as saved only once a save of it has succeeded. Only the code that saves the map and the code that prints the field map can write a file. What a save does on the disk, and when one is tried, is only tested.
+- **Next year.** Exactly the stems that you chose are gone: those in the order, or else every marked one. The rest keep their places, years and thicknesses. The plot keeps its size, path, obstacles, cutting age and clear ground, and has no marks. Each cut is recorded once, with the year that ended, and earlier harvests don't change.
+- **Edits.** Mapping, erasing, marking, laying path or putting an obstacle on one square changes no other square, no setting and no past harvest. Erasing a square with an obstacle takes only the obstacle. Changing the cutting age unmarks only the stems that are now too young.
+- **Resizing** is refused exactly when it would leave a stem, the path or an obstacle outside. The added metres come off the clear ground to the east and south, unless that's 99. It never lets a lane reach further east or south than it could before, except onto the plot itself.
+- **The route.** The program goes through the marked stems from the one nearest the path, always on to the nearest of the rest. It gives each the clear lane that points most nearly at the path. That the cutting order follows this route and these lanes, and comes back for stems that had to wait, is only tested. So are measuring a distance and choosing which point of the path to aim at.
+- **Suggestions** never take the marks past half of the stems that are old enough, rounded up. None is within 1 m of a marked stem or of another suggestion. That the oldest come first, that each can fall, and that no more could have been suggested, is only tested.
+- **Gaps.** A square of the plot is in a gap exactly when it's within 1 m of a stem in the current cutting order, and more than 1 m from every stem that stays. Grouping those squares into separate gaps is only tested.
+- **Saving.** Turning a map into JSON and back gives the same map. Converting a map from an earlier version gives it 99s if its edges were open, and changes nothing else. A changed map counts as saved only once a save of it has succeeded. Only saving the map and printing the field map can write a file. Opening the file, writing it, and that a save is tried after each change and before the program ends, are only tested.
 
 ## What's only tested
 
