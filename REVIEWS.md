@@ -45,3 +45,37 @@ Each of these follows the tickets, README.md or NOTES.md, but could hurt a growe
 - Groves of up to 36,000 stems, from thin to full. No single key took over 2 s.
 
 There's no browser here, so I didn't see the sheet's layout.
+
+## 2027-01-09, a second review, at 7805b25
+
+I ran the built program where the first review didn't look: what the sheet's drawing shows, resizing, typing ahead and the way from the sheet to the year's end. I found two small bugs, and no wrong plan, wrong total or panic. The code hasn't changed, so the two bugs above still stand.
+
+### Bugs
+
+1. **On the sheet, a cut's arrow can be wholly hidden under another cut's number.**
+   - Input: on a new 30 × 20 m map, type `LLLJJhk5mlj5mp`. Cut 1 falls N, and cut 2, on the next square to the north-west, falls SE across its stump. Or, on 12 × 1 m, type `5ml5l5hhap`.
+   - Right answer: each number has an arrow that can be seen. The legend says to "fell along the arrow", and rule 6 in NOTES.md that the printed map gives the same directions as the screen.
+   - What it did: cut 1's white ring covers all of cut 2's arrow. The only arrow on the map points N and is right beside both numbers, so cut 2 seems to fall N as well. Its thin line and its row in the list are right. On 12 × 1 m, cut 3 has no arrow, and cut 2 has only a tip.
+   - How often: on 60 random plots that were marked with `m` and `a`, 7 had a cut with no arrow. With `s` alone, none did.
+2. **A resize is lost without a word if the file is replaced or removed during that run.**
+   - Input: make `grove.json` with `l5l5l5q`, and keep a copy. Run `tmp/main grove.json --width 40`, and wait a second, until the file has the new width. Put the copy back, or remove the file. Then press `q`.
+   - Right answer: the map is printed with exit code 1 if the file was replaced, and the file is made again if it was removed. NOTES.md says so of "a run that changed the map", and rule 7 that the map is never lost without my being told.
+   - What it did: it said nothing, and exited with 0. The plot was 30 m wide again, or there was no file at all. If a stem is also mapped in that run, both cases come out right.
+
+### For the owner to decide
+
+- **Unmarking by the sheet's numbers records the wrong stems.** The year's-end box says to unmark any stem that wasn't cut, but each unmarking renumbers the rest, and nothing says so. Type `J`, then `5mllll` five times, then `p`. Suppose that the sheet's 2 and 4 weren't cut. Tab to 2 and unmark it, do the same for 4, and type `ny`. The screen's 4 was by then the sheet's 5. So a standing stem is recorded as harvested, and a cut one is carried on. Going by places avoids this.
+- **By the sheet's own figures, a stem can land 30 cm past a closed north or west edge,** where README.md says 7 cm. The legend measures places from the north-west corner, but the plan puts that corner 25 cm further out each way. Type `ddLJ`, map a 36 mm stem from 2020 with Enter, and type `mp`. It's at 5 m E, 5 m S and falls 7.5 m NW, which ends at −0.3 m each way. The list doesn't say "past the edge".
+- **A window that was left open prints an old plan over the new one.** Open a map twice. In one copy, change the marks, print and quit. Then `p` in the other replaces that sheet with the old marks, and gives no warning. The sheet then names other stems than the saved map marks.
+- **A large harvest's numbers may be too small to read.** On four hectares, those from 100 work out at under 5 pt on paper, and those from 1,000, which are most of them, at under 3.5 pt.
+- **A key that arrives in two parts can change a stem's age.** I put 0.1 s after the first byte, as a poor remote link might. Shift-Right then made a stem of age 5 into one of age 2, and Delete made one of age 2 old enough to mark, with no message. With 0.02 s, Shift-Right changed no stem.
+
+### What else I tried
+
+- 60 sheets of up to 121 × 89 m, with stems on the edges, read back as SVG. Each stem is on just one page, and the 2,058 numbers agree with the list. Shuffling a file's stems and marks doesn't change the order.
+- Typing ahead through the boxes, and bursts of 14 KB of arrows and other keys while the program was busy. Resizing the window, down to 1 × 1. Ctrl-Z inside a box, with another copy saving before `fg`.
+- Closing the terminal 100 times, 30 ms after a change to a small map, lost nothing. After each of 40 kills at about the time of a save, the map opened and saved again.
+- A limit on file size, a map's folder renamed during the run, a file's permissions, a map outside the working folder, names in Japanese or not in UTF-8, and bad options.
+- Dense groves of up to 10,000 stems with every one marked and one open side, and four hectares with 3 m tracks. No key took over half a second, and no opening over a second. On four hectares, 100 changes to undo take 230 MB.
+
+There's still no browser here. I worked out what's hidden from the SVG's shapes and their order, and looked at the first case with a small renderer of my own. The page layout remains unseen.
