@@ -13,6 +13,11 @@ test "the list gives each cut, and the earlier cuts that it depends on" {
   expect page.contains("3 standing + 0 harvested so far = 3 mapped")
 }
 
+test "the cutting order says to unmark by place" {
+  order = printed(drawn("X.......\n........")).cut_text("<h2>Cutting order</h2>").1
+  expect order is some(text) and text.contains("unmark by place, not by number")
+}
+
 test "the heading, the totals and the legend say what the map and the list mean" {
   var map =
     Plan.new(drawn("Xy..........o.......X...\n=.......................")).next_year(:planned)

@@ -242,6 +242,44 @@ test "with nothing blocked, the box doesn't offer b, and b does nothing" {
   expect screen.state.dialog is :next_year and screen.state.plot().year == 2027
 }
 
+// Cuts 1 to 5 are at 8, 6, 4, 2 and 0 m E, all at 5 m S.
+const five_cuts = "J5mllll5mllll5mllll5mllll5mllll"
+
+fn Screen.warns_of_numbers(self, place: Str) -> Bool {
+  @shows("Unmarked {place}. The numbers have changed, so go by places.")
+}
+
+test "unmarking a cut that I skipped says that the numbers have changed, and to go by places" {
+  var screen = after("{five_cuts}p\t\tm")
+  expect screen.warns_of_numbers("6 m E, 5 m S")
+  screen.press("hhhhhhhh ")
+  expect screen.warns_of_numbers("2 m E, 5 m S")
+  screen.press("ny")
+  expect screen.state.plot().stems.keys() == [Spot { x: 4, y: 10 }, Spot { x: 12, y: 10 }]
+}
+
+test "unmarking the last cut says nothing, and unmarking one that others wait for warns" {
+  screen = after("{five_cuts}HHm")
+  expect screen.shows("To cut 4") and screen.state.notice is :quiet
+  expect after_on_strip("5ml5l5hhallm").shows("Marked but blocked 2")
+  expect after_on_strip("5ml5l5hhallm").warns_of_numbers("1 m E, 0 m S")
+}
+
+test "the warning fits on one line, even for the longest place" {
+  var screen = Screen.new(Plot.new(2027, 10_000, 10_000))
+  screen.state.move(1, 0, 20_000)
+  screen.state.move(0, 1, 20_000)
+  screen.press("kddj5mH5mLm")
+  expect screen.text.lines().last()?.trim()
+    == "Unmarked 9999.5 m E, 9999.5 m S. The numbers have changed, so go by places."
+}
+
+test "the year's-end box says to unmark by place, whether or not a stem is blocked" {
+  screen = after_on_strip(each("5mn", "5ml1j5mn"))
+  expect screen.shows("unmark by place, not by number.") and screen.shows("not yet")
+  expect not screen.shows("…")
+}
+
 // Whether the plan could have felled them makes no difference to the stems that I say I cut.
 test "whichever old stems I cut, the year's end records just those, and carries on the rest" (
   sketch: Sketch,
