@@ -8,6 +8,7 @@ import ./groves { Sketch, drawn }
 import ./lane { Direction, Lane }
 import ./plan { Plan }
 import ./plot { Plot, Stem }
+import ./printouts { printed, table_rows }
 import ./suggestions
 
 const right = "\x1b[C"
@@ -272,6 +273,39 @@ test "the warning fits on one line, even for the longest place" {
   screen.press("kddj5mH5mLm")
   expect screen.text.lines().last()?.trim()
     == "Unmarked 9999.5 m E, 9999.5 m S. The numbers have changed, so go by places."
+}
+
+// The number and the place in each row of the printed list.
+fn printed_numbers(map: Plot) -> List<(Text, Text)> {
+  table_rows(printed(map)).map(row => {
+    cells = row.split('|').list()
+    ("{cells[0]}", "{cells[1]}")
+  })
+}
+
+test "whichever stem I unmark, I'm warned just when another number on my sheet has gone wrong" (
+  sketch: Sketch,
+  stops: List<u8>,
+) {
+  var screen = Screen.new(sketch.to_plot())
+  for stop in stops.first_items(3) {
+    marked = screen.state.plot().marked.keys()
+    if marked.is_empty() { return }
+    (spot, on_paper) = (marked[stop % marked.size], printed_numbers(screen.state.plot()))
+    key = if stop < 128 { "m" } else { " " }
+    screen.press("HHKK" + "l".repeat(spot.x) + "j".repeat(spot.y) + key)
+    now = printed_numbers(screen.state.plot())
+    if on_paper.all(row => row.1 == spot.describe() or now.has(row)) {
+      expect screen.state.notice is :quiet
+    } else {
+      expect screen.warns_of_numbers(spot.describe())
+    }
+
+    // Putting a mark on says nothing, whatever that does to the numbers.
+    screen.press(key)
+    expect screen.state.notice is :quiet
+    screen.press("u")
+  }
 }
 
 test "the year's-end box says to unmark by place, whether or not a stem is blocked" {
