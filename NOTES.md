@@ -34,6 +34,7 @@
 - A suggestion takes the oldest stems, and the thickest of equals, until half of those that are old enough are marked, rounded up. It passes over a stem that can't fall or is within 1 m of a marked one, and comes round again for those whose lanes it has cleared.
 - The marks that `a` adds are one change for undo, and aren't held to the share or the spacing of suggestions.
 - If `a` marks nothing, it leaves nothing to undo, and a warning says why: the cursor isn't on a blocked stem, the stem has no best lane, every stem in that lane is marked already, or those that aren't are too young.
+- Only `m` and Space warn that the numbers have changed, and only when they take a mark off. That may be a blocked stem's, since the order walks by way of those too.
 - A gap is ground within 1 m of a cut stem, and more than 1 m from every stem that stays.
 - In the sidebar's cutting order, a place that wouldn't fit is written without its units, as `197.5E 176.5S`.
 - A blocked stem has no number and opens no gap. It's harvested only by `b`, which the year's-end box offers just when some stem is blocked. Next year starts with no marks.

@@ -21,14 +21,14 @@ For a first look, type `J5l1L6JdLLdsp`. That maps three stems, draws a path, tak
 | `o` | Start or stop drawing an obstacle, such as a fence, shed, tree or wire. No lane crosses it. It may share a square with a stem or the path. |
 | `x` | Erase a stem, or a square of path or obstacle, that was mapped by mistake. On a shared square it erases only the obstacle, and a second `x` erases the rest. |
 | `+` `-` | Change the cutting age, which starts at 3. |
-| `m` or Space, `s`, `c` | Mark or unmark a stem, mark suggested stems, clear the marks. |
+| `m` or Space, `s`, `c` | Mark or unmark a stem, mark suggested stems, clear the marks. If unmarking a stem gives another cut a new number, or blocks it, the status line says so. |
 | `a` | On a blocked stem, mark the stems in the best lane that's shown for it, except any that are below the cutting age. The status line says how many were marked, and whether the stem can now fall. If one of them is blocked too, go there and press `a` again. |
 | Tab, Shift-Tab | Go through the cuts in order, and then the blocked stems, showing each one's lane. |
 | `v` | Show every lane. |
 | `g` | Set the whole metres of clear ground beyond the north, east, south and west edges, which stems may fall onto. Each is from 0 to 99, where 99 means no limit. |
 | `e` | Set all four to 0 if any is above 0, and otherwise to 99, which is "open edges". |
 | `p` | Write the field map to the working folder, to print from a browser. `grove.json` gives `grove-2027.html`, and `north/grove.json` gives `north-grove-2027.html`. Only a field map with the same heading is replaced. If anything else has that name, you're told to move it. |
-| `n` | Go on to next year. `y` records the planned cuts as harvested. If some marked stems are blocked but you brought them down anyway, `b` records every marked stem. |
+| `n` | Go on to next year. First unmark any stem that you didn't cut, and unmark by place, not by number, since each unmarking can renumber the rest. `y` records the planned cuts as harvested. If some marked stems are blocked but you brought them down anyway, `b` records every marked stem. |
 | `u` `r` | Undo, redo. While you're drawing, these take back or repeat a step of what you're drawing, and you draw on from there. Undoing or redoing anything else stops the drawing. |
 | `?` `q` | Help, quit. |
 
@@ -71,6 +71,7 @@ Every rule about lanes goes by the middles of squares and by a stem's estimated 
 
 - **The order, the suggestions, the gaps' sizes, a blocked stem's best lane, and the keys with undo** are compared with plain models, on random plots.
 - **What `a` says** is compared with the marks and a fresh plan, on random plots, and what it marks with the lane that the sidebar named.
+- **The warning after an unmarking** is compared with the sheets that are printed before and after it, on random plots.
 - **Drawing.** Undo and redo leave no hole in a path or a fence that's being drawn, under random keys. No lane slips through a slanting fence.
 - **Earlier versions.** A map from before there were obstacles still opens, and a sheet from then is still replaced. On 200 plots with no obstacles, and edges all closed or all open, the plan and the suggestions are what they were then.
 - **Clear ground.** The box that sets it, `e`, and the figures on the screen and the sheet.

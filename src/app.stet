@@ -188,11 +188,20 @@ pub fn App.erase(edit self) {
 
 pub fn App.toggle_mark(edit self) {
   spot = @cursor
-  @change((edit changed) => if changed.marked.has(spot) {
-    changed.unmark(spot)
+  if @plot().marked.has(spot) {
+    @unmark(spot)
   } else {
-    changed.mark(spot)
-  })
+    @change((edit changed) => changed.mark(spot))
+  }
+}
+
+// The grower may be working from a printed sheet, whose numbers don't change.
+fn App.unmark(edit self, spot: Spot) {
+  numbered = copy @plan().positions
+  @change((edit changed) => changed.unmark(spot))
+  if numbered.any((other, at) => other != spot and @plan().positions.get(other) != at) {
+    @notice = :warning("Unmarked {spot.describe()}. The numbers have changed, so go by places.")
+  }
 }
 
 // Marks the stems in the best lane of the blocked stem that's under the cursor.

@@ -68,7 +68,8 @@ fn cutting_list(harvest: Plan) -> Html {
   """
     <h2>Cutting order</h2>
     <p>Haul each stem away before you cut the next. If you skip one, skip those that list it under
-    Only after. Lengths are estimated from thickness, so look along each lane first.</p>
+    Only after. Lengths are estimated from thickness, so look along each lane first.
+    If you leave one uncut, unmark by place, not by number, since unmarking can renumber the rest.</p>
     <table>
     <thead><tr><th></th><th>No.</th><th>Place</th><th>Year</th><th>Thickness</th><th>Falls</th><th>Lane</th><th>To path</th><th>Only after</th></tr></thead>
     {rows}
