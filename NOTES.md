@@ -1,7 +1,7 @@
 # Notes
 
 ## Open questions about the spec
-- **What should `a` do when the best lane has a stem below the cutting age?** Its ticket says to mark the stems in the lane, but rule 1 comes first. For now `a` marks those that are old enough, and the status line says how many young ones it left. That lane then stays shut, though the new marks may be cut. The other choice is to mark nothing in such a lane.
+None.
 
 ## Rules that must always hold
 1. No stem below the chosen age is ever suggested, marked or put in the cutting order.
@@ -33,6 +33,7 @@
 - The order starts at the marked stem nearest the path and walks on to the nearest each time. It comes round again for stems that had to wait.
 - A suggestion takes the oldest stems, and the thickest of equals, until half of those that are old enough are marked, rounded up. It passes over a stem that can't fall or is within 1 m of a marked one, and comes round again for those whose lanes it has cleared.
 - The marks that `a` adds are one change for undo, and aren't held to the share or the spacing of suggestions.
+- If the best lane has stems below the cutting age, `a` marks the others, and the lane stays shut.
 - If `a` marks nothing, it leaves nothing to undo, and a warning says why: the cursor isn't on a blocked stem, the stem has no best lane, every stem in that lane is marked already, or those that aren't are too young.
 - Only `m` and Space warn that the numbers have changed, and only when they take a mark off. That may be a blocked stem's, since the order walks by way of those too.
 - A gap is ground within 1 m of a cut stem, and more than 1 m from every stem that stays.
