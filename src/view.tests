@@ -374,6 +374,21 @@ test "u undoes a change and goes to its place, and r redoes it" {
   expect after("5mnyu").shows("Plan for 2027") and after("5mnyu").shows("To cut 1")
 }
 
+// Maps a stem of 120 mm, and then one of 12 mm beside it by mistake.
+const mistyped = "\r2022\r120\rl\r2021\r12\r"
+
+test "undoing a mistyped stem takes back its year and thickness, and redo brings them again" {
+  expect after("{mistyped}u5").shows("2022, age 5, 120 mm")
+  expect after("{mistyped}u\r").shows("Year it came up 2022")
+  expect after("{mistyped}u\r").shows("Thickness in mm 120")
+  expect after("{mistyped}url5").shows("2022, age 5, 12 mm")
+}
+
+test "so does undoing a correction, but erasing the stem doesn't" {
+  expect after("\r2022\r120\r\r\r12\rul5").shows("2022, age 5, 120 mm")
+  expect after("{mistyped}x5").shows("2022, age 5, 12 mm")
+}
+
 // Each square as (x, y), from the north-west.
 fn Screen.path(self) -> List<(Int, Int)> {
   @state.plot().path.map(spot => (spot.x, spot.y)).sorted()
