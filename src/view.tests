@@ -487,32 +487,54 @@ type Model {
   map: Plot,
   cursor: Spot = Spot { x: 0, y: 0 },
   drawing: Drawing? = none,
-  thickness: plot.Millimetres,
+  // What a new stem starts from.
+  usual: Stem,
   past: List<Pressed> = [],
   undone: List<Pressed> = [],
 }
 
-// A key that changed the map, what was being drawn, and where the cursor was before and after it.
-data Pressed { key: Char, drawing: Drawing?, before: Plot, after: Plot, began: Spot, ended: Spot }
+// A key that changed the map, what was being drawn, where the cursor was before and after it, and
+// what a new stem started from until then.
+data Pressed {
+  key: Char,
+  drawing: Drawing?,
+  before: Plot,
+  after: Plot,
+  began: Spot,
+  ended: Spot,
+  usual: Stem,
+}
 
 fn Pressed.is_step(self) -> Bool { @key is 'h' | 'j' | 'k' | 'l' | 'L' }
+fn Pressed.maps_stem(self) -> Bool { @key is '0'..='9' | 'T' | 't' | '\r' }
 
 fn Model.press(edit self, key: Char) {
   if key == 'u' {
     pressed = @past.pop() else return
     if not pressed.is_step() or pressed.drawing != @drawing { @drawing = none }
     (@map, @cursor) = (pressed.before, if @drawing is none { pressed.ended } else { pressed.began })
+    if pressed.maps_stem() { @usual = pressed.usual }
     @undone.push(pressed)
   } else if key == 'r' {
     pressed = @undone.pop() else return
     if not pressed.is_step() or pressed.drawing != @drawing { @drawing = none }
     (@map, @cursor) = (pressed.after, pressed.ended)
+    if pressed.maps_stem() { @usual = pressed.after.stems[pressed.ended] }
     @past.push(pressed)
   } else {
-    (before, began) = (copy @map, @cursor)
+    (before, began, usual) = (copy @map, @cursor, @usual)
     @apply(key) catch _ {}  // A refusal changes nothing.
     if @map == before { return }
-    @past.push(Pressed { key, drawing: @drawing, before, after: @map, began, ended: @cursor })
+    @past.push(Pressed {
+      key,
+      drawing: @drawing,
+      before,
+      after: @map,
+      began,
+      ended: @cursor,
+      usual,
+    })
+
     @undone.clear()
   }
 }
@@ -550,13 +572,21 @@ fn Model.apply(edit self, key: Char) {
     'n' => @map = Plan.new(@map).next_year(:planned)
     'b' if not Plan.new(@map).blocked().is_empty() => @map = @map.next_year(@map.marked)
     'b' | 'v' | 'p' => {}
+    'T' => @put_stem(Stem { year: 2022, thickness: 120 })
+    't' => @put_stem(Stem { year: 2021, thickness: 12 })
+    '\r' => @put_stem(@offered())
     else => {
-      thickness = @map.stems.get(@cursor)?.thickness else @thickness
       age = key.to_digit(10) else panic("the model has no such key")
-      @map.put_stem(@cursor, Stem { year: @map.year - age, thickness })
-      @thickness = thickness
+      @put_stem(Stem { year: @map.year - age, thickness: @offered().thickness })
     }
   }
+}
+
+fn Model.offered(self) -> Stem { @map.stems.get(@cursor) else @usual }
+
+fn Model.put_stem(edit self, stem: Stem) {
+  @map.put_stem(@cursor, stem)
+  @usual = stem
 }
 
 fn Model.walk(edit self, east: Int, south: Int) {
@@ -567,27 +597,46 @@ fn Model.walk(edit self, east: Int, south: Int) {
   if @drawing == :obstacle { @map.put_obstacle(next) }
 }
 
-test "each key changes the map as a plain model says" (sketch: Sketch, seed: u64) {
+// Some of the model's keys stand for all that's typed in a box.
+fn typed_for(key: Char) -> Text {
+  match key {
+    'n' => "ny"
+    'b' => "nb"
+    'g' => "g2\r\r0\r\r"
+    'T' => "\r2022\r120\r"
+    't' => "\r2021\r12\r"
+    '\r' => "\r\r\r"
+    else => "{key}"
+  }
+}
+
+fn expect_keys_as_modelled(sketch: Sketch, seed: u64, choices: Str) {
   // A sketch's stems are mapped row by row.
   map = sketch.to_plot()
   last = map.stems.entry_list().max_by(each => (each.key.y, each.key.x))
-  var screen = Screen.new(map), model = Model { map, thickness: last?.value.thickness else 50 }
-  var rng = random.new(seed)
-  keys = "hjjkllL0369doxmmaasc+-egnbvpuuurr".char_list()
+  usual = Stem { year: 2027, thickness: last?.value.thickness else 50 }
+  var screen = Screen.new(map), model = Model { map, usual }, rng = random.new(seed)
+  keys = choices.char_list()
   for _ in 0..30 {
     key = keys[rng.below(keys.size)]
-    screen.press(match key {
-      'n' => "ny"
-      'b' => "nb"
-      'g' => "g2\r\r0\r\r"
-      else => "{key}"
-    })
-
-    if screen.state.dialog is :next_year { screen.press("\x1b") }
+    screen.press(typed_for(key))
+    if screen.state.dialog is not :closed { screen.press("\x1b") }
     model.press(key)
     expect screen.state.plot() == model.map and screen.state.cursor == model.cursor
     expect screen.state.drawing == model.drawing
+    expect screen.state.likely_stem() == model.offered()
   }
+}
+
+test "each key changes the map as a plain model says" (sketch: Sketch, seed: u64) {
+  expect_keys_as_modelled(sketch, seed, "hjjkllL0369doxmmaasc+-egnbvpuuurr")
+}
+
+test "so do the keys that map stems, however they're undone and redone" (
+  sketch: Sketch,
+  seed: u64,
+) {
+  expect_keys_as_modelled(sketch, seed, "hjllTt\r\r36xemnduuuurrr")
 }
 
 // An edit to the stem in one of the first eight squares, or a harvest of it.
