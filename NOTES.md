@@ -19,7 +19,7 @@ None.
 ## Other rules
 - A stem's age is the plan's year less the year that it came up. A new plot's year is the current one in UTC.
 - Raising the cutting age, or correcting a stem to be too young, takes its mark off, with a warning.
-- A new stem starts from the thickness of the last one that was mapped or corrected. When a map is opened, that's the latest to have been mapped of those that still stand, or 50 mm if there are none.
+- A new stem starts from the year and thickness of the last one that was mapped or corrected. Undoing that puts back what it started from before, and redoing it gives that stem's again. Nothing else changes them, not even `x`. When a map is opened, the year is the plan's, and the thickness is that of the latest to have been mapped of those that still stand, or 50 mm if there are none.
 - A stem and the path never share a square. Drawing the path skips a stem.
 - An obstacle may share a square with a stem or the path, whichever came first, so drawing one skips nothing. It's shown over path and gaps. A stem on it is still shown, and the sidebar names all that's under the cursor.
 - No lane crosses an obstacle's square, even once a stem there has been cut. A stem's own square isn't part of its lane, so a stem on an obstacle may fall away from it. Obstacles don't change the totals or the gaps.

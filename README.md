@@ -29,7 +29,7 @@ For a first look, type `J5l1L6JdLLdsp`. That maps three stems, draws a path, tak
 | `e` | Set all four to 0 if any is above 0, and otherwise to 99, which is "open edges". |
 | `p` | Write the field map to the working folder, to print from a browser. `grove.json` gives `grove-2027.html`, and `north/grove.json` gives `north-grove-2027.html`. Only a field map with the same heading is replaced. If anything else has that name, you're told to move it. |
 | `n` | Go on to next year. First unmark any stem that you didn't cut, and unmark by place, not by number, since each unmarking can renumber the rest. `y` records the planned cuts as harvested. If some marked stems are blocked but you brought them down anyway, `b` records every marked stem. |
-| `u` `r` | Undo, redo. While you're drawing, these take back or repeat a step of what you're drawing, and you draw on from there. Undoing or redoing anything else stops the drawing. |
+| `u` `r` | Undo, redo. Undoing the mapping or correcting of a stem also takes back the year and thickness that the next one starts from. While you're drawing, these take back or repeat a step of what you're drawing, and you draw on from there. Undoing or redoing anything else stops the drawing. |
 | `?` `q` | Help, quit. |
 
 A stem is drawn as `•`, `o` or `O`, by thickness, with its age. A cut shows its number, `!!` is a marked stem with nowhere to fall, `==` is the path, `XX` is an obstacle and `░░` is a new gap.

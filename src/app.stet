@@ -26,9 +26,13 @@ fn Outlook.new(take map: Plot) -> Outlook {
 // A move of the cursor that drew something, and where it began.
 type Step { drawing: Drawing, start: Spot }
 
+// What made a change, where undo and redo have more to put back than the map. Mapping or correcting
+// a stem also changes what a new one starts from.
+type Cause = step(Step) | stem(before: Stem, after: Stem) | other
+
 // A version of the map to go back to, and where the cursor was when it changed. If the change was a
 // step, that's where the step ended.
-type Version { outlook: Frozen<Outlook>, cursor: Spot, step: Step? }
+type Version { outlook: Frozen<Outlook>, cursor: Spot, cause: Cause }
 
 // Each version holds a whole plot, so the oldest are let go.
 const max_undo_steps = 100
@@ -60,7 +64,11 @@ pub fn App.plot(self) -> read Plot { @current.plan.plot }
 pub fn App.gaps(self) -> read Gaps { @current.gaps }
 
 // Every change to the map goes through here. One that's refused leaves only a warning.
-fn App.change(edit self, step: Step? = none, apply: fn(edit Plot) fails Refusal) -> ignorable Bool {
+fn App.change(
+  edit self,
+  cause: Cause = :other,
+  apply: fn(edit Plot) fails Refusal,
+) -> ignorable Bool {
   var changed = copy @plot()
   apply(edit changed) catch refusal {
     @notice = :warning(refusal.message)
@@ -69,7 +77,7 @@ fn App.change(edit self, step: Step? = none, apply: fn(edit Plot) fails Refusal)
 
   if changed != @plot() {
     if @past.size == max_undo_steps { @past.remove(0) }
-    @past.push(Version { outlook: @current, cursor: @cursor, step })
+    @past.push(Version { outlook: @current, cursor: @cursor, cause })
     @undone.clear()
     @current = Frozen.of(Outlook.new(changed))
   }
@@ -84,7 +92,8 @@ pub fn App.undo(edit self) {
   }
 
   @undone.push(@switch_to(version))
-  if @drawing is not none and version.step is some(step) { @cursor = step.start }
+  if @drawing is not none and version.cause is :step(step) { @cursor = step.start }
+  if version.cause is :stem(before, _) { @last_stem = before }
 }
 
 pub fn App.redo(edit self) {
@@ -94,13 +103,14 @@ pub fn App.redo(edit self) {
   }
 
   @past.push(@switch_to(version))
+  if version.cause is :stem(_, after) { @last_stem = after }
 }
 
 // Returns the version that it replaces. Only a step of what's being drawn leaves a place to draw on
 // from.
 fn App.switch_to(edit self, take version: Version) -> Version {
   @cursor = version.cursor
-  if version.step?.drawing != @drawing { @drawing = none }
+  if not (version.cause is :step(step) and step.drawing == @drawing) { @drawing = none }
   Version { ..version, outlook: replace(edit @current, version.outlook) }
 }
 
@@ -115,37 +125,37 @@ pub fn App.move(edit self, east: Int, south: Int, squares: Int) {
     passed.push(next)
   }
 
-  if @drawing is some(drawing) { @draw(drawing, passed, Step { drawing, start }) }
+  if @drawing is some(drawing) { @draw(drawing, passed, :step(Step { drawing, start })) }
 }
 
 pub fn App.toggle_drawing(edit self, drawing: Drawing) {
   if @drawing == drawing { return @stop_drawing() }
   @drawing = drawing
-  @draw(drawing, [@cursor], step: none)
+  @draw(drawing, [@cursor], :other)
 }
 
 pub fn App.stop_drawing(edit self) { @drawing = none }
 
-fn App.draw(edit self, drawing: Drawing, spots: [Spot], step: Step?) {
+fn App.draw(edit self, drawing: Drawing, spots: [Spot], cause: Cause) {
   match drawing {
-    :path => @lay_path(spots, step)
-    :obstacle => @put_obstacles(spots, step)
+    :path => @lay_path(spots, cause)
+    :obstacle => @put_obstacles(spots, cause)
   }
 }
 
-fn App.put_obstacles(edit self, spots: [Spot], step: Step?) {
-  @change(step, (edit changed) => {
+fn App.put_obstacles(edit self, spots: [Spot], cause: Cause) {
+  @change(cause, (edit changed) => {
     for spot in spots { changed.put_obstacle(spot) }
   })
 }
 
-fn App.lay_path(edit self, spots: [Spot], step: Step?) {
+fn App.lay_path(edit self, spots: [Spot], cause: Cause) {
   free = spots.filter(spot => not @plot().stems.has(spot))
   if free.size < spots.size {
     @notice = :warning("The path skips a square where a stem stands.")
   }
 
-  @change(step, (edit changed) => {
+  @change(cause, (edit changed) => {
     for spot in free { changed.lay_path(spot) }
   })
 }
@@ -156,7 +166,7 @@ pub fn App.likely_stem(self) -> Stem { @plot().stems.get(@cursor) else @last_ste
 fn App.put_stem(edit self, stem: Stem) -> ignorable Bool {
   spot = @cursor
   marks = @plot().marked.size
-  is_done = @change((edit changed) => changed.put_stem(spot, stem))
+  is_done = @change(:stem(@last_stem, stem), (edit changed) => changed.put_stem(spot, stem))
   if is_done { @last_stem = stem }
   @warn_of_lost_marks(marks)
   is_done
