@@ -197,6 +197,25 @@ test "whatever happens to the file, my work ends up in it or is printed, and nob
   })
 }
 
+test "a resize is printed if the old file is put back, and saved again if the file is removed"
+    with scenarios {
+  is_put_back = each(true, false)
+  scenarios.run(main, autostart: false, () => {
+    quit_after("grove.json", "l5l5l5")
+    older = read_file("grove.json") else panic("nothing is saved")
+    process = start("grove.json --width 40")
+    expect becomes_true(5s, () => saved_plot().width == 40)
+    if is_put_back { write_file("grove.json", older) } else { remove_file("grove.json") }
+    process.type_text("q")
+    if is_put_back {
+      expect process.wait_for_exit(5s) == 1 and read_file("grove.json") == older
+      expect json.decode<Plot>(printed_map(process)).width == 40
+    } else {
+      expect process.wait_for_exit(5s) == 0 and saved_plot().width == 40
+    }
+  })
+}
+
 test "a copy that only looked at the map leaves the file to others, without complaint"
     with scenarios {
   mishap = each(Mishap.all)
