@@ -229,6 +229,36 @@ test "a copy that only looked at the map leaves the file to others, without comp
   })
 }
 
+// What a run should leave is found by making the same run with nothing in its way.
+test "however a run changes the map, that's saved or printed, and otherwise the file is left alone"
+    with scenarios {
+  options = each("", "--width 40", "--depth 5", "--width 30", "--width 30 --depth 20 --year 2027")
+  (keys, mishap) = (each("", "l5", "l5u"), each(Mishap.all))
+  scenarios.run(main, autostart: false, () => {
+    quit_after("grove.json --year 2027", "4")
+    (found, older) = (saved_plot(), read_file("grove.json") else panic("nothing is saved"))
+    quit_after("grove.json {options}", keys)
+    mine = saved_plot()
+
+    write_file("grove.json", older)
+    process = start("grove.json {options}")
+    process.type_text(keys)
+    _ = tasks.sleep(2s)
+    theirs = mishap.happen(older)
+    left = read_file("grove.json")
+    process.type_text("q")
+    exit_code = process.wait_for_exit(5s)
+    if mine == found {
+      expect exit_code == 0 and read_file("grove.json") == left
+    } else if theirs is none {
+      expect exit_code == 0 and saved_plot() == mine
+    } else {
+      expect exit_code == 1 and read_file("grove.json") == theirs
+      expect json.decode<Plot>(printed_map(process)) == mine
+    }
+  })
+}
+
 test "a save is tried again once the disk has room" with scenarios {
   scenarios.run(main, autostart: false, () => {
     process = start("grove.json")
