@@ -43,7 +43,7 @@ None.
 - The last 100 changes can be undone, including going on to next year, until the program ends. Undo and redo put the cursor where the change was made, which for a step of drawing is where it ended.
 - Starting to draw the path or an obstacle stops the other, and the status line says which is on.
 - While I'm drawing, undoing a step of the same kind puts the cursor where that step began, and drawing goes on, as it does after such a step is redone. Undoing or redoing anything else stops the drawing, even a step of the other kind, or the square that `d` or `o` laid. A move that lays nothing new isn't a change, so undo passes over it.
-- If something else changes the file, it isn't overwritten, and if it removes the file, that's made again. This is noticed at the next save, and at the end of a run that changed the map.
+- If something else changes the file, it isn't overwritten, and if it removes the file, that's made again. This is noticed at the next save, and at the end of a run that changed the map. A resize is such a change. Giving the same size isn't, and nor is starting a new plot and leaving it empty.
 - A map that can't be saved shows a warning, and is printed as JSON at the end, with exit code 1.
 - A field map's heading has the map's path as it was typed, without `.json` or any `./`. Its file's name has that path's parts joined by `-`, without any `..` or empty part, and then the year. If that's too long for the disk, `p` says that it can't write it.
 - A file is taken for the same field map if it begins as that does, up to the end of the heading. Changes further down are lost when it's replaced. A folder, a link or a protected file of that name has to be moved.

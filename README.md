@@ -78,7 +78,7 @@ Every rule about lanes goes by the middles of squares and by a stem's estimated 
 - **The screen.** Every square of the map is compared with the plan. The sidebar's order is compared with the printed list, also when it has scrolled.
 - **The printed sheet.** Its marks, numbers, obstacles, lanes, arrowheads and list are read back and compared with the plan. No test shows it in a browser, so its page layout isn't checked.
 - **Printing.** The sheet's name and heading, and that it replaces only a field map with the same heading, also when two maps are printed at once.
-- **Saving,** after Ctrl-Z, a signal, a kill or a power cut, on a failing disk, with several copies saving at once, and when something else replaces or removes the file.
+- **Saving,** after Ctrl-Z, a signal, a kill or a power cut, on a failing disk, with several copies saving at once, and when something else replaces or removes the file, also after only a resize.
 - **Size.** The built program plans and harvests four hectares, with `y` and with `b`, and the widest plot that's allowed, each also with obstacles and clear ground. On both it marks the longest lane with `a`.
 
 ## What's checked at run time

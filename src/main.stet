@@ -38,8 +38,8 @@ type Failure { message: LogLine }
 type State {
   app: App,
   file: PlotFile,
-  // The plot before the first key.
-  start: Frozen<Plot>,
+  // The plot as the file had it, before any resizing, or else the new one.
+  original: Frozen<Plot>,
   // The plot that this run last read or wrote, unless the file may no longer hold it.
   saved: Frozen<Plot>?,
   save_problem: Text? = none,
@@ -78,7 +78,7 @@ fn open(options: Options) -> State {
 
   start = if loaded is some(map) { resumed_plot(map, options) } else { new_plot(options) }
   saved = loaded.map(map => Frozen.of(map))
-  State { app: App.new(start), file, start: Frozen.of(start), saved }
+  State { app: App.new(start), file, original: saved else Frozen.of(start), saved }
 }
 
 fn save_changes(edit state: State) {
@@ -101,7 +101,7 @@ fn save_changes(edit state: State) {
 // Something else may have replaced or removed the file since the last save, and taken this run's
 // work with it. A run that only looked at the map has nothing to lose.
 fn save_at_end(edit state: State) {
-  has_work = state.app.plot() != state.start.value
+  has_work = state.app.plot() != state.original.value
   if has_work and not state.file.is_as_left() { state.saved = none }
   save_changes(edit state)
 }
