@@ -86,6 +86,8 @@ fn App.change(
 }
 
 pub fn App.undo(edit self) {
+  claim Plan.new never called
+
   version = @past.pop() else {
     @notice = :warning("There's nothing to undo.")
     return
@@ -97,6 +99,8 @@ pub fn App.undo(edit self) {
 }
 
 pub fn App.redo(edit self) {
+  claim Plan.new never called
+
   version = @undone.pop() else {
     @notice = :warning("There's nothing to redo.")
     return
@@ -116,6 +120,9 @@ fn App.switch_to(edit self, take version: Version) -> Version {
 
 // Stops at the edge of the plot.
 pub fn App.move(edit self, east: Int, south: Int, squares: Int) {
+  // These keys are held down, and repeat faster than a large plot can be planned.
+  claim Plan.new never called
+
   start = @cursor
   var passed = List<Spot>()
   for _ in 0..squares {
