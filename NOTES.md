@@ -15,6 +15,8 @@ None.
 9. No planned lane crosses an obstacle or goes beyond the clear ground.
 10. `a` marks no stem outside the lane that was shown, takes no mark off, and changes nothing else on the map.
 11. What the status line says after `a` agrees with the marks and the plan.
+12. Nothing is printed, suggested, marked or harvested from a plan that's out of date.
+13. The same map gives the same order, lanes and gaps, however fast it was typed.
 
 ## Other rules
 - A stem's age is the plan's year less the year that it came up. A new plot's year is the current one in UTC.
@@ -41,6 +43,9 @@ None.
 - A blocked stem has no number and opens no gap. It's harvested only by `b`, which the year's-end box offers just when some stem is blocked. Next year starts with no marks.
 - The mapped total includes the harvests of all past years. Erasing a stem lowers it.
 - The last 100 changes can be undone, including going on to next year, until the program ends. Undo and redo put the cursor where the change was made, which for a step of drawing is where it ended.
+- While I draw, the plan is worked out once the cursor has rested for 0.15 s, when the drawing stops, or when a key needs it. Undoing or redoing to a step that was never planned leaves it behind in the same way, even if I've stopped drawing. Every other change is planned at once.
+- While the plan is behind and something is marked, the last line says "Plan catching up". The old numbers, lanes and gaps stay on the screen, but no blocked stem's best lane is shown, and the sidebar says only "Marked" of a marked stem. `a` then goes by the best lane of the new plan.
+- With a key held down to draw, the screen never stands still for over 2 s on four hectares, or 5 s on nine. The line is shown and saved within that time of letting go.
 - Starting to draw the path or an obstacle stops the other, and the status line says which is on.
 - While I'm drawing, undoing a step of the same kind puts the cursor where that step began, and drawing goes on, as it does after such a step is redone. Undoing or redoing anything else stops the drawing, even a step of the other kind, or the square that `d` or `o` laid. A move that lays nothing new isn't a change, so undo passes over it.
 - If something else changes the file, it isn't overwritten, and if it removes the file, that's made again. This is noticed at the next save, and at the end of a run that changed the map. A resize is such a change. Giving the same size isn't, and nor is starting a new plot and leaving it empty.

@@ -34,6 +34,8 @@ For a first look, type `J5l1L6JdLLdsp`. That maps three stems, draws a path, tak
 
 A stem is drawn as `•`, `o` or `O`, by thickness, with its age. A cut shows its number, `!!` is a marked stem with nowhere to fall, `==` is the path, `XX` is an obstacle and `░░` is a new gap.
 
+While you draw, the plan waits until you pause, and the last line says "Plan catching up". Nothing is printed, suggested, marked or harvested until it has.
+
 ## Limits
 
 - **A stem's length is estimated** from its thickness: 3 m, plus 1.25 m for each centimetre. A taller or bushier species needs more room, so look along each lane before you cut.
@@ -58,6 +60,7 @@ Every rule about lanes goes by the middles of squares and by a stem's estimated 
 - **Nothing is left out needlessly.** A marked stem is blocked only if, after all the cuts, it still couldn't fall in any of the 16 directions without hitting a stem or an obstacle, or leaving the clear ground.
 - **A blocked stem's best lane** crosses no obstacle, and stays on the plot or the clear ground. A blocked stem has a best lane whenever some direction allows that. The stems that are said to be in its way are exactly those that would still stand there after all the cuts. That no other lane has fewer is only tested. Another lane may be easier to clear, since a stem that's too young to cut counts the same as any other.
 - **Marking a lane with `a`.** It marks exactly the stems in the best lane that are old enough. It takes no mark off, changes nothing else on the map and leaves the cursor where it is. If it marks nothing, it warns and leaves nothing to undo.
+- **An up-to-date plan.** Suggesting, `a`, Tab, the warning after an unmarking, printing and the year's end all take the plan of the map as it is now, which depends on nothing but that map. Moving, undoing and redoing never work out a plan. That the plan catches up by itself, that the screen says when it's behind, and that the counts in the year's-end box are up to date, are only tested.
 - **Totals.** Standing and harvested stems add up to the mapped total.
 - **Next year.** Exactly the stems that you chose are gone: those in the order, or else every marked one. The rest keep their places, years and thicknesses. The plot keeps its size, path, obstacles, cutting age and clear ground, and has no marks. Each cut is recorded once, with the year that ended, and earlier harvests don't change.
 - **Edits.** Mapping, erasing, marking, laying path or putting an obstacle on one square changes no other square, no setting and no past harvest. Erasing a square with an obstacle takes only the obstacle. Changing the cutting age unmarks only the stems that are now too young.
@@ -72,14 +75,14 @@ Every rule about lanes goes by the middles of squares and by a stem's estimated 
 - **The order, the suggestions, the gaps' sizes, a blocked stem's best lane, and the keys with undo** are compared with plain models, on random plots.
 - **What `a` says** is compared with the marks and a fresh plan, on random plots, and what it marks with the lane that the sidebar named.
 - **The warning after an unmarking** is compared with the sheets that are printed before and after it, on random plots.
-- **Drawing.** Undo and redo leave no hole in a path or a fence that's being drawn, under random keys. No lane slips through a slanting fence.
+- **Drawing.** Undo and redo leave no hole in a path or a fence that's being drawn, under random keys. No lane slips through a slanting fence. Random keys that are typed fast give the same map, messages and printed plan as when they're typed slowly.
 - **Earlier versions.** A map from before there were obstacles still opens, and a sheet from then is still replaced. On 200 plots with no obstacles, and edges all closed or all open, the plan and the suggestions are what they were then.
 - **Clear ground.** The box that sets it, `e`, and the figures on the screen and the sheet.
 - **The screen.** Every square of the map is compared with the plan. The sidebar's order is compared with the printed list, also when it has scrolled.
 - **The printed sheet.** Its marks, numbers, obstacles, lanes, arrowheads and list are read back and compared with the plan. No test shows it in a browser, so its page layout isn't checked.
 - **Printing.** The sheet's name and heading, and that it replaces only a field map with the same heading, also when two maps are printed at once.
 - **Saving,** after Ctrl-Z, a signal, a kill or a power cut, on a failing disk, with several copies saving at once, and when something else replaces or removes the file, also after only a resize.
-- **Size.** The built program plans and harvests four hectares, with `y` and with `b`, and the widest plot that's allowed, each also with obstacles and clear ground. On both it marks the longest lane with `a`.
+- **Size.** The built program plans and harvests four hectares, with `y` and with `b`, and the widest plot that's allowed, each also with obstacles and clear ground. On both it marks the longest lane with `a`. With a key held down to draw, undo or redo, its screen and its file keep within 2 s on four hectares, and within 5 s on nine.
 
 ## What's checked at run time
 

@@ -2,7 +2,7 @@
 import ./clear_ground { closed_edges, open_edges }
 import ./clear_ground_form { ClearGroundForm }
 import ./clearing
-import ./gaps { Gaps }
+import ./draft { Draft, Outlook }
 import ./ground { Spot }
 import ./plan { Felled, Plan }
 import ./plot { CuttingAge, Plot, Refusal, Stem, Year }
@@ -13,16 +13,6 @@ pub type Notice = quiet | news(Text) | warning(Text)
 pub type Drawing = path | obstacle
 pub type Dialog = closed | stem(StemForm) | clear_ground(ClearGroundForm) | next_year | help
 
-// All that follows from a plot. It's worked out once for each change, and not for each frame.
-type Outlook { plan: Plan, gaps: Gaps }
-  // The gaps that are shown are always those of the plan that's shown.
-  claim identical(@gaps, Gaps.new(@plan))
-
-fn Outlook.new(take map: Plot) -> Outlook {
-  harvest = Plan.new(map)
-  Outlook { gaps: Gaps.new(harvest), plan: harvest }
-}
-
 // A move of the cursor that drew something, and where it began.
 type Step { drawing: Drawing, start: Spot }
 
@@ -32,7 +22,7 @@ type Cause = step(Step) | stem(before: Stem, after: Stem) | other
 
 // A version of the map to go back to, and where the cursor was when it changed. If the change was a
 // step, that's where the step ended.
-type Version { outlook: Frozen<Outlook>, cursor: Spot, cause: Cause }
+type Version { draft: Draft, cursor: Spot, cause: Cause }
 
 // Each version holds a whole plot, so the oldest are let go.
 const max_undo_steps = 100
@@ -40,7 +30,7 @@ const max_undo_steps = 100
 const usual_thickness = 50
 
 pub type App {
-  current: Frozen<Outlook>,
+  current: Draft,
   past: List<Version> = [],
   undone: List<Version> = [],
   pub readonly cursor: Spot = Spot { x: 0, y: 0 },
@@ -48,6 +38,8 @@ pub type App {
   pub readonly drawing: Drawing? = none,
   // Neighbours tend to be alike, so a new stem starts from the last one that was mapped.
   last_stem: Stem,
+  // Where the cursor was when the screen last caught up with the keys, while the plan was behind.
+  pub resting_at: Spot? = none,
   pub shows_all_lanes: Bool = false,
   pub notice: Notice = :quiet,
   pub dialog: Dialog = :closed,
@@ -56,19 +48,42 @@ pub type App {
 pub fn App.new(take start: Plot) -> App {
   thickness = start.stems.values().last()?.thickness else usual_thickness
   last_stem = Stem { year: start.year, thickness }
-  App { current: Frozen.of(Outlook.new(start)), last_stem }
+  App { current: Draft.new(start), last_stem }
 }
 
-pub fn App.plan(self) -> read Plan { @current.plan }
-pub fn App.plot(self) -> read Plot { @current.plan.plot }
-pub fn App.gaps(self) -> read Gaps { @current.gaps }
+pub fn App.plot(self) -> read Plot { @current.plot() }
+pub fn App.is_plan_behind(self) -> Bool { @current.is_plan_behind() }
+pub fn App.catch_up(edit self) { @current.catch_up() }
 
-// Every change to the map goes through here. One that's refused leaves only a warning.
+// This may be out of date, so it's only for the screen.
+pub fn App.shown(self) -> read Outlook { @current.shown() }
+
+// **Up to date.** Whatever acts on the plan has to let it catch up first.
+pub fn App.outlook(self) -> read Outlook {
+  proved require not @is_plan_behind()
+
+  @current.outlook()
+}
+
+pub fn App.plan(self) -> read Plan {
+  proved require not @is_plan_behind()
+
+  @outlook().plan
+}
+
+// Every change but drawing goes through here, and is planned at once.
 fn App.change(
   edit self,
   cause: Cause = :other,
   apply: fn(edit Plot) fails Refusal,
 ) -> ignorable Bool {
+  is_done = @change_map(cause, apply)
+  @catch_up()
+  is_done
+}
+
+// Every change to the map goes through here. One that's refused leaves only a warning.
+fn App.change_map(edit self, cause: Cause, apply: fn(edit Plot) fails Refusal) -> ignorable Bool {
   var changed = copy @plot()
   apply(edit changed) catch refusal {
     @notice = :warning(refusal.message)
@@ -77,9 +92,9 @@ fn App.change(
 
   if changed != @plot() {
     if @past.size == max_undo_steps { @past.remove(0) }
-    @past.push(Version { outlook: @current, cursor: @cursor, cause })
+    @past.push(Version { draft: @current, cursor: @cursor, cause })
     @undone.clear()
-    @current = Frozen.of(Outlook.new(changed))
+    @current.set_plot(changed)
   }
 
   true
@@ -115,7 +130,7 @@ pub fn App.redo(edit self) {
 fn App.switch_to(edit self, take version: Version) -> Version {
   @cursor = version.cursor
   if not (version.cause is :step(step) and step.drawing == @drawing) { @drawing = none }
-  Version { ..version, outlook: replace(edit @current, version.outlook) }
+  Version { ..version, draft: replace(edit @current, version.draft) }
 }
 
 // Stops at the edge of the plot.
@@ -141,7 +156,10 @@ pub fn App.toggle_drawing(edit self, drawing: Drawing) {
   @draw(drawing, [@cursor], :other)
 }
 
-pub fn App.stop_drawing(edit self) { @drawing = none }
+pub fn App.stop_drawing(edit self) {
+  @drawing = none
+  @catch_up()
+}
 
 fn App.draw(edit self, drawing: Drawing, spots: [Spot], cause: Cause) {
   match drawing {
@@ -151,7 +169,7 @@ fn App.draw(edit self, drawing: Drawing, spots: [Spot], cause: Cause) {
 }
 
 fn App.put_obstacles(edit self, spots: [Spot], cause: Cause) {
-  @change(cause, (edit changed) => {
+  @change_map(cause, (edit changed) => {
     for spot in spots { changed.put_obstacle(spot) }
   })
 }
@@ -162,7 +180,7 @@ fn App.lay_path(edit self, spots: [Spot], cause: Cause) {
     @notice = :warning("The path skips a square where a stem stands.")
   }
 
-  @change(cause, (edit changed) => {
+  @change_map(cause, (edit changed) => {
     for spot in free { changed.lay_path(spot) }
   })
 }
@@ -214,6 +232,7 @@ pub fn App.toggle_mark(edit self) {
 
 // The grower may be working from a printed sheet, whose numbers don't change.
 fn App.unmark(edit self, spot: Spot) {
+  @catch_up()
   numbered = copy @plan().positions
   @change((edit changed) => changed.unmark(spot))
   if numbered.any((other, at) => other != spot and @plan().positions.get(other) != at) {
@@ -227,25 +246,49 @@ pub fn App.mark_lane(edit self) {
   claim every spot: Spot {
     @plot().marked.has(spot)
       == ((old self).plot().marked.has(spot)
-        or clearing.is_old_in_lane((old self).plot(), (old self).plan().way_out(old @cursor), spot))
+        or clearing.is_old_in_lane(
+          (old self).plot(),
+          Plan.new((old self).plot()).way_out(old @cursor),
+          spot,
+        ))
   }
 
   claim plot.differs_only_in_marks(@plot(), (old self).plot()) and @cursor == old @cursor
 
   // It warns just when it marks nothing, and then there's nothing new to undo.
   claim (@notice is :warning(_)) == (@plot().marked == (old self).plot().marked)
-  claim if @notice is :warning(_) { identical(self, App { ..old self, notice: @notice }) }
+  claim if @notice is :warning(_) {
+    identical(@plot(), (old self).plot())
+      and identical(self, App { ..old self, current: @current, notice: @notice })
+  }
 
+  @catch_up()
   found = clearing.for_stem(@plan(), @cursor) catch reason {
     @notice = :warning(reason.message)
     return
   }
 
-  @change((edit changed) => changed.mark_all(found.to_mark))
+  @mark_all(found.to_mark)
+  prove @plot().marked.has(found.to_mark[0]) and not (old self).plot().marked.has(found.to_mark[0])
 
   // The new marks may be blocked themselves, or open another lane, so only the new plan can tell.
   is_blocked = @plan().is_blocked(@cursor)
   @notice = :news(lane_report(found.to_mark.size, found.too_young.size, is_blocked))
+}
+
+fn App.mark_all(edit self, spots: [Spot]) {
+  proved require every spot in spots {
+    @plot().stems.get(spot) is some(stem) and stem.year + @plot().cutting_age <= @plot().year
+  }
+
+  claim every spot: Spot {
+    @plot().marked.has(spot) == ((old self).plot().marked.has(spot) or spots.has(spot))
+  }
+
+  claim plot.differs_only_in_marks(@plot(), (old self).plot()) and @cursor == old @cursor
+  claim not @is_plan_behind()
+
+  @change((edit changed) => changed.mark_all(spots))
 }
 
 fn lane_report(marked: Int, too_young: Int, is_blocked: Bool) -> Text {
@@ -255,6 +298,7 @@ fn lane_report(marked: Int, too_young: Int, is_blocked: Bool) -> Text {
 }
 
 pub fn App.suggest(edit self) {
+  @catch_up()
   chosen = suggestions.suggest(@plan())
   if chosen.is_empty() {
     @notice = :news("Nothing to suggest: the rest are too young, hemmed in or needed by the grove.")
@@ -262,7 +306,7 @@ pub fn App.suggest(edit self) {
   }
 
   @notice = :news("Marked {chosen.size.with_noun("stem", "stems")}, the oldest first.")
-  @change((edit changed) => changed.mark_all(chosen))
+  @mark_all(chosen)
 }
 
 pub fn App.clear_marks(edit self) { @change((edit changed) => changed.clear_marks()) }
@@ -312,6 +356,7 @@ pub fn App.submit_clear_ground(edit self, form: ClearGroundForm) {
 
 // Moves forward or back through the cuts in their order, and then the blocked stems.
 pub fn App.visit_marked(edit self, step: Int) {
+  @catch_up()
   stops = @plan().cuts.map(cut => cut.stump) + @plan().blocked()
   if stops.is_empty() {
     @notice = :warning("No stem is marked.")
@@ -323,10 +368,17 @@ pub fn App.visit_marked(edit self, step: Int) {
   @stop_drawing()
 }
 
+// The box says what would be harvested, so its plan has to be up to date too.
+pub fn App.ask_about_next_year(edit self) {
+  @catch_up()
+  @dialog = :next_year
+}
+
 pub fn App.start_next_year(edit self, felled: Felled) {
   @dialog = :closed
-  outlook = @current
-  cut = outlook.plan.stumps(felled).size
+  @catch_up()
+  ended = @current
+  cut = ended.outlook().plan.stumps(felled).size
   @notice = :news("Harvested {cut.with_noun("stem", "stems")}. The rest are a year older.")
-  @change((edit changed) => changed = outlook.plan.next_year(felled))
+  @change((edit changed) => changed = ended.outlook().plan.next_year(felled))
 }

@@ -10,6 +10,7 @@ import time
 import extra/term_ui as ui
 import extra/tui { Style }
 import ./app { App, Notice }
+import ./draft { Outlook }
 import ./plot { Metres, Plot, Year }
 import ./plot_file { PlotFile }
 import ./sheet_file
@@ -125,9 +126,9 @@ fn autosave(edit state: State) {
   }
 }
 
-fn print_field_map(name: Str, shown: App) -> Notice {
-  file_name = sheet_file.file_name(name, shown.plot().year)
-  sheet_file.save(name, shown.plan(), shown.gaps()) catch e {
+fn print_field_map(name: Str, outlook: Outlook) -> Notice {
+  file_name = sheet_file.file_name(name, outlook.plan.plot.year)
+  sheet_file.save(name, outlook.plan, outlook.gaps) catch e {
     return :warning(match e {
       sheet_file.InTheWay(_) => "Move {file_name}, then press p. It isn't this map's to replace."
       io.Error(reason) => "Can't write the field map: {reason}"
@@ -142,7 +143,7 @@ fn run(options: Options) -> ui.Ending {
   var state = open(options)
   (ending, received) = terminal.full_screen(time_to_stop, screen => with ScreenIo = screen.io() {
     ui.run(edit state, ui_options, (edit draft, edit provider) => with ui.View = edit provider {
-      view.show(edit draft.app, shown => print_field_map(name, shown))
+      view.show(edit draft.app, outlook => print_field_map(name, outlook))
       autosave(edit draft)
     })
   }) catch e {

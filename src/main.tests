@@ -439,6 +439,24 @@ test "p writes the field map to the working folder, or says why it can't" with s
   })
 }
 
+test "a fence that was only just drawn is on the sheet, and the plan allows for it" with scenarios {
+  scenarios.run(main, autostart: false, () => {
+    process = start("grove.json --year 2027 --width 12 --depth 1")
+    press(process, "5m", "Cut 1: falls E")
+    press(process, "Lojp", "Wrote grove-2027.html")
+    page = read_file("grove-2027.html") else panic("nothing is printed")
+    expect page.contains("Cut 0 stems") and page.contains("nowhere to fall: 0 m E, 0 m S.")
+    expect page.count("stroke-width='4'") == 2
+  })
+}
+
+test "a drawing is saved and planned with no further key" with scenarios {
+  scenarios.run(main, autostart: false, () => {
+    press(start("grove.json --width 12 --depth 1"), "5mLoj", "Marked but blocked 1")
+    expect becomes_true(5s, () => saved_plot().obstacles.size == 2)
+  })
+}
+
 // Opens a map, types the keys and prints it. Returns the screen that says how that went.
 fn print_after(map: Str, keys: Str) -> Text {
   process = start("{map} --year 2027")

@@ -47,19 +47,20 @@ fn first_shown(cursor: Int, shown: Int, total: Int) -> Int {
 // The cells that lanes change. The lane of the stem under the cursor goes on top. `sight` is how
 // many squares from the cursor the screen can reach.
 fn lane_cells(state: App, sight: Int) -> Map<Spot, Cell> {
-  current = state.plan()
+  (map, current) = (state.plot(), state.shown().plan)
   var cells = Map<Spot, Cell>()
   if state.shows_all_lanes {
     for cut in current.cuts {
       distance = max((cut.stump.x - state.cursor.x).abs(), (cut.stump.y - state.cursor.y).abs())
-      if distance <= sight + cut.length { add_lane(edit cells, current.plot, cut, lane_style) }
+      if distance <= sight + cut.length { add_lane(edit cells, map, cut, lane_style) }
     }
   }
 
   if current.positions.get(state.cursor) is some(at) {
-    add_lane(edit cells, current.plot, current.cuts[at], chosen_lane_style)
-  } else if current.way_out(state.cursor) is some(way) {
-    add_lane(edit cells, current.plot, way.lane, Style { color: :red })
+    add_lane(edit cells, map, current.cuts[at], chosen_lane_style)
+  } else if not state.is_plan_behind() and current.way_out(state.cursor) is some(way) {
+    // `a` marks the stems in this lane, so one that may be out of date isn't shown.
+    add_lane(edit cells, map, way.lane, Style { color: :red })
     for spot in way.stems {
       cells[spot] = Cell { ..cell_at(state, spot), style: in_the_way_style }
     }
@@ -70,7 +71,8 @@ fn lane_cells(state: App, sight: Int) -> Map<Spot, Cell> {
 
 fn add_lane(edit cells: Map<Spot, Cell>, map: Plot, cut: Lane, style: Style) {
   for spot in cut.squares() {
-    if map.stems.has(spot) { continue }
+    // An obstacle can be in a lane if it was drawn since the plan was made.
+    if map.stems.has(spot) or map.obstacles.has(spot) { continue }
     cells[spot] = Cell {
       text: cut.direction.arrow + if map.path.has(spot) { "=" } else { " " },
       style,
@@ -79,14 +81,13 @@ fn add_lane(edit cells: Map<Spot, Cell>, map: Plot, cut: Lane, style: Style) {
 }
 
 fn cell_at(state: App, spot: Spot) -> Cell {
-  current = state.plan()
-  map = current.plot
+  (map, current) = (state.plot(), state.shown().plan)
   if current.positions.get(spot) is some(at) { return cut_cell(at + 1) }
   if current.is_blocked(spot) { return Cell { text: "!!", style: blocked_style } }
   if map.stems.get(spot) is some(stem) { return stem_cell(map, stem) }
   if map.obstacles.has(spot) { return Cell { text: "XX", style: obstacle_style } }
   if map.path.has(spot) { return Cell { text: "==", style: path_style } }
-  if state.gaps().squares.has(spot) { return Cell { text: "░░", style: gap_style } }
+  if state.shown().gaps.squares.has(spot) { return Cell { text: "░░", style: gap_style } }
   is_whole_metre = spot.x % squares_per_metre == 0 and spot.y % squares_per_metre == 0
   Cell { text: if is_whole_metre { "· " } else { "  " }, style: ground_style }
 }

@@ -55,7 +55,7 @@ fn plain_text(state: App, lanes: [Lane], spot: Spot) -> Text {
   }
 
   if map.path.has(spot) { return "==" }
-  if state.gaps().squares.has(spot) { return "░░" }
+  if state.outlook().gaps.squares.has(spot) { return "░░" }
   if spot.x % 2 == 0 and spot.y % 2 == 0 { "· " } else { "  " }
 }
 

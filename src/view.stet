@@ -5,12 +5,16 @@ import ./app { App, Notice }
 import ./clear_ground { open_edges }
 import ./clear_ground_form { ClearGroundForm }
 import ./dialogs
+import ./draft { Outlook }
 import ./ground
 import ./map_view
 import ./sidebar
 import ./stem_form { StemForm }
 
 const stride = 5 * ground.squares_per_metre
+
+// This is longer than the time between the repeats of a key that's held down.
+const pause_before_planning = 150ms
 
 table Move | arrow: Key | letter: Char | capital: Char | dx: Int | dy: Int {
   west     | :left      | 'h'          | 'H'           | -1      | 0
@@ -21,7 +25,7 @@ table Move | arrow: Key | letter: Char | capital: Char | dx: Int | dy: Int {
 
 // This runs again after every key or timer, so change the state only inside a handler.
 // `print` writes the field map, and says how that went.
-pub fn show(edit state: App, print: fn(App) -> Notice) {
+pub fn show(edit state: App, print: fn(Outlook) -> Notice) {
   // A notice stays until the next key.
   ui.intercept_keys(_ => {
     state.notice = :quiet
@@ -31,10 +35,15 @@ pub fn show(edit state: App, print: fn(App) -> Notice) {
   if ui.is_pressed(:char('?'), help: "help") { state.dialog = :help }
   map_keys(edit state)
   harvest_keys(edit state)
-  if ui.is_pressed(:char('p'), help: "print") { state.notice = print(state) }
+  if ui.is_pressed(:char('p'), help: "print") {
+    state.catch_up()
+    state.notice = print(state.outlook())
+  }
+
   if ui.is_pressed(:char('u')) { state.undo() }
   if ui.is_pressed(:char('r')) { state.redo() }
   if ui.is_pressed(:char('q'), help: "quit") { ui.quit() }
+  if state.is_plan_behind() { catch_up_at_rest(edit state) }
   ui.row(height: :fill, () => {
     map = state.plot()
     edges = if map.clear_ground == open_edges { ", open edges" } else { "" }
@@ -47,8 +56,27 @@ pub fn show(edit state: App, print: fn(App) -> Notice) {
     sidebar.show(state)
   })
 
-  status_line(state)
+  ui.row(gap: 1, () => {
+    ui.column(width: :fill, () => status_line(state))
+
+    // With no marks the plan is empty, whatever is drawn.
+    if state.is_plan_behind() and not state.plot().marked.is_empty() {
+      ui.label("Plan catching up", style: Style { bold: true, reverse: true })
+    }
+  })
+
   dialogs.show(edit state)
+}
+
+// A timer with a new name starts afresh, so these wait for the cursor to rest. The first only waits
+// until the keys that have queued up are handled. The time that those take would otherwise pass for
+// a pause, and more keys would queue up behind each plan.
+fn catch_up_at_rest(edit state: App) {
+  if state.resting_at != state.cursor {
+    if ui.every("reach {state.cursor}", 1ms) { state.resting_at = state.cursor }
+  } else if ui.every("rest at {state.cursor}", pause_before_planning) {
+    state.catch_up()
+  }
 }
 
 fn map_keys(edit state: App) {
@@ -85,7 +113,7 @@ fn harvest_keys(edit state: App) {
   if ui.is_pressed(:char('v')) { state.shows_all_lanes = not state.shows_all_lanes }
   if ui.is_pressed(:tab, help: "next cut") { state.visit_marked(1) }
   if ui.is_pressed(:tab, mods: :shift) { state.visit_marked(-1) }
-  if ui.is_pressed(:char('n')) { state.dialog = :next_year }
+  if ui.is_pressed(:char('n')) { state.ask_about_next_year() }
 }
 
 fn status_line(state: App) {

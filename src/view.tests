@@ -14,7 +14,8 @@ import ./suggestions
 const right = "\x1b[C"
 const down = "\x1b[B"
 
-type Screen { state: App, session: ui.Session, text: Text = "" }
+// `printed` is the plan that p was last given.
+type Screen { state: App, session: ui.Session, text: Text = "", printed: Plan? = none }
 
 fn Screen.new(take map: Plot) -> Screen {
   var screen = Screen { state: App.new(map), session: ui.Session.new((80, 24)) }
@@ -25,10 +26,20 @@ fn Screen.new(take map: Plot) -> Screen {
 fn Screen.press(edit self, keys: Str) {
   @session.send_keys(keys, uses_alt: false)
   frame = @session.render((edit provider) => with ui.View = edit provider {
-    show(edit @state, _ => :quiet)
+    show(edit @state, outlook => {
+      @printed = outlook.plan
+      :quiet
+    })
   })
 
   @text = frame.text()
+}
+
+fn Screen.wait(edit self, time: Duration) {
+  for part in [1ms, time - 1ms] {
+    @session.advance(part)
+    @press("")
+  }
 }
 
 // Types the keys on an empty plot.
@@ -473,6 +484,7 @@ test "whatever keys are pressed, undoing them all gives the map back" (
   keys = "hjklLJ0359xdommasc+-egvnybur\t\r\x1b".char_list()
   for choice in choices.first_items(60) {
     screen.press("{keys[choice % keys.size]}")
+    if screen.state.is_plan_behind() { screen.wait(1s) }
     map = screen.state.plot()
     expect map.contains(screen.state.cursor) and screen.state.plan().cuts == Plan.new(map).cuts
   }
@@ -858,6 +870,103 @@ test "a stem falls away from its own obstacle, which still blocks others, and is
   screen.press("ny")
   expect screen.shows("Plan for 2028") and screen.shows("Standing 1") and screen.shows("so far 1")
   expect screen.obstacles() == [(1, 0)] and screen.figures() == (3, 0, 0, 0)
+}
+
+const lagging = "Plan catching up"
+
+test "the plan lags while a key is held to draw, says so, and catches up when it's let go" {
+  var screen = after_on_strip("5mvo")
+  for _ in 0..20 {
+    screen.press("l")
+    screen.wait(100ms)
+    expect screen.shows("To cut 1")
+    expect screen.shows("Drawing an obstacle. Move to lay it, and press o to stop. {lagging}")
+  }
+
+  // The lane that's out of date doesn't hide the fence.
+  expect screen.shows("01" + "XX".repeat(20))
+  screen.wait(100ms)
+  expect screen.shows("Marked but blocked 1") and not screen.shows(lagging)
+  expect screen.state.drawing == :obstacle
+}
+
+test "the time that queued keys take isn't a pause, so a slow plan doesn't bring on another" {
+  var screen = after_on_strip("5mo")
+  for _ in 0..3 {
+    screen.press("lll")
+    screen.session.advance(1s)
+    screen.press("")
+    expect screen.shows(lagging)
+  }
+}
+
+test "the lag is shown beside any message, but not if nothing is marked" {
+  expect after("5mdl").shows("hauling path. Move to lay it, and press d to stop. {lagging}")
+  expect after("5mldh").shows("The path skips a square where a stem stands. {lagging}")
+  expect not after("5ldl").shows(lagging)
+}
+
+test "stopping the drawing catches the plan up at once" {
+  screen = after_on_strip("5mLoj{each("o", "\x1b", "\t")}")
+  expect screen.shows("Marked but blocked 1") and not screen.shows(lagging)
+}
+
+test "undo takes back one step, and that step's plan catches up too" {
+  var screen = after_on_strip("5mLjlokhou")
+  expect screen.obstacles() == [(11, 0), (11, 1)] and screen.shows(lagging)
+  screen.wait(1s)
+  expect screen.shows("Marked but blocked 1") and not screen.shows(lagging)
+  screen.press("u")
+  screen.wait(1s)
+  expect screen.obstacles() == [(11, 1)] and screen.falls() == ["E"]
+}
+
+test "a best lane that may be out of date isn't shown, since a wouldn't go by it" {
+  var screen = after_on_long_strip(setting(0, 0, 0, 5) + "LLll5hhhh5hh5llll5m")
+  expect screen.shows("Its best lane, E,") and screen.shows("→")
+  screen.press("jLoHk" + "jLk" + "jHk")
+  expect screen.state.cursor == Spot { x: 20, y: 0 } and screen.shows(lagging)
+  expect not screen.shows("best lane") and not screen.shows("→")
+  screen.wait(1s)
+  expect screen.shows("Its best lane, W,")
+}
+
+test "a fence that was only just drawn counts at the year's end" {
+  var screen = after_on_strip("5mLojn")
+  expect screen.shows("1 marked stem is blocked.") and screen.shows("y records 0 stems")
+  screen.press("y")
+  expect screen.shows("Plan for 2028") and screen.state.plot().harvested.is_empty()
+}
+
+test "typing fast does just what typing slowly does, and shows the same unless it says otherwise" (
+  sketch: Sketch,
+  seed: u64,
+) {
+  var fast = Screen.new(sketch.to_plot()), slow = Screen.new(sketch.to_plot())
+  var rng = random.new(seed)
+  keys = "hhjjjkklllJLddooomasp5xvnb\tuur".char_list()
+  for _ in 0..20 {
+    key = keys[rng.below(keys.size)]
+    for typed in typed_for(key).chars {
+      fast.press("{typed}")
+      slow.press("{typed}")
+      slow.wait(1s)
+      expect fast.text == slow.text or (fast.shows(lagging) and fast.state.dialog is :closed)
+    }
+
+    if fast.state.dialog is not :closed {
+      fast.press("\x1b")
+      slow.press("\x1b")
+    }
+
+    map = fast.state.plot()
+    expect map == slow.state.plot() and fast.state.cursor == slow.state.cursor
+    expect fast.state.notice == slow.state.notice and slow.state.plan() == Plan.new(map)
+    if key == 'p' { expect fast.printed == Plan.new(map) }
+  }
+
+  fast.wait(1s)
+  expect fast.text == slow.text
 }
 
 // The columns of the marked stems, from the west.

@@ -104,6 +104,8 @@ def check_drawing(metres, marks, limit, key, layer):
         terminal.press(b"s", f"Marked {marks:,} stems")
         terminal.press(key, "Drawing")
         terminal.hold(b"l", 150, layer, 151, limit)
+        terminal.hold(b"u", 30, layer, 121, limit)
+        terminal.hold(b"r", 30, layer, 151, limit)
         terminal.hang_up()
         assert saved_line(layer) == list(range(151))
     finally:
