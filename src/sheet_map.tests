@@ -10,6 +10,12 @@ type Mark = numbered(Int) | filled | hollow | cross
 // In squares, east and south of the middle of the plot's first square.
 data Point { x: F64, y: F64 }
 
+// The paper that a stem's mark or number takes up: all that's within `radius` of a rectangle.
+// `layer` says how late it's painted.
+data Patch { stem: Spot, layer: Int, middle: Point, half: Point, radius: F64 }
+
+data Arrow { layer: Int, corners: List<Point> }
+
 data Reading {
   // The ground that's framed, from `corner` up to `end`.
   corner: Spot,
@@ -21,6 +27,8 @@ data Reading {
   tips: Map<Spot, Point> = Map(),
   // Each arrowhead's corners, by the stump of the line that it's drawn with.
   heads: Map<Spot, List<Point>> = Map(),
+  patches: List<Patch> = [],
+  arrows: List<Arrow> = [],
   grid_labels: List<(Text, Point)> = [],
 }
 
@@ -72,6 +80,11 @@ fn read_drawing(drawing: Html) -> Reading {
     expect not is_ground or (seen.marks.is_empty() and seen.tips.is_empty())
     expect not (is_ground and tag.get("fill") != "none") or seen.framed.is_empty()
     expect_legible(tag, text)
+    seen.patches.append(patches_of(tag, text, at))
+    if tag.name == "polygon" {
+      seen.arrows.push(Arrow { layer: at, corners: corners_of(tag) })
+    }
+
     match (tag.name[..], tag.get("fill") else tag.get("stroke") else "") {
       ("rect", "#a9b4bd") => seen.grey.add(square_of(tag))
       ("rect", "#ffe9a8") => seen.yellow.add(square_of(tag))
@@ -134,6 +147,65 @@ fn corners_of(polygon: Tag) -> List<Point> {
 fn middle_of_cross(path: Tag) -> Spot {
   (x, y) = attribute(path, "d").trim_prefix("M").trim_suffix("l14 14m0 -14l-14 14").cut(' ')
   Point { x: to_squares(x), y: to_squares(y else "") }.square(0.35)
+}
+
+const no_size = Point { x: 0.0, y: 0.0 }
+
+fn patches_of(tag: Tag, text: Str, layer: Int) -> List<Patch> {
+  stroke = to_squares(tag.get("stroke-width") else "0") / 2.0
+  match tag.name[..] {
+    "circle" => {
+      radius = to_squares(attribute(tag, "r")) + stroke
+      [patch_at(point_at(tag, "cx", "cy"), no_size, radius, layer)]
+    }
+    // A cross is taken as dots along its two bars.
+    "path" => {
+      spot = middle_of_cross(tag)
+      List.filled_by(18, at => {
+        (out, slope) = (0.075 * F64(at / 2 - 4), F64(at % 2 * 2 - 1))
+        patch_at(
+          Point { x: F64(spot.x) + out, y: F64(spot.y) + out * slope },
+          no_size,
+          stroke,
+          layer,
+        )
+      })
+    }
+    "text" if text.to_int() is not none => {
+      (size, base) = (to_squares(attribute(tag, "font-size")), point_at(tag, "x", "y"))
+      half = Point { x: size * 0.55 * F64(text.size) / 2.0, y: size * 0.36 }
+      [patch_at(Point { x: base.x, y: base.y - half.y }, half, 0.0, layer)]
+    }
+    else => []
+  }
+}
+
+fn patch_at(middle: Point, half: Point, radius: F64, layer: Int) -> Patch {
+  stem = Point { x: middle.x.round(), y: middle.y.round() }.square()
+  Patch { stem, layer, middle, half, radius }
+}
+
+// This is 0 or less for a point that it covers.
+fn Patch.distance_to(self, point: Point) -> F64 {
+  (east, south) = ((point.x - @middle.x).abs() - @half.x, (point.y - @middle.y).abs() - @half.y)
+  max(east, 0.0).hypot(max(south, 0.0)) - @radius
+}
+
+// Ten points along each side.
+fn Arrow.outline(self) -> List<Point> {
+  List.filled_by(@corners.size * 10, at => {
+    (from, to) = (@corners[at / 10], @corners[(at / 10 + 1) % @corners.size])
+    part = F64(at % 10) / 10.0
+    Point { x: from.x + (to.x - from.x) * part, y: from.y + (to.y - from.y) * part }
+  })
+}
+
+fn Arrow.touches(self, patch: Patch) -> Bool {
+  patch.distance_to(@corners[0]) < 1.0 and @outline().any(point => patch.distance_to(point) <= 0.0)
+}
+
+fn Reading.hides(self, arrow: Arrow) -> Bool {
+  @patches.any(patch => patch.layer > arrow.layer and arrow.touches(patch))
 }
 
 fn Reading.covers(self, spot: Spot) -> Bool {
@@ -232,4 +304,40 @@ test "a page with only an obstacle is printed" {
   var map = Plot.new(2027, 90, 90)
   map.put_obstacle(Spot { x: 179, y: 60 })
   expect_faithful_drawings(map)
+}
+
+// Marks stems of 50 mm on these squares, and checks which way each falls and that its arrow shows.
+fn expect_arrows(take map: Plot, cuts: [(Int, Int, Str)]) {
+  for (x, y, _) in cuts {
+    map.put_stem(Spot { x, y }, Stem { year: 2022, thickness: 50 })
+    map.mark(Spot { x, y })
+  }
+
+  harvest = Plan.new(map)
+  expect harvest.cuts.map(cut => (cut.stump.x, cut.stump.y, cut.direction.label)) == cuts
+  page = read_drawing(drawings(harvest, Gaps.new(harvest))[0])
+  expect page.arrows.count(arrow => not page.hides(arrow)) == cuts.size
+  expect_faithful_drawings(map)
+}
+
+test "a cut that falls across its neighbour's stump shows its own arrow" {
+  expect_arrows(Plot.new(2027, 30, 20), [(30, 20, "N"), (29, 19, "SE")])
+}
+
+test "so does each of three cuts in a row" {
+  expect_arrows(Plot.new(2027, 12, 1), [(2, 0, "E"), (1, 0, "E"), (0, 0, "E")])
+}
+
+test "so does each of nine in a block, even the one in the middle" {
+  expect_arrows(Plot.new(2027, 30, 20), [
+    (30, 20, "N"),
+    (31, 20, "W"),
+    (31, 21, "NW"),
+    (30, 21, "N"),
+    (30, 22, "N"),
+    (31, 22, "NNW"),
+    (32, 22, "NW"),
+    (32, 21, "WNW"),
+    (32, 20, "W"),
+  ])
 }
