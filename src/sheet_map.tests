@@ -1,5 +1,6 @@
 // These tests read a drawing back, and see what a grower would in its shapes.
 import html { Tag }
+import random
 import ./clear_ground { closed_edges, open_edges }
 import ./groves { Sketch }
 import ./plot { Stem }
@@ -25,8 +26,6 @@ data Reading {
   yellow: Set<Spot> = Set(),
   framed: Set<Spot> = Set(),
   tips: Map<Spot, Point> = Map(),
-  // Each arrowhead's corners, by the stump of the line that it's drawn with.
-  heads: Map<Spot, List<Point>> = Map(),
   patches: List<Patch> = [],
   arrows: List<Arrow> = [],
   grid_labels: List<(Text, Point)> = [],
@@ -81,17 +80,13 @@ fn read_drawing(drawing: Html) -> Reading {
     expect not (is_ground and tag.get("fill") != "none") or seen.framed.is_empty()
     expect_legible(tag, text)
     seen.patches.append(patches_of(tag, text, at))
-    if tag.name == "polygon" {
-      seen.arrows.push(Arrow { layer: at, corners: corners_of(tag) })
-    }
-
     match (tag.name[..], tag.get("fill") else tag.get("stroke") else "") {
       ("rect", "#a9b4bd") => seen.grey.add(square_of(tag))
       ("rect", "#ffe9a8") => seen.yellow.add(square_of(tag))
       ("rect", "none") => seen.framed.add(square_of_frame(tag))
       ("line", "#ddd") => {}
       ("line", _) => seen.tips[point_at(tag, "x1", "y1").square()] = point_at(tag, "x2", "y2")
-      ("polygon", _) => seen.heads[point_at(before, "x1", "y1").square()] = corners_of(tag)
+      ("polygon", _) => seen.arrows.push(Arrow { layer: at, corners: corners_of(tag) })
       ("circle", "#fff") => seen.add_mark(point_at(tag, "cx", "cy").square(), :hollow)
       ("circle", _) => seen.add_mark(point_at(tag, "cx", "cy").square(), :filled)
       ("path", _) => seen.add_mark(middle_of_cross(tag), :cross)
@@ -191,6 +186,11 @@ fn Patch.distance_to(self, point: Point) -> F64 {
   max(east, 0.0).hypot(max(south, 0.0)) - @radius
 }
 
+fn Patch.gap_to(self, other: Patch) -> F64 {
+  half = Point { x: @half.x + other.half.x, y: @half.y + other.half.y }
+  Patch { ..self, half }.distance_to(other.middle) - other.radius
+}
+
 // Ten points along each side.
 fn Arrow.outline(self) -> List<Point> {
   List.filled_by(@corners.size * 10, at => {
@@ -202,6 +202,26 @@ fn Arrow.outline(self) -> List<Point> {
 
 fn Arrow.touches(self, patch: Patch) -> Bool {
   patch.distance_to(@corners[0]) < 1.0 and @outline().any(point => patch.distance_to(point) <= 0.0)
+}
+
+// A line that goes east from a point inside crosses an odd number of sides.
+fn Arrow.covers(self, point: Point) -> Bool {
+  var is_inside = false
+  for at, from in @corners {
+    to = @corners[(at + 1) % @corners.size]
+    if (from.y > point.y) == (to.y > point.y) { continue }
+    if from.x + (point.y - from.y) / (to.y - from.y) * (to.x - from.x) > point.x {
+      is_inside = not is_inside
+    }
+  }
+
+  is_inside
+}
+
+fn Arrow.overlaps(self, other: Arrow) -> Bool {
+  (mine, theirs) = (@corners[0], other.corners[0])
+  (mine.x - theirs.x).hypot(mine.y - theirs.y) < 2.0
+    and @outline().any(point => other.covers(point))
 }
 
 fn Reading.hides(self, arrow: Arrow) -> Bool {
@@ -230,9 +250,27 @@ fn expect_lane(page: Reading, cut: Lane) {
   // The drawing is rounded to a twentieth of a square.
   (reach, drift) = along(cut, page.tips[cut.stump])
   expect (reach - F64(cut.length)).abs() < 0.1 and drift.abs() < 0.1
+}
+
+// A number can be read, and just one arrow is joined to it. That's in full sight, and hides
+// nothing.
+fn expect_number_and_arrow(page: Reading, cut: Lane) {
+  [ring, digits] = page.patches.filter(patch => patch.stem == cut.stump)
+    else panic("a cut has a number, and something around it")
+  [arrow] = page.arrows.filter(arrow => arrow.touches(ring))
+    else panic("a number has one arrow joined to it")
+  expect not page.hides(arrow) and not arrow.touches(digits)
+  for other in page.patches.filter(patch => patch.stem != cut.stump) {
+    expect not arrow.touches(other) and digits.gap_to(other) > 0.0
+
+    // Their outlines may just meet.
+    expect ring.gap_to(other) > -0.03
+  }
+
+  expect page.arrows.all(other => other == arrow or not arrow.overlaps(other))
 
   // The head's point is on the line, and further out than its barbs, which clear the number's ring.
-  corners = page.heads[cut.stump].map(corner => along(cut, corner)).sorted_by(corner => corner.1)
+  corners = arrow.corners.map(corner => along(cut, corner)).sorted_by(corner => corner.1)
   [left, point, right] = corners else panic("an arrowhead has three corners")
   expect point.1.abs() < 0.1 and left.1 < -0.2 and right.1 > 0.2
   for barb in [left, right] { expect 0.55 < barb.0 < point.0 - 0.5 }
@@ -272,8 +310,13 @@ fn expect_faithful_drawings(map: Plot) {
     expect page.yellow == Set.of(opened.squares.keys().filter(spot => page.covers(spot)))
 
     cuts = harvest.cuts.filter(cut => (cut.squares() + [cut.stump]).any(spot => page.covers(spot)))
-    expect page.tips.size == cuts.size and page.heads.size == cuts.size
+    expect page.tips.size == cuts.size
     for cut in cuts { expect_lane(page, cut) }
+
+    // An arrow whose number is on another page could be taken for a neighbour's.
+    numbered = cuts.filter(cut => page.covers(cut.stump))
+    expect page.arrows.size == numbered.size
+    for cut in numbered { expect_number_and_arrow(page, cut) }
     expect_grid(page)
   }
 }
@@ -297,6 +340,37 @@ test "so do the pages of a larger plot, whose lanes cross from one to the next" 
   }
 
   map.lay_path(Spot { x: map.columns() - 1, y: 1 })
+  expect_faithful_drawings(map)
+}
+
+// The pages meet at the corner of the square (40, 40). Most of the stems are marked, and those that
+// aren't are as thick as can be.
+test "so do those of a clump that stands where four pages meet" (seed: u64, crowding: u8) {
+  var map = Plot.new(2027, 40, 40), rng = random.new(seed)
+  map.lay_path(Spot { x: 20 + rng.below(16), y: 20 + rng.below(40) })
+  for y in 36..44 {
+    for x in 36..44 {
+      if rng.below(256) > crowding { continue }
+      is_cut = rng.below(6) > 0
+      map.put_stem(Spot { x, y }, Stem { year: 2020, thickness: if is_cut { 20 } else { 400 } })
+      if is_cut { map.mark(Spot { x, y }) }
+    }
+  }
+
+  expect_faithful_drawings(map)
+}
+
+test "so does a solid harvest, whose numbers run to four digits" {
+  var map = Plot.new(2027, 16, 16)
+  map.set_clear_ground(open_edges)
+  for y in 0..map.rows() {
+    for x in 0..map.columns() {
+      map.put_stem(Spot { x, y }, Stem { year: 2020, thickness: 1 })
+      map.mark(Spot { x, y })
+    }
+  }
+
+  expect Plan.new(map).cuts.size == 1024
   expect_faithful_drawings(map)
 }
 
