@@ -17,6 +17,7 @@ None.
 11. What the status line says after `a` agrees with the marks and the plan.
 12. Nothing is printed, suggested, marked or harvested from a plan that's out of date.
 13. The same map gives the same order, lanes and gaps, however fast it was typed.
+14. Every printed cut shows its own arrow, in the direction that the list gives.
 
 ## Other rules
 - A stem's age is the plan's year less the year that it came up. A new plot's year is the current one in UTC.
@@ -54,5 +55,6 @@ None.
 - A file is taken for the same field map if it begins as that does, up to the end of the heading. Changes further down are lost when it's replaced. A folder, a link or a protected file of that name has to be moved.
 - A warning that's too long for one line goes on to the next.
 - A printed plot over 30 m across is split into pages, and those with no stem, path or obstacle are left out.
+- On the sheet a cut's arrowhead is joined to the ring around its number. A cut within 1 m of another has its number and a smaller arrow in a box that fills its own square. A lane that crosses to another page is only a line there.
 - On the sheet an obstacle is a heavy black frame around its square, so that it differs from the path in black and white and shows under a stem.
 - Years run from 1000 to 9999, a thickness from 1 to 400 mm, the cutting age from 1 to 99, and a side of the plot from 1 to 10,000 m.

@@ -79,7 +79,7 @@ Every rule about lanes goes by the middles of squares and by a stem's estimated 
 - **Earlier versions.** A map from before there were obstacles still opens, and a sheet from then is still replaced. On 200 plots with no obstacles, and edges all closed or all open, the plan and the suggestions are what they were then.
 - **Clear ground.** The box that sets it, `e`, and the figures on the screen and the sheet.
 - **The screen.** Every square of the map is compared with the plan. The sidebar's order is compared with the printed list, also when it has scrolled.
-- **The printed sheet.** Its marks, numbers, obstacles, lanes, arrowheads and list are read back and compared with the plan. No test shows it in a browser, so its page layout isn't checked.
+- **The printed sheet.** Its marks, numbers, obstacles, lanes, arrows and list are read back and compared with the plan. Each number has its own arrow, and neither covers another cut or a stem, also in a solid block of cuts and where pages meet. No test shows it in a browser, so its page layout isn't checked.
 - **Printing.** The sheet's name and heading, and that it replaces only a field map with the same heading, also when two maps are printed at once.
 - **Saving,** after Ctrl-Z, a signal, a kill or a power cut, on a failing disk, with several copies saving at once, and when something else replaces or removes the file, also after only a resize.
 - **Size.** The built program plans and harvests four hectares, with `y` and with `b`, and the widest plot that's allowed, each also with obstacles and clear ground. On both it marks the longest lane with `a`. With a key held down to draw, undo or redo, its screen and its file keep within 2 s on four hectares, and within 5 s on nine.

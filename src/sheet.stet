@@ -11,7 +11,8 @@ const style: Html = embed "sheet_style.html"
 
 const legend: Html = """
   <p class='legend'>North is up. Distances are metres east (E) and south (S) of the north-west corner.
-  ① cut in this order, and fell along the arrow. ● old enough, but stays. ○ too young.
+  ① cut in this order, and fell along the arrow. Cuts that stand close together each have their number and
+  arrow in a small box. ● old enough, but stays. ○ too young.
   ✕ marked, but has nowhere to fall. Grey is the hauling path, and yellow is a new gap.
   □ A square in a heavy black frame is an obstacle, also where a stem stands in it.</p>
   """

@@ -32,6 +32,7 @@ test "the heading, the totals and the legend say what the map and the list mean"
   expect page.contains(
     "✕ marked, but has nowhere to fall. Grey is the hauling path, and yellow is a new gap."
   )
+  expect page.contains("arrow in a small box.")
   expect page.contains("A square in a heavy black frame is an obstacle")
   expect page.replace("</th><th>", "|")
     .contains("|No.|Place|Year|Thickness|Falls|Lane|To path|Only after<")
@@ -74,7 +75,10 @@ test "a large plot gets a page for each part with something in it, and a lane is
 
   map.lay_path(Spot { x: 70, y: 0 })
   map.mark(Spot { x: 58, y: 0 })
-  expect printed(map).count("<svg") == 3 and printed(map).count("<polygon") == 2
+  expect printed(map).count("<svg") == 3 and printed(map).count("<line x1='1160' y1='0'") == 2
+
+  // Its arrow stays with its number.
+  expect printed(map).count("<polygon") == 1
 }
 
 test "a plot's name can't add markup" {
@@ -99,8 +103,10 @@ test "the map and the list both have the plan's numbers, places and directions" 
       and rows[at].contains("|{cut.direction.label}|")
 
     (x, y) = (cut.stump.x * 20, cut.stump.y * 20)
-    after_circle = page.cut_text("cx='{x}' cy='{y}' r='11'").1 else panic("it has no circle")
-    expect after_circle.cut_text("</text>").0.ends_with(">{at + 1}")
+    after_outline = page.cut_text("cx='{x}' cy='{y}' r='11'").1
+      else page.cut_text("<rect x='{F64(x) - 9.5}' y='{F64(y) - 9.5}'").1
+      else panic("it has no ring or box")
+    expect after_outline.cut_text("</text>").0.ends_with(">{at + 1}")
 
     // The line's bearing, clockwise from north, is its point of the compass.
     line = page.cut_text("<line x1='{x}' y1='{y}' x2='").1 else panic("it has no lane")

@@ -2,7 +2,7 @@
 import markup
 import ./gaps { Gaps }
 import ./ground { Spot, metres, squares_per_metre }
-import ./lane { Lane }
+import ./lane { Direction, Lane }
 import ./plan { Plan }
 import ./plot { Plot }
 
@@ -103,32 +103,71 @@ fn obstacle_shape(spot: Spot) -> Html {
   "<rect x='{x}' y='{y}' width='{square}' height='{square}' fill='none' stroke='#000' stroke-width='4'/>"
 }
 
-// A thin line as long as the stem, with an arrow near the stump, where it's easy to match to its
-// number.
+// A thin line as long as the stem.
 fn lane_shape(cut: Lane) -> Html {
-  (x, y) = lane_point(cut, 0, 0)
-  (tip_x, tip_y) = lane_point(cut, cut.length * square, 0)
-  head = [lane_point(cut, 36, 0), lane_point(cut, 20, 6), lane_point(cut, 20, -6)]
-  points = head.map(point => "{point.0},{point.1}").join(" ")
-  "<line x1='{x}' y1='{y}' x2='{tip_x}' y2='{tip_y}' stroke='#d08c72' stroke-width='1.5'/><polygon points='{points}' fill='#b4431e'/>"
+  (x, y) = (cut.stump.x * square, cut.stump.y * square)
+  tip_x = x + cut.length * square * cut.direction.east / lane.unit
+  tip_y = y + cut.length * square * cut.direction.south / lane.unit
+  "<line x1='{x}' y1='{y}' x2='{tip_x}' y2='{tip_y}' stroke='#d08c72' stroke-width='1.5'/>"
 }
 
-fn lane_point(cut: Lane, ahead: Int, aside: Int) -> (Int, Int) {
-  (east, south) = (cut.direction.east, cut.direction.south)
-  (
-    cut.stump.x * square + (ahead * east - aside * south) / lane.unit,
-    cut.stump.y * square + (ahead * south + aside * east) / lane.unit,
-  )
+// A cut's number and its arrow are one shape, so that they're never apart. A ring and its arrowhead
+// need the ground within a metre, where no other cut may stand.
+fn cut_shape(harvest: Plan, at: Size) -> Html {
+  (cut, number) = (harvest.cuts[at], "{at + 1}")
+  (x, y) = (cut.stump.x * square, cut.stump.y * square)
+  is_crowded = gaps.crown(cut.stump).any(near => near != cut.stump and harvest.positions.has(near))
+  if is_crowded { boxed(x, y, number, cut.direction) } else { ringed(x, y, number, cut.direction) }
+}
+
+fn ringed(x: Int, y: Int, number: Str, direction: Direction) -> Html {
+  ring: Html = "<circle cx='{x}' cy='{y}' r='11' fill='#fff' stroke='#000' stroke-width='1.5'/>"
+  head = arrow(F64(x), F64(y), direction, [(24.0, 0.0), (11.5, 5.0), (11.5, -5.0)])
+  "{ring}{label(x, y, min(15, 34 / number.size), number)}{head}"
+}
+
+// All of this stays inside the cut's own square. One digit has its arrow beside it. More have it
+// below them, and are fitted to the box, since fonts differ in width.
+fn boxed(x: Int, y: Int, number: Str, direction: Direction) -> Html {
+  (left, top) = ((F64(x) - 9.5).to_fixed(1), (F64(y) - 9.5).to_fixed(1))
+  box: Html = "<rect x='{left}' y='{top}' width='19' height='19' rx='4' fill='#fff' stroke='#555' stroke-width='0.6'/>"
+  if number.size == 1 {
+    return "{box}{label(x - 4, y, 15, number)}{small_arrow(F64(x) + 4.6, F64(y), 4.0, 7.0, direction)}"
+  }
+
+  (size, width) = (min(12, 34 / number.size), min(7 * number.size, 17))
+  digits: Html = "<text x='{x}' y='{y}' font-size='{size}' text-anchor='middle' textLength='{width}' lengthAdjust='spacingAndGlyphs'>{number}</text>"
+  "{box}{digits}{small_arrow(F64(x), F64(y) + 4.8, 7.0, 4.0, direction)}"
+}
+
+// An arrow through that point, as long as fits in the room to each side of it and above and below.
+fn small_arrow(x: F64, y: F64, sideways: F64, upward: F64, direction: Direction) -> Html {
+  (east, south) = step_of(direction)
+  reach = 1.0 / (east / sideways).hypot(south / upward)
+  neck = reach - 4.8
+  side = [(neck, 3.0), (neck, 0.9), (-reach, 0.9)]
+  other_side = side.reversed().map(((ahead, aside)) => (ahead, -aside))
+  arrow(x, y, direction, [(reach, 0.0)] + side + other_side)
+}
+
+// Each corner is given by how far it is ahead of that point, and to its right.
+fn arrow(x: F64, y: F64, direction: Direction, corners: [(F64, F64)]) -> Html {
+  (east, south) = step_of(direction)
+  points = corners.map(((ahead, aside)) => {
+    (corner_x, corner_y) = (x + ahead * east - aside * south, y + ahead * south + aside * east)
+    "{corner_x.to_fixed(1)},{corner_y.to_fixed(1)}"
+  })
+
+  "<polygon points='{points.join(" ")}' fill='#b4431e'/>"
+}
+
+fn step_of(direction: Direction) -> (F64, F64) {
+  (F64(direction.east) / F64(lane.unit), F64(direction.south) / F64(lane.unit))
 }
 
 fn stem_shape(harvest: Plan, spot: Spot) -> Html {
+  if harvest.positions.get(spot) is some(at) { return cut_shape(harvest, at) }
   (x, y) = (spot.x * square, spot.y * square)
-  if harvest.positions.get(spot) is some(at) {
-    number = "{at + 1}"
-    digits = label(x, y, min(15, 34 / number.size), number)
-    return "<circle cx='{x}' cy='{y}' r='11' fill='#fff' stroke='#000' stroke-width='1.5'/>{digits}"
-  }
-
   if harvest.is_blocked(spot) {
     cross = "M{x - 7} {y - 7}l14 14m0 -14l-14 14"
     return "<path d='{cross}' stroke='#c00' stroke-width='3'/>"

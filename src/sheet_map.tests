@@ -73,7 +73,7 @@ fn read_drawing(drawing: Html) -> Reading {
   var seen = read_frame(elements[0].0, elements[1].0)
   for at in 2..elements.size {
     ((tag, text), before) = (elements[at], elements[at - 1].0)
-    is_ground = tag.name == "rect"
+    is_ground = tag.name == "rect" and tag.get("fill") != "#fff"
 
     // Ground that was painted later would hide what stands or falls on it.
     expect not is_ground or (seen.marks.is_empty() and seen.tips.is_empty())
@@ -83,6 +83,7 @@ fn read_drawing(drawing: Html) -> Reading {
     match (tag.name[..], tag.get("fill") else tag.get("stroke") else "") {
       ("rect", "#a9b4bd") => seen.grey.add(square_of(tag))
       ("rect", "#ffe9a8") => seen.yellow.add(square_of(tag))
+      ("rect", "#fff") => seen.add_mark(middle_of(tag).square(), :hollow)
       ("rect", "none") => seen.framed.add(square_of_frame(tag))
       ("line", "#ddd") => {}
       ("line", _) => seen.tips[point_at(tag, "x1", "y1").square()] = point_at(tag, "x2", "y2")
@@ -91,9 +92,9 @@ fn read_drawing(drawing: Html) -> Reading {
       ("circle", _) => seen.add_mark(point_at(tag, "cx", "cy").square(), :filled)
       ("path", _) => seen.add_mark(middle_of_cross(tag), :cross)
       ("text", _) if text.to_int() is some(number) => {
-        (ring, place) = (point_at(before, "cx", "cy"), point_at(tag, "x", "y"))
+        (ring, place) = (middle_of(before), point_at(tag, "x", "y"))
         expect seen.marks[ring.square()] == :hollow
-          and (place.x - ring.x).hypot(place.y - ring.y) < 0.3
+        expect before.name == "rect" or (place.x - ring.x).hypot(place.y - ring.y) < 0.3
         seen.marks[ring.square()] = :numbered(number)
       }
       ("text", _) => seen.grid_labels.push((text, point_at(tag, "x", "y")))
@@ -118,6 +119,13 @@ fn expect_legible(tag: Tag, text: Str) {
     name => tag.get(name) is some(ink) and ink != "none" and ink != "#fff"
   )
   if tag.name == "circle" { expect 0.15 <= to_squares(attribute(tag, "r")) <= 0.55 }
+}
+
+// Takes a circle or a rectangle.
+fn middle_of(tag: Tag) -> Point {
+  if tag.name == "circle" { return point_at(tag, "cx", "cy") }
+  (from, size) = (point_at(tag, "x", "y"), point_at(tag, "width", "height"))
+  Point { x: from.x + size.x / 2.0, y: from.y + size.y / 2.0 }
 }
 
 fn square_of(rect: Tag) -> Spot {
@@ -153,6 +161,11 @@ fn patches_of(tag: Tag, text: Str, layer: Int) -> List<Patch> {
       radius = to_squares(attribute(tag, "r")) + stroke
       [patch_at(point_at(tag, "cx", "cy"), no_size, radius, layer)]
     }
+    "rect" if tag.get("rx") is some(rounding) => {
+      (size, radius) = (point_at(tag, "width", "height"), to_squares(rounding))
+      half = Point { x: size.x / 2.0 - radius, y: size.y / 2.0 - radius }
+      [patch_at(middle_of(tag), half, radius + stroke, layer)]
+    }
     // A cross is taken as dots along its two bars.
     "path" => {
       spot = middle_of_cross(tag)
@@ -168,7 +181,9 @@ fn patches_of(tag: Tag, text: Str, layer: Int) -> List<Patch> {
     }
     "text" if text.to_int() is not none => {
       (size, base) = (to_squares(attribute(tag, "font-size")), point_at(tag, "x", "y"))
-      half = Point { x: size * 0.55 * F64(text.size) / 2.0, y: size * 0.36 }
+      width =
+        tag.get("textlength").map(units => to_squares(units)) else size * 0.55 * F64(text.size)
+      half = Point { x: width / 2.0, y: size * 0.36 }
       [patch_at(Point { x: base.x, y: base.y - half.y }, half, 0.0, layer)]
     }
     else => []
@@ -268,9 +283,30 @@ fn expect_number_and_arrow(page: Reading, cut: Lane) {
   }
 
   expect page.arrows.all(other => other == arrow or not arrow.overlaps(other))
-
-  // The head's point is on the line, and further out than its barbs, which clear the number's ring.
   corners = arrow.corners.map(corner => along(cut, corner)).sorted_by(corner => corner.1)
+  if ring.half == no_size { return expect_arrowhead(corners) }
+
+  // A box holds all of its number and its arrow.
+  for (east, south) in [(-1.0, -1.0), (-1.0, 1.0), (1.0, -1.0), (1.0, 1.0)] {
+    (x, y) = (digits.middle.x + east * digits.half.x, digits.middle.y + south * digits.half.y)
+    expect ring.distance_to(Point { x, y }) <= 0.0
+  }
+
+  expect arrow.corners.all(corner => ring.distance_to(corner) <= 0.0)
+  expect_whole_arrow(corners)
+}
+
+// Its point is well ahead of the rest, and midway between its barbs, which are level.
+fn expect_whole_arrow(corners: [(F64, F64)]) {
+  [left, _, _, point, _, _, right] = corners else panic("an arrow has seven corners")
+  tail = corners.map(corner => corner.0).min() else panic("it has corners")
+  expect corners.count(corner => corner.0 > point.0 - 0.2) == 1 and point.0 - tail > 0.39
+  expect (left.0 - right.0).abs() < 0.01 and right.1 - left.1 > 0.29
+  expect ((left.1 + right.1) / 2.0 - point.1).abs() < 0.01
+}
+
+// The head's point is on the line, and further out than its barbs, which clear the number's ring.
+fn expect_arrowhead(corners: [(F64, F64)]) {
   [left, point, right] = corners else panic("an arrowhead has three corners")
   expect point.1.abs() < 0.1 and left.1 < -0.2 and right.1 > 0.2
   for barb in [left, right] { expect 0.55 < barb.0 < point.0 - 0.5 }
@@ -372,6 +408,38 @@ test "so does a solid harvest, whose numbers run to four digits" {
 
   expect Plan.new(map).cuts.size == 1024
   expect_faithful_drawings(map)
+}
+
+test "a ring's arrowhead clears the thickest stems and the crosses that stand all around its lane" {
+  (direction, is_marked) = (each(Direction.all), each(false, true))
+  var map = Plot.new(2027, 10, 10)
+  cut = Lane { stump: Spot { x: 10, y: 10 }, direction, length: 7 }
+  for y in 8..=12 {
+    for x in 8..=12 {
+      spot = Spot { x, y }
+      if cut.squares().has(spot) { continue }
+      map.put_stem(spot, Stem { year: 2020, thickness: if spot == cut.stump { 1 } else { 400 } })
+      if is_marked or spot == cut.stump { map.mark(spot) }
+    }
+  }
+
+  map.lay_path(cut.stump.moved(direction.east / 125, direction.south / 125))
+  expect Plan.new(map).cuts == [cut]
+  expect_faithful_drawings(map)
+}
+
+test "the arrowheads of two rings never meet, however near they stand and whichever way they fall" {
+  (east, south) = each((2, 1), (1, 2), (-1, 2), (-2, 1), (2, 2), (3, 0))
+  stump = Spot { x: 5, y: 5 }
+  first = Lane { stump, direction: each(Direction.all), length: 7 }
+  second = Lane { stump: stump.moved(east, south), direction: each(Direction.all), length: 7 }
+
+  // Neither could be cut first.
+  if first.squares().has(second.stump) and second.squares().has(first.stump) { return }
+  shapes =
+    [first, second].map(cut => ringed(cut.stump.x * 20, cut.stump.y * 20, "88", cut.direction))
+  page = read_drawing(Page { corner: Spot { x: 0, y: 0 }, columns: 10, rows: 10, shapes }.to_svg())
+  for cut in [first, second] { expect_number_and_arrow(page, cut) }
 }
 
 test "a page with only an obstacle is printed" {
