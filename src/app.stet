@@ -30,7 +30,7 @@ const max_undo_steps = 100
 const usual_thickness = 50
 
 pub type App {
-  current: Draft,
+  pub readonly current: Draft,
   past: List<Version> = [],
   undone: List<Version> = [],
   pub readonly cursor: Spot = Spot { x: 0, y: 0 },
@@ -54,9 +54,6 @@ pub fn App.new(take start: Plot) -> App {
 pub fn App.plot(self) -> read Plot { @current.plot() }
 pub fn App.is_plan_behind(self) -> Bool { @current.is_plan_behind() }
 pub fn App.catch_up(edit self) { @current.catch_up() }
-
-// This may be out of date, so it's only for the screen.
-pub fn App.shown(self) -> read Outlook { @current.shown() }
 
 // **Up to date.** Whatever acts on the plan has to let it catch up first.
 pub fn App.outlook(self) -> read Outlook {

@@ -57,17 +57,19 @@ fn field(name: Str, title: Str, edit typed: Text, offered: Int) -> Bool {
 
 fn next_year_dialog(edit state: App) {
   year = state.plot().year
-  blocked = state.plot().marked.size - state.shown().plan.cuts.size
+  blocked = state.plot().marked.size - state.current.shown().plan.cuts.size
   ui.dialog("next year", "Finish {year} and plan {year + 1}?", () => {
     advice = "First unmark any that you didn't cut.\nAlways unmark by place, not by number."
     if blocked == 0 {
-      ui.text("This {outcome(state.shown().plan, :planned, " ")}\n{advice}")
+      ui.text("This {outcome(state.current.shown().plan, :planned, " ")}\n{advice}")
     } else {
       ui.text("{blocked.with_noun("marked stem is", "marked stems are")} blocked.\n{advice}")
       ui.text(
-        "\nIf you cut only the numbered stems,\ny {outcome(state.shown().plan, :planned, "\n")}"
+        "\nIf you cut only the numbered stems,\ny {outcome(state.current.shown().plan, :planned, "\n")}"
       )
-      ui.text("\nIf you cut every marked stem,\nb {outcome(state.shown().plan, :marked, "\n")}")
+      ui.text(
+        "\nIf you cut every marked stem,\nb {outcome(state.current.shown().plan, :marked, "\n")}"
+      )
     }
 
     ui.label("")

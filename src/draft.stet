@@ -27,7 +27,7 @@ pub fn Draft.plot(self) -> read Plot {
 
 pub fn Draft.is_plan_behind(self) -> Bool { @newer is not none }
 
-// This may be out of date, so it's only for the screen.
+// This may be out of date, so package.stet lets only the screen use it.
 pub fn Draft.shown(self) -> read Outlook { @latest.value }
 
 pub fn Draft.outlook(self) -> read Outlook {

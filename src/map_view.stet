@@ -47,7 +47,7 @@ fn first_shown(cursor: Int, shown: Int, total: Int) -> Int {
 // The cells that lanes change. The lane of the stem under the cursor goes on top. `sight` is how
 // many squares from the cursor the screen can reach.
 fn lane_cells(state: App, sight: Int) -> Map<Spot, Cell> {
-  (map, current) = (state.plot(), state.shown().plan)
+  (map, current) = (state.plot(), state.current.shown().plan)
   var cells = Map<Spot, Cell>()
   if state.shows_all_lanes {
     for cut in current.cuts {
@@ -81,13 +81,13 @@ fn add_lane(edit cells: Map<Spot, Cell>, map: Plot, cut: Lane, style: Style) {
 }
 
 fn cell_at(state: App, spot: Spot) -> Cell {
-  (map, current) = (state.plot(), state.shown().plan)
+  (map, current) = (state.plot(), state.current.shown().plan)
   if current.positions.get(spot) is some(at) { return cut_cell(at + 1) }
   if current.is_blocked(spot) { return Cell { text: "!!", style: blocked_style } }
   if map.stems.get(spot) is some(stem) { return stem_cell(map, stem) }
   if map.obstacles.has(spot) { return Cell { text: "XX", style: obstacle_style } }
   if map.path.has(spot) { return Cell { text: "==", style: path_style } }
-  if state.shown().gaps.squares.has(spot) { return Cell { text: "░░", style: gap_style } }
+  if state.current.shown().gaps.squares.has(spot) { return Cell { text: "░░", style: gap_style } }
   is_whole_metre = spot.x % squares_per_metre == 0 and spot.y % squares_per_metre == 0
   Cell { text: if is_whole_metre { "· " } else { "  " }, style: ground_style }
 }

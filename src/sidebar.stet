@@ -14,8 +14,8 @@ pub fn show(state: App) {
     ui.panel("Harvest at age {state.plot().cutting_age} and up", () => harvest(state))
 
     // A blocked stem takes three lines, so an obstacle under it needs one more.
-    needs_line =
-      state.plot().obstacles.has(state.cursor) and state.shown().plan.is_blocked(state.cursor)
+    needs_line = state.plot().obstacles.has(state.cursor)
+      and state.current.shown().plan.is_blocked(state.cursor)
     ui.panel(
       state.cursor.describe(),
       height: :fixed(if needs_line { 6 } else { 5 }),
@@ -44,15 +44,15 @@ fn totals(map: Plot) {
 fn harvest(state: App) {
   map = state.plot()
   figure("Old enough", "{map.stems.count((_, stem) => map.is_old_enough(stem))}")
-  figure("To cut", "{state.shown().plan.cuts.size}")
-  figure("Marked but blocked", "{map.marked.size - state.shown().plan.cuts.size}")
-  opened = state.shown().gaps
+  figure("To cut", "{state.current.shown().plan.cuts.size}")
+  figure("Marked but blocked", "{map.marked.size - state.current.shown().plan.cuts.size}")
+  opened = state.current.shown().gaps
   figure("Opens {opened.sizes.size.with_noun("gap", "gaps")}", square_metres(opened.squares.size))
   figure("Largest gap", square_metres(opened.largest()))
 }
 
 fn under_cursor(state: App) {
-  (map, current, spot) = (state.plot(), state.shown().plan, state.cursor)
+  (map, current, spot) = (state.plot(), state.current.shown().plan, state.cursor)
   if map.obstacles.has(spot) { ui.label("Obstacle") }
   if map.path.has(spot) { return ui.label("Hauling path") }
   stem = map.stems.get(spot) else {
@@ -80,8 +80,8 @@ fn why_blocked(current: Plan, spot: Spot) -> Text {
 
 // Scrolls to the cut that's under the cursor.
 fn draw_order(edit frame: Frame, state: App) {
-  cuts = state.shown().plan.cuts
-  chosen = state.shown().plan.positions.get(state.cursor)
+  cuts = state.current.shown().plan.cuts
+  chosen = state.current.shown().plan.positions.get(state.cursor)
   shown = min(frame.rows, cuts.size)
   first = ((chosen else 0) - shown / 2).clamp(0, cuts.size - shown)
   for row, cut in cuts[first..first + shown] {
