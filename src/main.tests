@@ -8,7 +8,7 @@ import server/scenarios {
 }
 import ./clear_ground { ClearGround, closed_edges, open_edges }
 import ./plan { Plan }
-import ./printouts { printed }
+import ./printouts { printed, table_rows }
 
 fn screen(process: HostProcess) -> Text {
   var pane = tui.Pane.new(80, 24, 0)
@@ -415,6 +415,16 @@ test "obstacles and figures are saved, and resizing keeps to both" with scenario
     expect saved_plot().width == 11
       and saved_plot().clear_ground == ClearGround { ..figures, east: 0 }
     expect saved_plot().obstacles.map(spot => (spot.x, spot.y)) == [(20, 0)]
+  })
+}
+
+test "the first look in README.md maps three stems, and prints one cut" with scenarios {
+  scenarios.run(main, autostart: false, () => {
+    process = start("grove.json --year 2027")
+    press(process, "J5l1L6JdLLdsp", "Wrote grove-2027.html")
+    page = read_file("grove-2027.html") else panic("nothing is printed")
+    expect table_rows(page) == ["1|5.5 m E, 5 m S|2021|50 mm|S|9.5 m|5.0 m|"]
+    expect page.contains("= 3 mapped.") and page.contains("This opens 1 gap, 3.25 m² in all.")
   })
 }
 

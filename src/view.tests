@@ -108,6 +108,25 @@ test "a mistake keeps the form open, and Esc leaves the map as it was" {
   expect after("\r\rq\r").shows("whole millimetres")
 }
 
+test "of two bad fields in a stem's box, one gets a warning, and the box stays open" {
+  (year, thickness, warning) = each(
+    ("24", "0", "Give the year in full, such as 2024."),
+    ("24", "x", "Give the thickness in whole millimetres, from 1 to 400."),
+    ("2030", "0", "Give the thickness in whole millimetres, from 1 to 400."),
+  )
+  screen = after("\r{year}\r{thickness}\r")
+  expect screen.state.notice == :warning(warning) and screen.state.dialog is :stem(_)
+}
+
+test "no stem is mapped on the path, by a digit or by the box, which stays open" {
+  warning = "That's on the hauling path. Erase it first, with x."
+  var screen = after("dd5")
+  expect screen.shows(warning)
+  screen.press("\r\r\r")
+  expect screen.shows(warning) and screen.state.dialog is :stem(_)
+  expect screen.state.plot().stems.is_empty()
+}
+
 test "d draws the path wherever the cursor goes, until d or Esc" {
   expect after("dllj").shows("Drawing the hauling path") and after("dllj").shows("======")
   expect after("dLjdll").state.plot().path.size == 12
@@ -126,10 +145,20 @@ test "m marks and unmarks an old stem, and c clears every mark" {
   expect after("4ml5mc").state.plot().marked.is_empty()
 }
 
+test "m warns on open ground" { expect after("m").shows("There's no stem here to mark.") }
+
 test "a young stem can't be marked until the cutting age is lowered" {
   expect after("2m").shows("below the cutting age") and after("2m").state.plot().marked.is_empty()
   expect after("2-m").state.plot().marked.size == 1
   expect after("---").shows("from 1 to 99") and after("---").shows("Harvest at age 1")
+}
+
+test "the cutting age stops at 99, and going past that leaves nothing to undo" {
+  var screen = after("+".repeat(97))
+  expect screen.shows("Harvest at age 99 ")
+  expect screen.shows("The cutting age can be from 1 to 99 years.")
+  screen.press("u")
+  expect screen.shows("Harvest at age 98 ")
 }
 
 test "the grower is told when a stem loses its mark" {
@@ -277,6 +306,13 @@ test "unmarking the last cut says nothing, and unmarking one that others wait fo
   expect after_on_strip("5ml5l5hhallm").warns_of_numbers("1 m E, 0 m S")
 }
 
+test "erasing a cut renumbers the rest without a message" {
+  screen = after("{five_cuts}\t\tx")
+  expect screen.state.plan().cuts.map(cut => cut.stump.describe())
+    == ["8 m E, 5 m S", "4 m E, 5 m S", "2 m E, 5 m S", "0 m E, 5 m S"]
+  expect screen.state.notice is :quiet
+}
+
 test "the warning fits on one line, even for the longest place" {
   var screen = Screen.new(Plot.new(2027, 10_000, 10_000))
   screen.state.move(1, 0, 20_000)
@@ -398,6 +434,12 @@ test "undoing a mistyped stem takes back its year and thickness, and redo brings
 test "so does undoing a correction, but erasing the stem doesn't" {
   expect after("\r2022\r120\r\r\r12\rul5").shows("2022, age 5, 120 mm")
   expect after("{mistyped}x5").shows("2022, age 5, 12 mm")
+}
+
+test "keeping a stem as it is isn't a change to undo, though the next stem starts from it" {
+  kept = "{mistyped}h\r\r\r"
+  expect after("{kept}ll5").shows("2022, age 5, 120 mm")
+  expect after("{kept}u").state.plot().stems.values() == [Stem { year: 2022, thickness: 120 }]
 }
 
 // Each square as (x, y), from the north-west.
@@ -755,6 +797,13 @@ test "the box shows the figures, Enter keeps each as shown, and Esc cancels" {
   expect screen.figures() == (1, 8, 99, 2)
 }
 
+test "of two bad figures of clear ground, the warning names the first" {
+  screen = after("g100\rx\r\r\r")
+  expect screen.state.notice
+    == :warning("Give the clear ground to the north in whole metres, from 0 to 99.")
+  expect screen.state.dialog is :clear_ground(_)
+}
+
 test "a bad figure gives a warning that names its side, changes nothing and leaves the box open" {
   (field, bad) = (each(0..4), each("100", "-1", "2.5", "x"))
   var screen = after("g" + "7\r".repeat(field) + "{bad}\r" + "7\r".repeat(3 - field))
@@ -909,6 +958,22 @@ test "the lag is shown beside any message, but not if nothing is marked" {
 test "stopping the drawing catches the plan up at once" {
   screen = after_on_strip("5mLoj{each("o", "\x1b", "\t")}")
   expect screen.shows("Marked but blocked 1") and not screen.shows(lagging)
+}
+
+test "the plan catches up under an open box, and the drawing goes on once that's closed" {
+  var screen = after_on_strip("5mLoj\r")
+  expect screen.shows(lagging)
+  screen.wait(1s)
+  expect screen.state.dialog is :stem(_) and not screen.shows(lagging)
+  expect screen.state.plan().blocked() == [Spot { x: 0, y: 0 }]
+  screen.press("\x1b")
+  expect screen.state.dialog is :closed and screen.shows("Drawing an obstacle")
+}
+
+test "a fence that was only just drawn counts for s and for e" {
+  screen = after_on_strip("5Lojs")
+  expect screen.state.plot().marked.is_empty() and screen.shows("Nothing to suggest")
+  expect after_on_strip("5mLoje").falls() == ["ESE"]
 }
 
 test "undo takes back one step, and that step's plan catches up too" {
