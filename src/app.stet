@@ -30,7 +30,7 @@ const max_undo_steps = 100
 const usual_thickness = 50
 
 pub type App {
-  pub readonly current: Draft,
+  pub readonly draft: Draft,
   past: List<Version> = [],
   undone: List<Version> = [],
   pub readonly cursor: Spot = Spot { x: 0, y: 0 },
@@ -48,18 +48,18 @@ pub type App {
 pub fn App.new(take start: Plot) -> App {
   thickness = start.stems.values().last()?.thickness else usual_thickness
   last_stem = Stem { year: start.year, thickness }
-  App { current: Draft.new(start), last_stem }
+  App { draft: Draft.new(start), last_stem }
 }
 
-pub fn App.plot(self) -> read Plot { @current.plot() }
-pub fn App.is_plan_behind(self) -> Bool { @current.is_plan_behind() }
-pub fn App.catch_up(edit self) { @current.catch_up() }
+pub fn App.plot(self) -> read Plot { @draft.plot() }
+pub fn App.is_plan_behind(self) -> Bool { @draft.is_plan_behind() }
+pub fn App.catch_up(edit self) { @draft.catch_up() }
 
 // **Up to date.** Whatever acts on the plan has to let it catch up first.
 pub fn App.outlook(self) -> read Outlook {
   proved require not @is_plan_behind()
 
-  @current.outlook()
+  @draft.outlook()
 }
 
 pub fn App.plan(self) -> read Plan {
@@ -68,19 +68,23 @@ pub fn App.plan(self) -> read Plan {
   @outlook().plan
 }
 
-// Every change but drawing goes through here, and is planned at once.
-fn App.change(
+// Every change but drawing goes through here.
+fn App.change_and_plan(
   edit self,
   cause: Cause = :other,
   apply: fn(edit Plot) fails Refusal,
 ) -> ignorable Bool {
-  is_done = @change_map(cause, apply)
+  is_done = @change_without_planning(cause, apply)
   @catch_up()
   is_done
 }
 
 // Every change to the map goes through here. One that's refused leaves only a warning.
-fn App.change_map(edit self, cause: Cause, apply: fn(edit Plot) fails Refusal) -> ignorable Bool {
+fn App.change_without_planning(
+  edit self,
+  cause: Cause,
+  apply: fn(edit Plot) fails Refusal,
+) -> ignorable Bool {
   var changed = copy @plot()
   apply(edit changed) catch refusal {
     @notice = :warning(refusal.message)
@@ -89,9 +93,9 @@ fn App.change_map(edit self, cause: Cause, apply: fn(edit Plot) fails Refusal) -
 
   if changed != @plot() {
     if @past.size == max_undo_steps { @past.remove(0) }
-    @past.push(Version { draft: @current, cursor: @cursor, cause })
+    @past.push(Version { draft: @draft, cursor: @cursor, cause })
     @undone.clear()
-    @current.set_plot(changed)
+    @draft.set_plot(changed)
   }
 
   true
@@ -127,7 +131,7 @@ pub fn App.redo(edit self) {
 fn App.switch_to(edit self, take version: Version) -> Version {
   @cursor = version.cursor
   if not (version.cause is :step(step) and step.drawing == @drawing) { @drawing = none }
-  Version { ..version, draft: replace(edit @current, version.draft) }
+  Version { ..version, draft: replace(edit @draft, version.draft) }
 }
 
 // Stops at the edge of the plot.
@@ -166,7 +170,7 @@ fn App.draw(edit self, drawing: Drawing, spots: [Spot], cause: Cause) {
 }
 
 fn App.put_obstacles(edit self, spots: [Spot], cause: Cause) {
-  @change_map(cause, (edit changed) => {
+  @change_without_planning(cause, (edit changed) => {
     for spot in spots { changed.put_obstacle(spot) }
   })
 }
@@ -177,7 +181,7 @@ fn App.lay_path(edit self, spots: [Spot], cause: Cause) {
     @notice = :warning("The path skips a square where a stem stands.")
   }
 
-  @change_map(cause, (edit changed) => {
+  @change_without_planning(cause, (edit changed) => {
     for spot in free { changed.lay_path(spot) }
   })
 }
@@ -188,7 +192,8 @@ pub fn App.likely_stem(self) -> Stem { @plot().stems.get(@cursor) else @last_ste
 fn App.put_stem(edit self, stem: Stem) -> ignorable Bool {
   spot = @cursor
   marks = @plot().marked.size
-  is_done = @change(:stem(@last_stem, stem), (edit changed) => changed.put_stem(spot, stem))
+  is_done =
+    @change_and_plan(:stem(@last_stem, stem), (edit changed) => changed.put_stem(spot, stem))
   if is_done { @last_stem = stem }
   @warn_of_lost_marks(marks)
   is_done
@@ -215,7 +220,7 @@ pub fn App.submit_stem(edit self, form: StemForm) {
 
 pub fn App.erase(edit self) {
   spot = @cursor
-  @change((edit changed) => changed.erase(spot))
+  @change_and_plan((edit changed) => changed.erase(spot))
 }
 
 pub fn App.toggle_mark(edit self) {
@@ -223,7 +228,7 @@ pub fn App.toggle_mark(edit self) {
   if @plot().marked.has(spot) {
     @unmark(spot)
   } else {
-    @change((edit changed) => changed.mark(spot))
+    @change_and_plan((edit changed) => changed.mark(spot))
   }
 }
 
@@ -231,7 +236,7 @@ pub fn App.toggle_mark(edit self) {
 fn App.unmark(edit self, spot: Spot) {
   @catch_up()
   numbered = copy @plan().positions
-  @change((edit changed) => changed.unmark(spot))
+  @change_and_plan((edit changed) => changed.unmark(spot))
   if numbered.any((other, at) => other != spot and @plan().positions.get(other) != at) {
     @notice = :warning("Unmarked {spot.describe()}. The numbers have changed, so go by places.")
   }
@@ -256,7 +261,7 @@ pub fn App.mark_lane(edit self) {
   claim (@notice is :warning(_)) == (@plot().marked == (old self).plot().marked)
   claim if @notice is :warning(_) {
     identical(@plot(), (old self).plot())
-      and identical(self, App { ..old self, current: @current, notice: @notice })
+      and identical(self, App { ..old self, draft: @draft, notice: @notice })
   }
 
   @catch_up()
@@ -285,7 +290,7 @@ fn App.mark_all(edit self, spots: [Spot]) {
   claim plot.differs_only_in_marks(@plot(), (old self).plot()) and @cursor == old @cursor
   claim not @is_plan_behind()
 
-  @change((edit changed) => changed.mark_all(spots))
+  @change_and_plan((edit changed) => changed.mark_all(spots))
 }
 
 fn lane_report(marked: Int, too_young: Int, is_blocked: Bool) -> Text {
@@ -306,7 +311,7 @@ pub fn App.suggest(edit self) {
   @mark_all(chosen)
 }
 
-pub fn App.clear_marks(edit self) { @change((edit changed) => changed.clear_marks()) }
+pub fn App.clear_marks(edit self) { @change_and_plan((edit changed) => changed.clear_marks()) }
 
 pub fn App.shift_cutting_age(edit self, years: Int) {
   age = CuttingAge.of(@plot().cutting_age + years) else {
@@ -315,7 +320,7 @@ pub fn App.shift_cutting_age(edit self, years: Int) {
   }
 
   marks = @plot().marked.size
-  @change((edit changed) => changed.set_cutting_age(age))
+  @change_and_plan((edit changed) => changed.set_cutting_age(age))
   @warn_of_lost_marks(marks)
 }
 
@@ -328,7 +333,7 @@ fn App.warn_of_lost_marks(edit self, marks_before: Int) {
 
 pub fn App.toggle_open_edges(edit self) {
   is_open = @plot().clear_ground == closed_edges
-  @change(
+  @change_and_plan(
     (edit changed) => changed.set_clear_ground(if is_open { open_edges } else { closed_edges })
   )
   @notice = :news(
@@ -347,7 +352,7 @@ pub fn App.submit_clear_ground(edit self, form: ClearGroundForm) {
     return
   }
 
-  @change((edit changed) => changed.set_clear_ground(figures))
+  @change_and_plan((edit changed) => changed.set_clear_ground(figures))
   @dialog = :closed
 }
 
@@ -374,8 +379,8 @@ pub fn App.ask_about_next_year(edit self) {
 pub fn App.start_next_year(edit self, felled: Felled) {
   @dialog = :closed
   @catch_up()
-  ended = @current
+  ended = @draft
   cut = ended.outlook().plan.stumps(felled).size
   @notice = :news("Harvested {cut.with_noun("stem", "stems")}. The rest are a year older.")
-  @change((edit changed) => changed = ended.outlook().plan.next_year(felled))
+  @change_and_plan((edit changed) => changed = ended.outlook().plan.next_year(felled))
 }

@@ -56,22 +56,9 @@ fn field(name: Str, title: Str, edit typed: Text, offered: Int) -> Bool {
 }
 
 fn next_year_dialog(edit state: App) {
-  year = state.plot().year
-  blocked = state.plot().marked.size - state.current.shown().plan.cuts.size
+  (year, blocked) = (state.plot().year, state.draft.for_screen().blocked_count())
   ui.dialog("next year", "Finish {year} and plan {year + 1}?", () => {
-    advice = "First unmark any that you didn't cut.\nAlways unmark by place, not by number."
-    if blocked == 0 {
-      ui.text("This {outcome(state.current.shown().plan, :planned, " ")}\n{advice}")
-    } else {
-      ui.text("{blocked.with_noun("marked stem is", "marked stems are")} blocked.\n{advice}")
-      ui.text(
-        "\nIf you cut only the numbered stems,\ny {outcome(state.current.shown().plan, :planned, "\n")}"
-      )
-      ui.text(
-        "\nIf you cut every marked stem,\nb {outcome(state.current.shown().plan, :marked, "\n")}"
-      )
-    }
-
+    explain_choices(state.draft.for_screen().last_plan, blocked)
     ui.label("")
     if ui.is_pressed(:char('y'), help: "go on") { state.start_next_year(:planned) }
     if blocked > 0 and ui.is_pressed(:char('b'), help: "blocked too") {
@@ -81,6 +68,17 @@ fn next_year_dialog(edit state: App) {
     if ui.is_pressed(:escape, help: "not yet") { state.dialog = :closed }
     ui.key_help()
   })
+}
+
+fn explain_choices(harvest: Plan, blocked: Int) {
+  advice = "First unmark any that you didn't cut.\nAlways unmark by place, not by number."
+  if blocked == 0 {
+    ui.text("This {outcome(harvest, :planned, " ")}\n{advice}")
+  } else {
+    ui.text("{blocked.with_noun("marked stem is", "marked stems are")} blocked.\n{advice}")
+    ui.text("\nIf you cut only the numbered stems,\ny {outcome(harvest, :planned, "\n")}")
+    ui.text("\nIf you cut every marked stem,\nb {outcome(harvest, :marked, "\n")}")
+  }
 }
 
 // `separator` goes between its two halves, so that each can have a line of its own.

@@ -142,9 +142,9 @@ fn run(options: Options) -> ui.Ending {
   name = sheet_file.plot_name(options.file.text())
   var state = open(options)
   (ending, received) = terminal.full_screen(time_to_stop, screen => with ScreenIo = screen.io() {
-    ui.run(edit state, ui_options, (edit draft, edit provider) => with ui.View = edit provider {
-      view.show(edit draft.app, outlook => print_field_map(name, outlook))
-      autosave(edit draft)
+    ui.run(edit state, ui_options, (edit next, edit provider) => with ui.View = edit provider {
+      view.show(edit next.app, outlook => print_field_map(name, outlook))
+      autosave(edit next)
     })
   }) catch e {
     fail Failure { message: "can't use the terminal: {e}" }

@@ -2,6 +2,7 @@
 // square.
 import extra/tui { Frame, Style }
 import ./app { App }
+import ./draft { Scene }
 import ./ground { Spot, squares_per_metre }
 import ./lane { Lane }
 import ./plot { Millimetres, Plot, Stem }
@@ -21,7 +22,8 @@ const chosen_lane_style = Style { color: :magenta, bold: true }
 const in_the_way_style = Style { color: :red, bold: true, underline: true }
 
 pub fn draw(edit frame: Frame, state: App) {
-  map = state.plot()
+  scene = state.draft.for_screen()
+  map = scene.map
   columns = min(frame.columns / 2, map.columns())
   rows = min(frame.rows, map.rows())
   corner = Spot {
@@ -29,11 +31,11 @@ pub fn draw(edit frame: Frame, state: App) {
     y: first_shown(state.cursor.y, rows, map.rows()),
   }
 
-  lanes = lane_cells(state, max(columns, rows))
+  lanes = lane_cells(scene, state.cursor, state.shows_all_lanes, max(columns, rows))
   for row in 0..rows {
     for column in 0..columns {
       spot = corner.moved(column, row)
-      cell = lanes.get(spot) else cell_at(state, spot)
+      cell = lanes.get(spot) else cell_at(scene, spot)
       frame.put(column * 2, row, cell.text, Style { ..cell.style, reverse: spot == state.cursor })
     }
   }
@@ -46,23 +48,23 @@ fn first_shown(cursor: Int, shown: Int, total: Int) -> Int {
 
 // The cells that lanes change. The lane of the stem under the cursor goes on top. `sight` is how
 // many squares from the cursor the screen can reach.
-fn lane_cells(state: App, sight: Int) -> Map<Spot, Cell> {
-  (map, current) = (state.plot(), state.current.shown().plan)
+fn lane_cells(scene: Scene, cursor: Spot, shows_all_lanes: Bool, sight: Int) -> Map<Spot, Cell> {
+  (map, last_plan) = (scene.map, scene.last_plan)
   var cells = Map<Spot, Cell>()
-  if state.shows_all_lanes {
-    for cut in current.cuts {
-      distance = max((cut.stump.x - state.cursor.x).abs(), (cut.stump.y - state.cursor.y).abs())
+  if shows_all_lanes {
+    for cut in last_plan.cuts {
+      distance = max((cut.stump.x - cursor.x).abs(), (cut.stump.y - cursor.y).abs())
       if distance <= sight + cut.length { add_lane(edit cells, map, cut, lane_style) }
     }
   }
 
-  if current.positions.get(state.cursor) is some(at) {
-    add_lane(edit cells, map, current.cuts[at], chosen_lane_style)
-  } else if not state.is_plan_behind() and current.way_out(state.cursor) is some(way) {
+  if last_plan.positions.get(cursor) is some(at) {
+    add_lane(edit cells, map, last_plan.cuts[at], chosen_lane_style)
+  } else if not scene.is_plan_behind and last_plan.way_out(cursor) is some(way) {
     // `a` marks the stems in this lane, so one that may be out of date isn't shown.
     add_lane(edit cells, map, way.lane, Style { color: :red })
     for spot in way.stems {
-      cells[spot] = Cell { ..cell_at(state, spot), style: in_the_way_style }
+      cells[spot] = Cell { ..cell_at(scene, spot), style: in_the_way_style }
     }
   }
 
@@ -80,14 +82,14 @@ fn add_lane(edit cells: Map<Spot, Cell>, map: Plot, cut: Lane, style: Style) {
   }
 }
 
-fn cell_at(state: App, spot: Spot) -> Cell {
-  (map, current) = (state.plot(), state.current.shown().plan)
-  if current.positions.get(spot) is some(at) { return cut_cell(at + 1) }
-  if current.is_blocked(spot) { return Cell { text: "!!", style: blocked_style } }
+fn cell_at(scene: Scene, spot: Spot) -> Cell {
+  (map, last_plan) = (scene.map, scene.last_plan)
+  if last_plan.positions.get(spot) is some(at) { return cut_cell(at + 1) }
+  if last_plan.is_blocked(spot) { return Cell { text: "!!", style: blocked_style } }
   if map.stems.get(spot) is some(stem) { return stem_cell(map, stem) }
   if map.obstacles.has(spot) { return Cell { text: "XX", style: obstacle_style } }
   if map.path.has(spot) { return Cell { text: "==", style: path_style } }
-  if state.current.shown().gaps.squares.has(spot) { return Cell { text: "░░", style: gap_style } }
+  if scene.last_gaps.squares.has(spot) { return Cell { text: "░░", style: gap_style } }
   is_whole_metre = spot.x % squares_per_metre == 0 and spot.y % squares_per_metre == 0
   Cell { text: if is_whole_metre { "· " } else { "  " }, style: ground_style }
 }

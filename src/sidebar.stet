@@ -2,6 +2,7 @@
 import extra/term_ui as ui
 import extra/tui { Frame, Style }
 import ./app { App }
+import ./draft { Scene }
 import ./ground { Spot, metres, square_metres }
 import ./plan { Plan }
 import ./plot { Plot }
@@ -9,22 +10,22 @@ import ./plot { Plot }
 const width = 30
 
 pub fn show(state: App) {
+  (scene, cursor) = (state.draft.for_screen(), state.cursor)
   ui.column(width: :fixed(width), () => {
-    ui.panel("{state.plot().mapped.with_noun("stem", "stems")} mapped", () => totals(state.plot()))
-    ui.panel("Harvest at age {state.plot().cutting_age} and up", () => harvest(state))
+    ui.panel("{scene.map.mapped.with_noun("stem", "stems")} mapped", () => totals(scene.map))
+    ui.panel("Harvest at age {scene.map.cutting_age} and up", () => harvest(scene))
 
     // A blocked stem takes three lines, so an obstacle under it needs one more.
-    needs_line = state.plot().obstacles.has(state.cursor)
-      and state.current.shown().plan.is_blocked(state.cursor)
+    needs_line = scene.map.obstacles.has(cursor) and scene.last_plan.is_blocked(cursor)
     ui.panel(
-      state.cursor.describe(),
+      cursor.describe(),
       height: :fixed(if needs_line { 6 } else { 5 }),
-      () => under_cursor(state),
+      () => under_cursor(scene, cursor),
     )
     ui.panel(
       "Cutting order",
       height: :fill,
-      () => ui.canvas((edit frame) => draw_order(edit frame, state)),
+      () => ui.canvas((edit frame) => draw_order(edit frame, scene.last_plan, cursor)),
     )
   })
 }
@@ -41,18 +42,17 @@ fn totals(map: Plot) {
   figure("Harvested so far", "{map.harvested.size}")
 }
 
-fn harvest(state: App) {
-  map = state.plot()
+fn harvest(scene: Scene) {
+  (map, opened) = (scene.map, scene.last_gaps)
   figure("Old enough", "{map.stems.count((_, stem) => map.is_old_enough(stem))}")
-  figure("To cut", "{state.current.shown().plan.cuts.size}")
-  figure("Marked but blocked", "{map.marked.size - state.current.shown().plan.cuts.size}")
-  opened = state.current.shown().gaps
+  figure("To cut", "{scene.last_plan.cuts.size}")
+  figure("Marked but blocked", "{scene.blocked_count()}")
   figure("Opens {opened.sizes.size.with_noun("gap", "gaps")}", square_metres(opened.squares.size))
   figure("Largest gap", square_metres(opened.largest()))
 }
 
-fn under_cursor(state: App) {
-  (map, current, spot) = (state.plot(), state.current.shown().plan, state.cursor)
+fn under_cursor(scene: Scene, spot: Spot) {
+  (map, last_plan) = (scene.map, scene.last_plan)
   if map.obstacles.has(spot) { ui.label("Obstacle") }
   if map.path.has(spot) { return ui.label("Hauling path") }
   stem = map.stems.get(spot) else {
@@ -61,27 +61,27 @@ fn under_cursor(state: App) {
   }
 
   ui.label("{stem.year}, age {map.age(stem)}, {stem.thickness} mm")
-  if state.is_plan_behind() and map.marked.has(spot) {
+  if scene.is_plan_behind and map.marked.has(spot) {
     ui.label("Marked")
-  } else if current.positions.get(spot) is some(at) {
-    cut = current.cuts[at]
+  } else if last_plan.positions.get(spot) is some(at) {
+    cut = last_plan.cuts[at]
     ui.label("Cut {at + 1}: falls {cut.direction.label}, {metres(cut.length)} m")
-  } else if current.is_blocked(spot) {
-    ui.text(why_blocked(current, spot), style: Style { color: :red })
+  } else if last_plan.is_blocked(spot) {
+    ui.text(why_blocked(last_plan, spot), style: Style { color: :red })
   } else {
     ui.label(if map.is_old_enough(stem) { "Old enough to cut" } else { "Too young to cut" })
   }
 }
 
-fn why_blocked(current: Plan, spot: Spot) -> Text {
-  way = current.way_out(spot) else return "Blocked. Obstacles or edges leave it no room."
+fn why_blocked(last_plan: Plan, spot: Spot) -> Text {
+  way = last_plan.way_out(spot) else return "Blocked. Obstacles or edges leave it no room."
   "Blocked. Its best lane, {way.lane.direction.label}, has {way.stems.size.with_noun("stem", "stems")} in it."
 }
 
 // Scrolls to the cut that's under the cursor.
-fn draw_order(edit frame: Frame, state: App) {
-  cuts = state.current.shown().plan.cuts
-  chosen = state.current.shown().plan.positions.get(state.cursor)
+fn draw_order(edit frame: Frame, last_plan: Plan, cursor: Spot) {
+  cuts = last_plan.cuts
+  chosen = last_plan.positions.get(cursor)
   shown = min(frame.rows, cuts.size)
   first = ((chosen else 0) - shown / 2).clamp(0, cuts.size - shown)
   for row, cut in cuts[first..first + shown] {
