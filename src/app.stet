@@ -3,36 +3,22 @@ import ./clear_ground { closed_edges, open_edges }
 import ./clear_ground_form { ClearGroundForm }
 import ./clearing
 import ./draft { Draft, Outlook }
+import ./drawing { Drawing }
 import ./ground { Spot }
+import ./history { History, ToolChange, Tools }
 import ./plan { Felled, Plan }
 import ./plot { CuttingAge, Plot, Refusal, Stem, Year }
 import ./stem_form { StemForm }
 import ./suggestions
 
 pub type Notice = quiet | news(Text) | warning(Text)
-pub type Drawing = path | obstacle
 pub type Dialog = closed | stem(StemForm) | clear_ground(ClearGroundForm) | next_year | help
-
-// A move of the cursor that drew something, and where it began.
-type Step { drawing: Drawing, start: Spot }
-
-// What made a change, where undo and redo have more to put back than the map. Mapping or correcting
-// a stem also changes what a new one starts from.
-type Cause = step(Step) | stem(before: Stem, after: Stem) | other
-
-// A version of the map to go back to, and where the cursor was when it changed. If the change was a
-// step, that's where the step ended.
-type Version { draft: Draft, cursor: Spot, cause: Cause }
-
-// Each version holds a whole plot, so the oldest are let go.
-const max_undo_steps = 100
 
 const usual_thickness = 50
 
 pub type App {
   pub readonly draft: Draft,
-  past: List<Version> = [],
-  undone: List<Version> = [],
+  history: History = History.new(),
   pub readonly cursor: Spot = Spot { x: 0, y: 0 },
   // While this is set, the cursor lays path or obstacles wherever it goes.
   pub readonly drawing: Drawing? = none,
@@ -71,10 +57,10 @@ pub fn App.plan(self) -> read Plan {
 // Every change but drawing goes through here.
 fn App.change_and_plan(
   edit self,
-  cause: Cause = :other,
+  tools: ToolChange = ToolChange {},
   apply: fn(edit Plot) fails Refusal,
 ) -> ignorable Bool {
-  is_done = @change_without_planning(cause, apply)
+  is_done = @change_without_planning(tools, apply)
   @catch_up()
   is_done
 }
@@ -82,7 +68,7 @@ fn App.change_and_plan(
 // Every change to the map goes through here. One that's refused leaves only a warning.
 fn App.change_without_planning(
   edit self,
-  cause: Cause,
+  tools: ToolChange,
   apply: fn(edit Plot) fails Refusal,
 ) -> ignorable Bool {
   var changed = copy @plot()
@@ -92,9 +78,7 @@ fn App.change_without_planning(
   }
 
   if changed != @plot() {
-    if @past.size == max_undo_steps { @past.remove(0) }
-    @past.push(Version { draft: @draft, cursor: @cursor, cause })
-    @undone.clear()
+    @history.record(@draft, @cursor, tools)
     @draft.set_plot(changed)
   }
 
@@ -104,34 +88,33 @@ fn App.change_without_planning(
 pub fn App.undo(edit self) {
   claim Plan.new never called
 
-  version = @past.pop() else {
+  (spot, tools) = @history.undo(edit @draft) else {
     @notice = :warning("There's nothing to undo.")
     return
   }
 
-  @undone.push(@switch_to(version))
-  if @drawing is not none and version.cause is :step(step) { @cursor = step.start }
-  if version.cause is :stem(before, _) { @last_stem = before }
+  @resume_at(spot, tools)
 }
 
 pub fn App.redo(edit self) {
   claim Plan.new never called
 
-  version = @undone.pop() else {
+  (spot, tools) = @history.redo(edit @draft) else {
     @notice = :warning("There's nothing to redo.")
     return
   }
 
-  @past.push(@switch_to(version))
-  if version.cause is :stem(_, after) { @last_stem = after }
+  @resume_at(spot, tools)
 }
 
-// Returns the version that it replaces. Only a step of what's being drawn leaves a place to draw on
-// from.
-fn App.switch_to(edit self, take version: Version) -> Version {
-  @cursor = version.cursor
-  if not (version.cause is :step(step) and step.drawing == @drawing) { @drawing = none }
-  Version { ..version, draft: replace(edit @draft, version.draft) }
+// Only a step of what's being drawn leaves a place to draw on from.
+fn App.resume_at(edit self, spot: Spot, tools: Tools) {
+  @last_stem = tools.last_stem else @last_stem
+  if tools.pen is some(pen) and pen.drawing == @drawing {
+    @cursor = pen.spot
+  } else {
+    (@cursor, @drawing) = (spot, none)
+  }
 }
 
 // Stops at the edge of the plot.
@@ -148,13 +131,15 @@ pub fn App.move(edit self, east: Int, south: Int, squares: Int) {
     passed.push(next)
   }
 
-  if @drawing is some(drawing) { @draw(drawing, passed, :step(Step { drawing, start })) }
+  if @drawing is some(drawing) {
+    @draw(drawing, passed, ToolChange.of_step(drawing, start, @cursor))
+  }
 }
 
 pub fn App.toggle_drawing(edit self, drawing: Drawing) {
   if @drawing == drawing { return @stop_drawing() }
   @drawing = drawing
-  @draw(drawing, [@cursor], :other)
+  @draw(drawing, [@cursor], ToolChange {})
 }
 
 pub fn App.stop_drawing(edit self) {
@@ -162,26 +147,26 @@ pub fn App.stop_drawing(edit self) {
   @catch_up()
 }
 
-fn App.draw(edit self, drawing: Drawing, spots: [Spot], cause: Cause) {
+fn App.draw(edit self, drawing: Drawing, spots: [Spot], tools: ToolChange) {
   match drawing {
-    :path => @lay_path(spots, cause)
-    :obstacle => @put_obstacles(spots, cause)
+    :path => @lay_path(spots, tools)
+    :obstacle => @put_obstacles(spots, tools)
   }
 }
 
-fn App.put_obstacles(edit self, spots: [Spot], cause: Cause) {
-  @change_without_planning(cause, (edit changed) => {
+fn App.put_obstacles(edit self, spots: [Spot], tools: ToolChange) {
+  @change_without_planning(tools, (edit changed) => {
     for spot in spots { changed.put_obstacle(spot) }
   })
 }
 
-fn App.lay_path(edit self, spots: [Spot], cause: Cause) {
+fn App.lay_path(edit self, spots: [Spot], tools: ToolChange) {
   free = spots.filter(spot => not @plot().stems.has(spot))
   if free.size < spots.size {
     @notice = :warning("The path skips a square where a stem stands.")
   }
 
-  @change_without_planning(cause, (edit changed) => {
+  @change_without_planning(tools, (edit changed) => {
     for spot in free { changed.lay_path(spot) }
   })
 }
@@ -192,8 +177,8 @@ pub fn App.likely_stem(self) -> Stem { @plot().stems.get(@cursor) else @last_ste
 fn App.put_stem(edit self, stem: Stem) -> ignorable Bool {
   spot = @cursor
   marks = @plot().marked.size
-  is_done =
-    @change_and_plan(:stem(@last_stem, stem), (edit changed) => changed.put_stem(spot, stem))
+  tools = ToolChange.of_stem(@last_stem, stem)
+  is_done = @change_and_plan(tools, (edit changed) => changed.put_stem(spot, stem))
   if is_done { @last_stem = stem }
   @warn_of_lost_marks(marks)
   is_done

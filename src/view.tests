@@ -1,8 +1,8 @@
 // A Session runs the view with no terminal.
 import json
 import random
-import ./app { Drawing }
 import ./clear_ground { ClearGround }
+import ./drawing { Drawing }
 import ./ground { Spot }
 import ./groves { Sketch, drawn }
 import ./lane { Direction, Lane }
