@@ -24,8 +24,6 @@ pub type App {
   pub readonly drawing: Drawing? = none,
   // Neighbours tend to be alike, so a new stem starts from the last one that was mapped.
   last_stem: Stem,
-  // Where the cursor was when the screen last caught up with the keys, while the plan was behind.
-  pub resting_at: Spot? = none,
   pub shows_all_lanes: Bool = false,
   pub notice: Notice = :quiet,
   pub dialog: Dialog = :closed,

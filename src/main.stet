@@ -13,6 +13,7 @@ import ./app { App, Notice }
 import ./draft { Outlook }
 import ./plot { Metres, Plot, Year }
 import ./plot_file { PlotFile }
+import ./rest_timer { RestTimer }
 import ./sheet_file
 import ./view
 
@@ -38,6 +39,7 @@ type Failure { message: LogLine }
 
 type State {
   app: App,
+  rest_timer: RestTimer = RestTimer.new(),
   file: PlotFile,
   // The plot as the file had it, before any resizing, or else the new one.
   original: Frozen<Plot>,
@@ -143,7 +145,7 @@ fn run(options: Options) -> ui.Ending {
   var state = open(options)
   (ending, received) = terminal.full_screen(time_to_stop, screen => with ScreenIo = screen.io() {
     ui.run(edit state, ui_options, (edit next, edit provider) => with ui.View = edit provider {
-      view.show(edit next.app, outlook => print_field_map(name, outlook))
+      view.show(edit next.app, edit next.rest_timer, outlook => print_field_map(name, outlook))
       autosave(edit next)
     })
   }) catch e {

@@ -8,13 +8,11 @@ import ./dialogs
 import ./draft { Outlook }
 import ./ground
 import ./map_view
+import ./rest_timer { RestTimer }
 import ./sidebar
 import ./stem_form { StemForm }
 
 const stride = 5 * ground.squares_per_metre
-
-// This is longer than the time between the repeats of a key that's held down.
-const pause_before_planning = 150ms
 
 table Move | arrow: Key | letter: Char | capital: Char | dx: Int | dy: Int {
   west     | :left      | 'h'          | 'H'           | -1      | 0
@@ -25,7 +23,7 @@ table Move | arrow: Key | letter: Char | capital: Char | dx: Int | dy: Int {
 
 // This runs again after every key or timer, so change the state only inside a handler.
 // `print` writes the field map, and says how that went.
-pub fn show(edit state: App, print: fn(Outlook) -> Notice) {
+pub fn show(edit state: App, edit timer: RestTimer, print: fn(Outlook) -> Notice) {
   // A notice stays until the next key.
   ui.intercept_keys(_ => {
     state.notice = :quiet
@@ -43,7 +41,7 @@ pub fn show(edit state: App, print: fn(Outlook) -> Notice) {
   if ui.is_pressed(:char('u')) { state.undo() }
   if ui.is_pressed(:char('r')) { state.redo() }
   if ui.is_pressed(:char('q'), help: "quit") { ui.quit() }
-  if state.is_plan_behind() { catch_up_at_rest(edit state) }
+  if state.is_plan_behind() and timer.has_rested(state.cursor) { state.catch_up() }
   ui.row(height: :fill, () => {
     map = state.plot()
     edges = if map.clear_ground == open_edges { ", open edges" } else { "" }
@@ -66,17 +64,6 @@ pub fn show(edit state: App, print: fn(Outlook) -> Notice) {
   })
 
   dialogs.show(edit state)
-}
-
-// A timer with a new name starts afresh, so these wait for the cursor to rest. The first only waits
-// until the keys that have queued up are handled. The time that those take would otherwise pass for
-// a pause, and more keys would queue up behind each plan.
-fn catch_up_at_rest(edit state: App) {
-  if state.resting_at != state.cursor {
-    if ui.every("reach {state.cursor}", 1ms) { state.resting_at = state.cursor }
-  } else if ui.every("rest at {state.cursor}", pause_before_planning) {
-    state.catch_up()
-  }
 }
 
 fn map_keys(edit state: App) {

@@ -15,7 +15,13 @@ const right = "\x1b[C"
 const down = "\x1b[B"
 
 // `printed` is the plan that p was last given.
-type Screen { state: App, session: ui.Session, text: Text = "", printed: Plan? = none }
+type Screen {
+  state: App,
+  session: ui.Session,
+  timer: RestTimer = RestTimer.new(),
+  text: Text = "",
+  printed: Plan? = none,
+}
 
 fn Screen.new(take map: Plot) -> Screen {
   var screen = Screen { state: App.new(map), session: ui.Session.new((80, 24)) }
@@ -26,7 +32,7 @@ fn Screen.new(take map: Plot) -> Screen {
 fn Screen.press(edit self, keys: Str) {
   @session.send_keys(keys, uses_alt: false)
   frame = @session.render((edit provider) => with ui.View = edit provider {
-    show(edit @state, outlook => {
+    show(edit @state, edit @timer, outlook => {
       @printed = outlook.plan
       :quiet
     })
