@@ -1,4 +1,3 @@
-// A Session runs the view with no terminal.
 import json
 import random
 import ./clear_ground { ClearGround }
@@ -9,54 +8,11 @@ import ./lane { Direction, Lane }
 import ./plan { Plan }
 import ./plot { Plot, Stem }
 import ./printouts { printed, table_rows }
+import ./screens { Screen, after, long_strip, patch, setting, strip }
 import ./suggestions
 
 const right = "\x1b[C"
 const down = "\x1b[B"
-
-// `printed` is the plan that p was last given.
-type Screen {
-  state: App,
-  session: ui.Session,
-  timer: RestTimer = RestTimer.new(),
-  text: Text = "",
-  printed: Plan? = none,
-}
-
-fn Screen.new(take map: Plot) -> Screen {
-  var screen = Screen { state: App.new(map), session: ui.Session.new((80, 24)) }
-  screen.press("")
-  screen
-}
-
-fn Screen.press(edit self, keys: Str) {
-  @session.send_keys(keys, uses_alt: false)
-  frame = @session.render((edit provider) => with ui.View = edit provider {
-    show(edit @state, edit @timer, outlook => {
-      @printed = outlook.plan
-      :quiet
-    })
-  })
-
-  @text = frame.text()
-}
-
-fn Screen.wait(edit self, time: Duration) {
-  for part in [1ms, time - 1ms] {
-    @session.advance(part)
-    @press("")
-  }
-}
-
-// Types the keys on an empty plot.
-fn after(keys: Str) -> Screen {
-  var screen = Screen.new(Plot.new(2027, 30, 20))
-  screen.press(keys)
-  screen
-}
-
-// Ignores how many spaces there are between words.
-fn Screen.shows(self, words: Str) -> Bool { @text.words().list().join(" ").contains(words) }
 
 test "the cursor moves by a square or by five metres, and stops at the edge" {
   expect after("{right}{down}lj").state.cursor == Spot { x: 2, y: 2 }
@@ -172,20 +128,13 @@ test "the grower is told when a stem loses its mark" {
   expect after("3m2").shows("Unmarked 1 stem below the cutting age.")
 }
 
-fn after_on(picture: Str, keys: Str) -> Screen {
-  var screen = Screen.new(drawn(picture))
-  screen.press(keys)
-  screen
-}
-
-const row_of_three = "X.....X.....X.......\n=..................."
-
 test "the cuts are numbered on the map, and listed in order" {
-  screen = after_on(row_of_three, "")
+  row_of_three = drawn("X.....X.....X.......\n=...................")
+  screen = Screen.new(row_of_three)
   expect screen.shows("03→ → → → → 02→ ░░ ░░░░01░░░░") and screen.shows("Cut 3: falls E, 3.5 m")
   expect screen.shows("1 E 6 m E, 0 m S") and screen.shows("To cut 3")
-  expect after_on(row_of_three, "v").shows("02→ → → → → 01→ → → → → → →")
-  expect after_on(row_of_three, "vv").text == screen.text
+  expect after("v", on: row_of_three).shows("02→ → → → → 01→ → → → → → →")
+  expect after("vv", on: row_of_three).text == screen.text
 }
 
 test "a lane is shown even if its stump is off the screen" {
@@ -197,15 +146,15 @@ test "a lane is shown even if its stump is off the screen" {
 test "Tab and Shift-Tab go round the cuts in order, and then the blocked stems" {
   picture = "X.y...X.....X.......\n=..................."
   for (keys, x) in [("\t", 12), ("\t\t", 6), ("\t\t\t", 0), ("\t\t\t\t", 12), ("\x1b[Z", 0)] {
-    expect after_on(picture, "j{keys}").state.cursor == Spot { x, y: 0 }
+    expect after("j{keys}", on: drawn(picture)).state.cursor == Spot { x, y: 0 }
   }
 
   expect after("\t").shows("No stem is marked.")
-  expect after_on(picture, each("jd\t", "jo\t")).state.drawing is none
+  expect after(each("jd\t", "jo\t"), on: drawn(picture)).state.drawing is none
 }
 
 test "a blocked stem says what's in its way, and falls once that's marked too" {
-  var screen = after_on("X..o........\n............", "")
+  var screen = Screen.new(drawn("X..o........\n............"))
   expect screen.shows("!!→ → •7→") and screen.shows("has 1 stem in it")
   expect screen.shows("Its best lane, E,")
   screen.press("lllm")
@@ -239,21 +188,14 @@ test "n asks, and then carries the standing stems into next year" {
 }
 
 test "going on to next year counts a blocked stem among those that stay" {
-  var screen = after_on("Xy........X.\n............", "n")
+  var screen = after("n", on: drawn("Xy........X.\n............"))
   expect screen.shows("records 1 stem as harvested") and screen.shows("2 into next year")
   screen.press("y")
   expect screen.shows("Harvested 1 stem.")
 }
 
-// Types the keys on an empty plot that's so narrow that a stem can only fall along it.
-fn after_on_strip(keys: Str) -> Screen {
-  var screen = Screen.new(Plot.new(2027, 12, 1))
-  screen.press(keys)
-  screen
-}
-
 test "b records a blocked stem that I brought down anyway, and u takes that back" {
-  var screen = after_on_strip("5ml1j5mn")
+  var screen = after("5ml1j5mn", on: strip)
   before = copy screen.state.plot()
   screen.press("b")
   next = screen.state.plot()
@@ -271,21 +213,21 @@ test "b records a blocked stem that I brought down anyway, and u takes that back
 }
 
 test "the year's-end box says how many stems are blocked, and what each key would do" {
-  screen = after_on_strip("5ml1j5mn")
+  screen = after("5ml1j5mn", on: strip)
   expect screen.shows("1 marked stem is blocked.")
   expect screen.shows("y records 1 stem as harvested") and screen.shows("carries 2 into next year")
   expect screen.shows("b records 2 stems as harvested") and screen.shows("carries 1 into next year")
 }
 
 test "b records a stem that became blocked when I unmarked one that I didn't cut" {
-  next = after_on_strip("5ml5mmnb").state.plot()
+  next = after("5ml5mmnb", on: strip).state.plot()
   expect next.harvested.map(each => each.spot) == [Spot { x: 0, y: 0 }]
   expect next.year == 2028 and next.stems.keys() == [Spot { x: 1, y: 0 }]
 }
 
 test "with nothing blocked, the box doesn't offer b, and b does nothing" {
-  screen = after_on_strip("5mnb")
-  expect screen.text == after_on_strip("5mn").text and not screen.shows(" b ")
+  screen = after("5mnb", on: strip)
+  expect screen.text == after("5mn", on: strip).text and not screen.shows(" b ")
   expect screen.state.dialog is :next_year and screen.state.plot().year == 2027
 }
 
@@ -308,8 +250,8 @@ test "unmarking a cut that I skipped says that the numbers have changed, and to 
 test "unmarking the last cut says nothing, and unmarking one that others wait for warns" {
   screen = after("{five_cuts}HHm")
   expect screen.shows("To cut 4") and screen.state.notice is :quiet
-  expect after_on_strip("5ml5l5hhallm").shows("Marked but blocked 2")
-  expect after_on_strip("5ml5l5hhallm").warns_of_numbers("1 m E, 0 m S")
+  expect after("5ml5l5hhallm", on: strip).shows("Marked but blocked 2")
+  expect after("5ml5l5hhallm", on: strip).warns_of_numbers("1 m E, 0 m S")
 }
 
 test "erasing a cut renumbers the rest without a message" {
@@ -362,7 +304,7 @@ test "whichever stem I unmark, I'm warned just when another number on my sheet h
 }
 
 test "the year's-end box says to unmark by place, whether or not a stem is blocked" {
-  screen = after_on_strip(each("5mn", "5ml1j5mn"))
+  screen = after(each("5mn", "5ml1j5mn"), on: strip)
   expect screen.shows("unmark by place, not by number.") and screen.shows("not yet")
   expect not screen.shows("…")
 }
@@ -448,11 +390,6 @@ test "keeping a stem as it is isn't a change to undo, though the next stem start
   expect after("{kept}u").state.plot().stems.values() == [Stem { year: 2022, thickness: 120 }]
 }
 
-// Each square as (x, y), from the north-west.
-fn Screen.path(self) -> List<(Int, Int)> {
-  @state.plot().path.map(spot => (spot.x, spot.y)).sorted()
-}
-
 test "after I undo a step of path, drawing goes on from where that step began" {
   expect after("dllluj").path() == [(0, 0), (1, 0), (2, 0), (2, 1)]
   expect after("dLul").path() == [(0, 0), (1, 0)]
@@ -475,7 +412,8 @@ test "drawing stops if anything but a step is undone or redone, and goes on if n
     expect after(keys).state.drawing is none
   }
 
-  expect after("dlr").state.drawing == :path and after_on("==\n..", "du").state.drawing == :path
+  expect after("dlr").state.drawing == :path
+    and after("du", on: drawn("==\n..")).state.drawing == :path
 }
 
 test "when I'm not drawing, undo and redo both go to where a step ended" {
@@ -752,30 +690,15 @@ test "the main keys fit on the last line, and ? explains them all" {
 }
 
 test "e lets a stem fall past the edge" {
-  expect after_on("X.\n..", "").shows("Blocked. Obstacles or edges")
-  screen = after_on("X.\n..", "e")
+  expect Screen.new(drawn("X.\n..")).shows("Blocked. Obstacles or edges")
+  screen = after("e", on: drawn("X.\n.."))
   expect screen.shows("To cut 1") and screen.shows("open edges")
   expect screen.shows("Check that the ground there is clear")
   expect after("ee").shows("only inside the plot") and not after("ee").shows("open edges")
 }
 
-// The keys that fill in the box of clear ground.
-fn setting(north: Int, east: Int, south: Int, west: Int) -> Text {
-  "g{north}\r{east}\r{south}\r{west}\r"
-}
-
-fn Screen.figures(self) -> (Int, Int, Int, Int) {
-  ClearGround { north, east, south, west } = @state.plot().clear_ground
-  (north, east, south, west)
-}
-
-fn Screen.falls(self) -> List<Text> { @state.plan().cuts.map(cut => "{cut.direction.label}") }
-
-// Types the keys on an empty plot of 1 × 1 m.
-fn after_on_patch(keys: Str) -> Screen { after_on("..\n..", keys) }
-
 test "g sets the clear ground that a stem needs, and one u takes back all four figures" {
-  var screen = after_on_patch("5m")
+  var screen = after("5m", on: patch)
   expect screen.figures() == (0, 0, 0, 0) and screen.shows("Marked but blocked 1")
   screen.press(setting(9, 0, 0, 0))
   expect screen.shows("Marked but blocked 1")
@@ -787,7 +710,7 @@ test "g sets the clear ground that a stem needs, and one u takes back all four f
   expect screen.figures() == (9, 0, 0, 0)
   screen.press("r")
   expect screen.figures() == (1, 2, 3, 4)
-  expect after_on_patch("j5m" + setting(9, 0, 0, 0)).falls() == ["N"]
+  expect after("j5m" + setting(9, 0, 0, 0), on: patch).falls() == ["N"]
 }
 
 test "the box shows the figures, Enter keeps each as shown, and Esc cancels" {
@@ -823,7 +746,7 @@ test "a bad figure gives a warning that names its side, changes nothing and leav
 }
 
 test "e shuts the edges if any has clear ground, and otherwise opens them all" {
-  var screen = after_on_patch("5m" + setting(7, 0, 0, 7))
+  var screen = after("5m" + setting(7, 0, 0, 7), on: patch)
   expect screen.falls() == ["NW"]
   screen.press(setting(7, 0, 0, 6))
   expect screen.shows("Marked but blocked 1")
@@ -846,11 +769,6 @@ test "the screen gives the four figures, even on the largest plot, unless all ar
 
 test "the figures don't hide the plot's last row" {
   expect after(setting(1, 0, 0, 0) + "JJJJ7").shows("o7")
-}
-
-// Each square as (x, y), from the north-west.
-fn Screen.obstacles(self) -> List<(Int, Int)> {
-  @state.plot().obstacles.map(spot => (spot.x, spot.y)).sorted()
 }
 
 test "o draws an obstacle wherever the cursor goes, until o or Esc" {
@@ -895,7 +813,7 @@ test "x on a shared square erases only the obstacle, and another x erases the re
 }
 
 test "a fence leaves a stem no lane and no suggestion, until there's a way through it" {
-  var screen = after_on_strip("5m")
+  var screen = after("5m", on: strip)
   expect screen.falls() == ["E"]
   screen.press("Lojo")
   expect screen.obstacles() == [(10, 0), (10, 1)] and screen.shows("Marked but blocked 1")
@@ -909,13 +827,13 @@ test "a fence leaves a stem no lane and no suggestion, until there's a way throu
 }
 
 test "an obstacle at a lane's tip blocks it, and one just beyond doesn't" {
-  (at_tip, beyond) = (after_on_strip("5mLLhoo"), after_on_strip("5mLLoo"))
+  (at_tip, beyond) = (after("5mLLhoo", on: strip), after("5mLLoo", on: strip))
   expect at_tip.obstacles() == [(19, 0)] and at_tip.shows("Marked but blocked 1")
   expect beyond.obstacles() == [(20, 0)] and beyond.falls() == ["E"]
 }
 
 test "a stem falls away from its own obstacle, which still blocks others, and is there next year" {
-  var screen = after_on_strip("l5mh5m")
+  var screen = after("l5mh5m", on: strip)
   expect screen.falls() == ["E", "E"]
   for keys in ["loo", setting(3, 0, 0, 0)] {
     screen.press(keys)
@@ -930,7 +848,7 @@ test "a stem falls away from its own obstacle, which still blocks others, and is
 const lagging = "Plan catching up"
 
 test "the plan lags while a key is held to draw, says so, and catches up when it's let go" {
-  var screen = after_on_strip("5mvo")
+  var screen = after("5mvo", on: strip)
   for _ in 0..20 {
     screen.press("l")
     screen.wait(100ms)
@@ -946,7 +864,7 @@ test "the plan lags while a key is held to draw, says so, and catches up when it
 }
 
 test "the time that queued keys take isn't a pause, so a slow plan doesn't bring on another" {
-  var screen = after_on_strip("5mo")
+  var screen = after("5mo", on: strip)
   for _ in 0..3 {
     screen.press("lll")
     screen.session.advance(1s)
@@ -962,12 +880,12 @@ test "the lag is shown beside any message, but not if nothing is marked" {
 }
 
 test "stopping the drawing catches the plan up at once" {
-  screen = after_on_strip("5mLoj{each("o", "\x1b", "\t")}")
+  screen = after("5mLoj{each("o", "\x1b", "\t")}", on: strip)
   expect screen.shows("Marked but blocked 1") and not screen.shows(lagging)
 }
 
 test "the plan catches up under an open box, and the drawing goes on once that's closed" {
-  var screen = after_on_strip("5mLoj\r")
+  var screen = after("5mLoj\r", on: strip)
   expect screen.shows(lagging)
   screen.wait(1s)
   expect screen.state.dialog is :stem(_) and not screen.shows(lagging)
@@ -977,13 +895,13 @@ test "the plan catches up under an open box, and the drawing goes on once that's
 }
 
 test "a fence that was only just drawn counts for s and for e" {
-  screen = after_on_strip("5Lojs")
+  screen = after("5Lojs", on: strip)
   expect screen.state.plot().marked.is_empty() and screen.shows("Nothing to suggest")
-  expect after_on_strip("5mLoje").falls() == ["ESE"]
+  expect after("5mLoje", on: strip).falls() == ["ESE"]
 }
 
 test "undo takes back one step, and that step's plan catches up too" {
-  var screen = after_on_strip("5mLjlokhou")
+  var screen = after("5mLjlokhou", on: strip)
   expect screen.obstacles() == [(11, 0), (11, 1)] and screen.shows(lagging)
   screen.wait(1s)
   expect screen.shows("Marked but blocked 1") and not screen.shows(lagging)
@@ -993,7 +911,7 @@ test "undo takes back one step, and that step's plan catches up too" {
 }
 
 test "a best lane that may be out of date isn't shown, since a wouldn't go by it" {
-  var screen = after_on_long_strip(setting(0, 0, 0, 5) + "LLll5hhhh5hh5llll5m")
+  var screen = after(setting(0, 0, 0, 5) + "LLll5hhhh5hh5llll5m", on: long_strip)
   expect screen.shows("Its best lane, E,") and screen.shows("→")
   screen.press("jLoHk" + "jLk" + "jHk")
   expect screen.state.cursor == Spot { x: 20, y: 0 } and screen.shows(lagging)
@@ -1003,7 +921,7 @@ test "a best lane that may be out of date isn't shown, since a wouldn't go by it
 }
 
 test "a fence that was only just drawn counts at the year's end" {
-  var screen = after_on_strip("5mLojn")
+  var screen = after("5mLojn", on: strip)
   expect screen.shows("1 marked stem is blocked.") and screen.shows("y records 0 stems")
   screen.press("y")
   expect screen.shows("Plan for 2028") and screen.state.plot().harvested.is_empty()
@@ -1046,13 +964,6 @@ fn Screen.marks(self) -> List<Int> { @state.plot().marked.map(spot => spot.x).so
 // The columns of the cuts, in their order.
 fn Screen.order(self) -> List<Int> { @state.plan().cuts.map(cut => cut.stump.x) }
 
-// The same as after_on_strip, but 21 m long.
-fn after_on_long_strip(keys: Str) -> Screen {
-  var screen = Screen.new(Plot.new(2027, 21, 1))
-  screen.press(keys)
-  screen
-}
-
 // Presses a, which has to give this warning and leave the map as it was.
 fn Screen.expect_a_to_warn(edit self, warning: Str) {
   (before, cursor) = (copy @state.plot(), @state.cursor)
@@ -1062,7 +973,7 @@ fn Screen.expect_a_to_warn(edit self, warning: Str) {
 }
 
 test "a marks the stems in a blocked stem's lane, as one change" {
-  var screen = after_on_strip("5mll5ll5hhhh")
+  var screen = after("5mll5ll5hhhh", on: strip)
   expect screen.shows("Its best lane, E,") and screen.shows("has 2 stems in it")
   screen.press("a")
   expect screen.shows("Marked 2 stems. This stem can now fall.")
@@ -1075,14 +986,14 @@ test "a marks the stems in a blocked stem's lane, as one change" {
 }
 
 test "a keeps a mark that's in the lane already, and doesn't count it" {
-  var screen = after_on_strip("5mll5mll5hhhh")
+  var screen = after("5mll5mll5hhhh", on: strip)
   expect screen.state.plan().is_blocked(Spot { x: 2, y: 0 })
   screen.press("a")
   expect screen.shows("Marked 1 stem. This stem can now fall.") and screen.shows("To cut 3")
 }
 
 test "a doesn't go on to the lane of a stem that it marks" {
-  var screen = after_on_long_strip("5mll5LLh5HHha")
+  var screen = after("5mll5LLh5HHha", on: long_strip)
   expect screen.marks() == [0, 2] and screen.shows("Marked 1 stem. This stem is still blocked.")
   expect screen.shows("To cut 0") and screen.shows("Marked but blocked 2")
   screen.expect_a_to_warn("Every stem in this lane is marked already.")
@@ -1091,14 +1002,14 @@ test "a doesn't go on to the lane of a stem that it marks" {
 }
 
 test "a warns if the stem has no best lane, and leaves nothing to undo" {
-  var screen = after_on_strip("5mL5m")
+  var screen = after("5mL5m", on: strip)
   screen.expect_a_to_warn("This stem has no lane to clear.")
   screen.press("u")
   expect screen.marks() == [0]
 }
 
 test "a warns on open ground, on an unmarked stem and on a cut" {
-  var screen = after_on_strip("")
+  var screen = Screen.new(strip)
   for keys in ["", "5", "m"] {
     screen.press(keys)
     screen.expect_a_to_warn("There's no blocked stem here")
@@ -1108,7 +1019,7 @@ test "a warns on open ground, on an unmarked stem and on a cut" {
 }
 
 test "a follows the best lane as the clear ground and the obstacles leave it" {
-  var screen = after_on_long_strip(setting(0, 0, 0, 5) + "LLll5hhhh5hh5llll5ma")
+  var screen = after(setting(0, 0, 0, 5) + "LLll5hhhh5hh5llll5ma", on: long_strip)
   expect screen.marks() == [20, 22] and screen.falls() == ["E", "E"]
   screen.press("uLooH")
   expect screen.obstacles() == [(30, 0)]
@@ -1117,7 +1028,7 @@ test "a follows the best lane as the clear ground and the obstacles leave it" {
 }
 
 test "a leaves the stems that are below the cutting age, and says so" {
-  var screen = after_on_strip("5mll2ll3hhhha")
+  var screen = after("5mll2ll3hhhha", on: strip)
   expect screen.marks() == [0, 4] and screen.order() == [4]
   expect screen.shows("Marked 1 stem, but not 1 below the cutting age. This stem is still blocked.")
   screen.expect_a_to_warn("Every unmarked stem in this lane is below the cutting age.")
@@ -1172,11 +1083,11 @@ test "a marks just the old stems in the lane that's shown, and what it says is t
 }
 
 test "an a that marks nothing doesn't lose what can be redone" {
-  expect after_on_strip("5mll5hhaullar").marks() == [0, 2]
+  expect after("5mll5hhaullar", on: strip).marks() == [0, 2]
 }
 
 test "a does nothing under a box" {
-  expect after_on_strip("5mll5hh{each("?", "n", "g", "\r")}a").marks() == [0]
+  expect after("5mll5hh{each("?", "n", "g", "\r")}a", on: strip).marks() == [0]
 }
 
 test "the help names a, and all of it fits 80 × 24" {
