@@ -1,11 +1,5 @@
 import ./groves { Sketch, drawn }
-
-fn app_at(take map: Plot, cursor: Spot) -> App {
-  var state = App.new(map)
-  state.move(1, 0, cursor.x)
-  state.move(0, 1, cursor.y)
-  state
-}
+import ./screens { go_to }
 
 // Draws on a screen that has room for that many squares.
 fn frame_of(state: App, columns: Int, rows: Int) -> Frame {
@@ -83,7 +77,8 @@ test "a small screen shows the part of the map that's around the cursor" (
   place: (u8, u8),
   size: (u8, u8),
 ) {
-  var state = app_at(sketch.to_plot(), Spot { x: place.0 % 16, y: place.1 % 12 })
+  var state = App.new(sketch.to_plot())
+  go_to(edit state, Spot { x: place.0 % 16, y: place.1 % 12 })
   state.shows_all_lanes = true
   (columns, rows) = (1 + size.0 % 16, 1 + size.1 % 12)
   (whole, part) = (cells_of(frame_of(state, 16, 12)), cells_of(frame_of(state, columns, rows)))
@@ -114,7 +109,9 @@ test "a lane's arrows lead from the stump toward the path" {
   map.put_stem(stump, Stem { year: 2020, thickness: 1 })
   map.mark(stump)
   map.lay_path(stump.moved(9 * east, 9 * south))
-  cells = cells_of(frame_of(app_at(map, stump), 22, 22))
+  var state = App.new(map)
+  go_to(edit state, stump)
+  cells = cells_of(frame_of(state, 22, 22))
   for step in 1..=4 {
     expect cells[stump.moved(step * east, step * south)].text == arrow
   }
@@ -135,7 +132,9 @@ test "among all the lanes, the one from the cursor is bold" {
 }
 
 test "away from the edges, the cursor is in the middle of the screen" {
-  cells = cells_of(frame_of(app_at(Plot.new(2027, 30, 20), Spot { x: 30, y: 20 }), 9, 5))
+  var state = App.new(Plot.new(2027, 30, 20))
+  go_to(edit state, Spot { x: 30, y: 20 })
+  cells = cells_of(frame_of(state, 9, 5))
   expect cells[Spot { x: 4, y: 2 }].style.reverse
 }
 

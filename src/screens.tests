@@ -2,6 +2,7 @@
 import extra/term_ui as ui
 import ./app { App }
 import ./clear_ground { ClearGround }
+import ./ground { Spot }
 import ./plan { Plan }
 import ./plot { Plot }
 import ./rest_timer { RestTimer }
@@ -55,6 +56,13 @@ pub fn Screen.wait(edit self, time: Duration) {
     @session.advance(part)
     @press("")
   }
+}
+
+// Moves the cursor there as the keys would, east or west first. It doesn't draw the screen again.
+pub fn go_to(edit state: App, spot: Spot) {
+  (east, south) = (spot.x - state.cursor.x, spot.y - state.cursor.y)
+  state.move(east.sign(), 0, east.abs())
+  state.move(0, south.sign(), south.abs())
 }
 
 // The keys that fill in the box of clear ground.

@@ -2,6 +2,7 @@ import ./clear_ground { open_edges }
 import ./groves { Sketch, drawn }
 import ./plot { Stem }
 import ./printouts { printed, table_rows }
+import ./screens { go_to }
 
 // The sidebar's lines, without borders or padding, and the one that's highlighted.
 data Sidebar { lines: List<Text>, highlighted: Text }
@@ -26,12 +27,6 @@ fn Sidebar.order(self) -> List<Text> {
   @lines[title + 1..@lines.size - 1].filter(line => not line.is_empty())
 }
 
-fn App.go_to(edit self, spot: Spot) {
-  (east, south) = (spot.x - @cursor.x, spot.y - @cursor.y)
-  @move(east.sign(), 0, east.abs())
-  @move(0, south.sign(), south.abs())
-}
-
 // A line has 28 columns. A place that wouldn't fit is written without its units.
 fn line_for(number: Str, direction: Str, place: Str) -> Text {
   if max(number.size, 3) + 5 + place.size <= 28 { return "{number} {direction} {place}" }
@@ -45,7 +40,7 @@ fn expect_order_as_printed(map: Plot, stride: Int) {
   var state = App.new(map)
   for skipped in 0..rows.size by stride {
     at = rows.size - 1 - skipped
-    state.go_to(copy state.plan().cuts[at].stump)
+    go_to(edit state, copy state.plan().cuts[at].stump)
     (shown, cells) = (sidebar_of(state), rows[at])
     expect shown.highlighted == listed[at]
     expect shown.lines.has("Cut {cells[0]}: falls {cells[4]}, {cells[5].cut(',').0}")
@@ -92,9 +87,9 @@ test "the figures count the stems, the cuts and the gaps" {
 
 test "it says whether the stem under the cursor may be cut" {
   var state = App.new(drawn("oy=.\n...."))
-  for verdict in ["Old enough to cut", "Too young to cut", "Hauling path", "Open ground"] {
+  for x, verdict in ["Old enough to cut", "Too young to cut", "Hauling path", "Open ground"] {
+    go_to(edit state, Spot { x, y: 0 })
     expect sidebar_of(state).lines.has(verdict)
-    state.move(1, 0, 1)
   }
 }
 

@@ -4,7 +4,7 @@ import ../groves { Sketch }
 import ../lane { Direction, Lane }
 import ../plan { Plan }
 import ../plot { Plot }
-import ../screens { Screen, after, long_strip, setting, strip }
+import ../screens { Screen, after, go_to, long_strip, setting, strip }
 
 // The columns of the marked stems, from the west.
 fn Screen.marks(self) -> List<Int> { @state.plot().marked.map(spot => spot.x).sorted() }
@@ -102,7 +102,8 @@ test "a marks just the old stems in the lane that's shown, and what it says is t
     blocked = screen.state.plan().blocked()
     if blocked.is_empty() { return }
     (before, stump) = (copy screen.state.plot(), blocked[stop % blocked.size])
-    screen.press("HHKK" + "l".repeat(stump.x) + "j".repeat(stump.y))
+    go_to(edit screen.state, stump)
+    screen.press("")
     length = lane.length_for(before.stems[stump].thickness)
     unmarked = Direction.all
       .filter(direction => screen.shows("Its best lane, {direction.label},"))

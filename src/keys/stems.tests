@@ -2,7 +2,7 @@
 import json
 import ../ground { Spot }
 import ../plot { Plot, Stem }
-import ../screens { Screen, after }
+import ../screens { Screen, after, go_to }
 
 test "a digit maps a stem of that age, and x erases it" {
   screen = after("l4")
@@ -71,7 +71,8 @@ test "after any work and a restart, a new stem is as thick as the last one that 
   var screen = after("e"), standing = List<(Int, plot.Millimetres)>()
   for (place, chore) in chores.first_items(20) {
     x: Int = place % 8
-    screen.press("H" + "l".repeat(x) + chore.keys())
+    go_to(edit screen.state, Spot { x, y: 0 })
+    screen.press(chore.keys())
     if chore is not :maps(_) { standing.retain(each => each.0 != x) }
     if chore is :maps(thickness) {
       if edit standing.first_where(each => each.0 == x) is some(corrected) {

@@ -3,7 +3,7 @@ import ../ground { Spot }
 import ../groves { Sketch }
 import ../plot { Plot }
 import ../printouts { printed, table_rows }
-import ../screens { Screen, after, strip }
+import ../screens { Screen, after, go_to, strip }
 
 // Cuts 1 to 5 are at 8, 6, 4, 2 and 0 m E, all at 5 m S.
 const five_cuts = "J5mllll5mllll5mllll5mllll5mllll"
@@ -37,8 +37,7 @@ test "erasing a cut renumbers the rest without a message" {
 
 test "the warning fits on one line, even for the longest place" {
   var screen = Screen.new(Plot.new(2027, 10_000, 10_000))
-  screen.state.move(1, 0, 20_000)
-  screen.state.move(0, 1, 20_000)
+  go_to(edit screen.state, Spot { x: 19_999, y: 19_999 })
   screen.press("kddj5mH5mLm")
   expect screen.text.lines().last()?.trim()
     == "Unmarked 9999.5 m E, 9999.5 m S. The numbers have changed, so go by places."
@@ -62,7 +61,8 @@ test "whichever stem I unmark, I'm warned just when another number on my sheet h
     if marked.is_empty() { return }
     (spot, on_paper) = (marked[stop % marked.size], printed_numbers(screen.state.plot()))
     key = if stop < 128 { "m" } else { " " }
-    screen.press("HHKK" + "l".repeat(spot.x) + "j".repeat(spot.y) + key)
+    go_to(edit screen.state, spot)
+    screen.press(key)
     now = printed_numbers(screen.state.plot())
     if on_paper.all(row => row.1 == spot.describe() or now.has(row)) {
       expect screen.state.notice is :quiet
