@@ -15,3 +15,23 @@ pub fn table_rows(page: Str) -> List<Text> {
     line.trim_prefix("<tr><td>☐</td><td>").trim_suffix("</td></tr>").replace("</td><td>", "|")
   })
 }
+
+// The cells of one row of the cutting list, as they're printed.
+pub data ListedCut {
+  number: Text,
+  place: Text,
+  year: Text,
+  thickness: Text,
+  falls: Text,
+  lane: Text,
+  to_path: Text,
+  only_after: Text,
+}
+
+pub fn listed_cuts(page: Str) -> List<ListedCut> {
+  table_rows(page).map(row => {
+    [number, place, year, thickness, falls, lane, to_path, only_after] =
+      row.split('|').list() else panic("a row has eight cells after its tick box")
+    ListedCut { number, place, year, thickness, falls, lane, to_path, only_after }
+  })
+}

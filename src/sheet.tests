@@ -1,7 +1,7 @@
 import ./clear_ground { ClearGround, closed_edges, open_edges }
 import ./groves { Sketch, drawn }
 import ./plot { Plot, Stem }
-import ./printouts { printed, table_rows }
+import ./printouts { listed_cuts, printed, table_rows }
 
 test "the list gives each cut, and the earlier cuts that it depends on" {
   page = printed(drawn("X..X..X.......\n=............."))
@@ -96,11 +96,11 @@ test "a field map is known by its own heading, and by no other" (name: Text, oth
 test "the map and the list both have the plan's numbers, places and directions" (sketch: Sketch) {
   map = sketch.to_plot()
   (page, cuts) = (printed(map), Plan.new(map).cuts)
-  rows = table_rows(page)
+  rows = listed_cuts(page)
   expect rows.size == cuts.size and page.count("<polygon") == cuts.size
   for at, cut in cuts {
-    expect rows[at].starts_with("{at + 1}|{cut.stump.describe()}|")
-      and rows[at].contains("|{cut.direction.label}|")
+    expect rows[at].number == "{at + 1}" and rows[at].place == cut.stump.describe()
+    expect rows[at].falls == cut.direction.label
 
     (x, y) = (cut.stump.x * 20, cut.stump.y * 20)
     after_outline = page.cut_text("cx='{x}' cy='{y}' r='11'").1
@@ -122,23 +122,23 @@ test "each row describes its stem, and warns of every cut in its lane and of the
 ) {
   map = sketch.to_plot()
   cuts = Plan.new(map).cuts
-  for at, row in table_rows(printed(map)) {
-    (cut, cells) = (cuts[at], row.split('|').list())
+  for at, row in listed_cuts(printed(map)) {
+    cut = cuts[at]
     (stem, squares) = (map.stems[cut.stump], cut.squares())
-    expect cells[1] == "{F64(cut.stump.x) / 2.0} m E, {F64(cut.stump.y) / 2.0} m S"
-    expect cells[2] == "{stem.year}" and cells[3] == "{stem.thickness} mm"
+    expect row.place == "{F64(cut.stump.x) / 2.0} m E, {F64(cut.stump.y) / 2.0} m S"
+    expect row.year == "{stem.year}" and row.thickness == "{stem.thickness} mm"
 
     edge = if squares.any(spot => not map.contains(spot)) { ", past the edge" } else { "" }
-    expect cells[5] == "{F64(cut.length) / 2.0} m{edge}"
+    expect row.lane == "{F64(cut.length) / 2.0} m{edge}"
 
     hauls = map.path.map(spot => F64(spot.x - cut.stump.x).hypot(F64(spot.y - cut.stump.y)) / 2.0)
-    expect cells[6] == (hauls.min().map(haul => "{haul.to_fixed(1)} m") else "")
+    expect row.to_path == (hauls.min().map(haul => "{haul.to_fixed(1)} m") else "")
 
     var earlier = List<Text>()
     for index, other in cuts {
       if squares.has(other.stump) { earlier.push("{index + 1}") }
     }
 
-    expect cells[7] == earlier.join(", ")
+    expect row.only_after == earlier.join(", ")
   }
 }

@@ -1,7 +1,7 @@
 import ./clear_ground { open_edges }
 import ./groves { Sketch, drawn }
 import ./plot { Stem }
-import ./printouts { printed, table_rows }
+import ./printouts { listed_cuts, printed }
 import ./screens { go_to }
 
 // The sidebar's lines, without borders or padding, and the one that's highlighted.
@@ -35,15 +35,15 @@ fn line_for(number: Str, direction: Str, place: Str) -> Text {
 
 // Puts the cursor on every `stride`th cut, counting back from the last.
 fn expect_order_as_printed(map: Plot, stride: Int) {
-  rows = table_rows(printed(map)).map(row => row.split('|').map(cell => "{cell}"))
-  listed = rows.map(cells => line_for(cells[0], cells[4], cells[1]))
+  rows = listed_cuts(printed(map))
+  listed = rows.map(row => line_for(row.number, row.falls, row.place))
   var state = App.new(map)
   for skipped in 0..rows.size by stride {
     at = rows.size - 1 - skipped
     go_to(edit state, copy state.plan().cuts[at].stump)
-    (shown, cells) = (sidebar_of(state), rows[at])
+    (shown, row) = (sidebar_of(state), rows[at])
     expect shown.highlighted == listed[at]
-    expect shown.lines.has("Cut {cells[0]}: falls {cells[4]}, {cells[5].cut(',').0}")
+    expect shown.lines.has("Cut {row.number}: falls {row.falls}, {row.lane.cut(',').0}")
 
     first = listed.find(shown.order()[0]) else panic("the sheet has no such cut")
     expect shown.order() == listed[first..first + min(5, listed.size)]

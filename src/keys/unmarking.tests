@@ -2,7 +2,7 @@
 import ../ground { Spot }
 import ../groves { Sketch }
 import ../plot { Plot }
-import ../printouts { printed, table_rows }
+import ../printouts { listed_cuts, printed }
 import ../screens { Screen, after, go_to, strip }
 
 // Cuts 1 to 5 are at 8, 6, 4, 2 and 0 m E, all at 5 m S.
@@ -45,10 +45,7 @@ test "the warning fits on one line, even for the longest place" {
 
 // The number and the place in each row of the printed list.
 fn printed_numbers(map: Plot) -> List<(Text, Text)> {
-  table_rows(printed(map)).map(row => {
-    cells = row.split('|').list()
-    ("{cells[0]}", "{cells[1]}")
-  })
+  listed_cuts(printed(map)).map(row => (row.number, row.place))
 }
 
 test "whichever stem I unmark, I'm warned just when another number on my sheet has gone wrong" (
@@ -64,7 +61,7 @@ test "whichever stem I unmark, I'm warned just when another number on my sheet h
     go_to(edit screen.state, spot)
     screen.press(key)
     now = printed_numbers(screen.state.plot())
-    if on_paper.all(row => row.1 == spot.describe() or now.has(row)) {
+    if on_paper.all(((number, place)) => place == spot.describe() or now.has((number, place))) {
       expect screen.state.notice is :quiet
     } else {
       expect screen.warns_of_numbers(spot.describe())
