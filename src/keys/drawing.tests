@@ -1,7 +1,9 @@
-// Drawing the path, and undoing and redoing while drawing.
+// Drawing the path, undo and redo while drawing, and that those leave no hole in a path or a fence.
 import random
+import ../drawing { Drawing }
 import ../ground { Spot }
 import ../groves { drawn }
+import ../plot { Plot }
 import ../screens { after }
 
 test "d draws the path wherever the cursor goes, until d or Esc" {
@@ -61,27 +63,31 @@ fn is_joined(line: Set<Spot>, skipped: [Spot]) -> Bool {
   reached.has_all(line)
 }
 
-test "whatever I undo or redo, a path that I only draw on from itself has no hole" (seed: u64) {
+fn squares_of(drawing: Drawing, map: Plot) -> Set<Spot> {
+  if drawing is :path { map.path } else { map.obstacles }
+}
+
+// Presses random keys, but never starts a second line of that kind away from the first.
+fn expect_no_hole(drawing: Drawing, seed: u64, may_skip_stems: Bool) {
+  (own_key, other_key) = if drawing is :path { ("d", "o") } else { ("o", "d") }
+  keys = "hjjkllHJKL{own_key}{own_key}{other_key}5e+uuuurrr".char_list()
   var screen = after(""), rng = random.new(seed)
-  keys = "hjjkllHJKLddo5e+uuuurrr".char_list()
   for _ in 0..40 {
-    (key, path) = (keys[rng.below(keys.size)], screen.state.plot().path)
-    is_apart = not path.is_empty() and not path.has(screen.state.cursor)
-    if key == 'd' and is_apart and screen.state.drawing != :path { continue }
-    screen.press("{key}")
-    expect is_joined(screen.state.plot().path, skipped: screen.state.plot().stems.keys())
+    (key, line) = ("{keys[rng.below(keys.size)]}", squares_of(drawing, screen.state.plot()))
+    is_apart = not line.is_empty() and not line.has(screen.state.cursor)
+    if key == own_key and is_apart and screen.state.drawing != drawing { continue }
+    screen.press(key)
+    map = screen.state.plot()
+    skipped: List<Spot> = if may_skip_stems { map.stems.keys() } else { [] }
+    expect is_joined(squares_of(drawing, map), skipped)
   }
 }
 
+test "whatever I undo or redo, a path that I only draw on from itself has no hole" (seed: u64) {
+  expect_no_hole(:path, seed, may_skip_stems: true)
+}
+
 // A lane could slip through a hole, so a fence may not even skip a stem.
-test "nor has a fence" (seed: u64) {
-  var screen = after(""), rng = random.new(seed)
-  keys = "hjjkllHJKLood5e+uuuurrr".char_list()
-  for _ in 0..40 {
-    (key, fence) = (keys[rng.below(keys.size)], screen.state.plot().obstacles)
-    is_apart = not fence.is_empty() and not fence.has(screen.state.cursor)
-    if key == 'o' and is_apart and screen.state.drawing != :obstacle { continue }
-    screen.press("{key}")
-    expect is_joined(screen.state.plot().obstacles, skipped: [])
-  }
+test "whatever I undo or redo, a fence that I only draw on from itself has no hole" (seed: u64) {
+  expect_no_hole(:obstacle, seed, may_skip_stems: false)
 }
