@@ -7,16 +7,16 @@ fn picked(row: Str) -> (List<Int>, List<Int>) {
   (found.to_mark.map(spot => spot.x), found.too_young.map(spot => spot.x))
 }
 
-test "it picks the unmarked stems as far as the lane's tip, however close together they are" {
+test "a lane's unmarked stems are picked as far as its tip, however close together they are" {
   expect picked("Xoo....oo.") == ([1, 2, 7], [])
   expect picked("XXo.......") == ([2], [])
 }
 
-test "it leaves the stems that are below the cutting age" {
+test "a lane's stems that are below the cutting age aren't picked" {
   expect picked("Xyo.y.o...") == ([2, 6], [1, 4])
 }
 
-test "it says why there's nothing to mark" {
+test "a lane with nothing to mark is refused, with the reason" {
   expect picked(each("..o.......", "=.o.......", "o.o.......", "X.........")) fails :not_blocked
   expect picked(each("X.o.", "X.o.#.....")) fails :no_lane
   expect picked("X......Xo.") fails :all_marked

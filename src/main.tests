@@ -543,7 +543,8 @@ test "a sheet that an earlier version printed is replaced" with scenarios {
   })
 }
 
-test "the warning names the file in full, even if that takes more than a line" with scenarios {
+test "the warning to move a file names it in full, even if that takes more than a line"
+    with scenarios {
   folder = "far-".repeat(20)
   scenarios.run(main, autostart: false, () => {
     for file in ["{folder}/readme.txt", "{folder}-grove-2027.html"] { write_file(file, "") }
@@ -647,7 +648,7 @@ test "of two maps that are printed to one name at once, one gets it and the othe
   })
 }
 
-test "it says so if there's no terminal" with scenarios {
+test "the program says so if there's no terminal" with scenarios {
   scenarios.run(main, autostart: false, () => {
     result = run_command("grove.json")
     expect result.exit_code == 1 and result.stderr.contains("can't use the terminal")

@@ -31,7 +31,7 @@ test "a failing disk or a power cut leaves a whole map, and no older than the la
   expect reloaded() == versions[0]
 }
 
-test "it doesn't overwrite a file that has appeared, or been put back to an earlier version" {
+test "a save doesn't overwrite a file that has appeared, or been put back to an earlier version" {
   (first, second) = (drawn("o.\n.."), drawn("oy\n.."))
   var file = PlotFile.new(path), other = PlotFile.new(path)
   expect file.load() is none and other.load() is none

@@ -38,7 +38,7 @@ test "the heading, the totals and the legend say what the map and the list mean"
     .contains("|No.|Place|Year|Thickness|Falls|Lane|To path|Only after<")
 }
 
-test "it warns of a blocked stem, and of a lane that leaves the plot" {
+test "the sheet warns of a blocked stem, and of a lane that leaves the plot" {
   var map = drawn("X.\n..")
   expect printed(map).contains("nowhere to fall: 0 m E, 0 m S.")
     and table_rows(printed(map)).is_empty()
@@ -46,7 +46,7 @@ test "it warns of a blocked stem, and of a lane that leaves the plot" {
   expect printed(map).contains("3.5 m, past the edge")
 }
 
-test "it gives the four figures, or says that the edges are open, or says nothing of them" {
+test "the sheet gives the four figures, or says that the edges are open, or says nothing of them" {
   var map = drawn("..\n..")
   map.put_stem(Spot { x: 0, y: 0 }, Stem { year: 2022, thickness: 50 })
   map.mark(Spot { x: 0, y: 0 })

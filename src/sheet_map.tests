@@ -363,7 +363,7 @@ test "the drawing has each stem, lane, gap, obstacle and square of path, as the 
   expect_faithful_drawings(sketch.to_plot())
 }
 
-test "so do the pages of a larger plot, whose lanes cross from one to the next" {
+test "a larger plot's pages are drawn faithfully, with lanes that cross from one to the next" {
   (width, depth) = each((30, 30), (31, 5), (7, 61), (60, 91))
   var map = Plot.new(2027, plot.Metres(width), plot.Metres(depth))
   map.set_clear_ground(each(closed_edges, open_edges))
@@ -381,7 +381,7 @@ test "so do the pages of a larger plot, whose lanes cross from one to the next" 
 
 // The pages meet at the corner of the square (40, 40). Most of the stems are marked, and those that
 // aren't are as thick as can be.
-test "so do those of a clump that stands where four pages meet" (seed: u64, crowding: u8) {
+test "a clump that stands where four pages meet is drawn faithfully" (seed: u64, crowding: u8) {
   var map = Plot.new(2027, 40, 40), rng = random.new(seed)
   map.lay_path(Spot { x: 20 + rng.below(16), y: 20 + rng.below(40) })
   for y in 36..44 {
@@ -396,7 +396,7 @@ test "so do those of a clump that stands where four pages meet" (seed: u64, crow
   expect_faithful_drawings(map)
 }
 
-test "so does a solid harvest, whose numbers run to four digits" {
+test "a solid harvest, whose numbers run to four digits, is drawn faithfully" {
   var map = Plot.new(2027, 16, 16)
   map.set_clear_ground(open_edges)
   for y in 0..map.rows() {
@@ -466,11 +466,11 @@ test "a cut that falls across its neighbour's stump shows its own arrow" {
   expect_arrows(Plot.new(2027, 30, 20), [(30, 20, "N"), (29, 19, "SE")])
 }
 
-test "so does each of three cuts in a row" {
+test "each of three cuts in a row shows its own arrow" {
   expect_arrows(Plot.new(2027, 12, 1), [(2, 0, "E"), (1, 0, "E"), (0, 0, "E")])
 }
 
-test "so does each of nine in a block, even the one in the middle" {
+test "each of nine cuts in a block shows its own arrow, even the one in the middle" {
   expect_arrows(Plot.new(2027, 30, 20), [
     (30, 20, "N"),
     (31, 20, "W"),

@@ -71,11 +71,11 @@ test "a long order keeps the printed numbers as it scrolls" {
   expect_order_as_printed(grove_of(120, 50), stride: 1)
 }
 
-test "so does one with long numbers and places" {
+test "an order with long numbers and places keeps the printed numbers as it scrolls" {
   expect_order_as_printed(grove_of(1010, each(200, 10_000)), stride: 31)
 }
 
-test "the figures count the stems, the cuts and the gaps" {
+test "the sidebar counts the stems, the cuts and the gaps" {
   var map = Plan.new(drawn("Xy........o.o.........o.......X.\n=..............................."))
     .next_year(:planned)
   for x in [0, 12, 22] { map.mark(Spot { x, y: 0 }) }
@@ -85,7 +85,7 @@ test "the figures count the stems, the cuts and the gaps" {
     == ["Old enough 4", "To cut 2", "Marked but blocked 1", "Opens 2 gaps 3 m²", "Largest gap 2 m²"]
 }
 
-test "it says whether the stem under the cursor may be cut" {
+test "the sidebar says whether the stem under the cursor may be cut" {
   var state = App.new(drawn("oy=.\n...."))
   for x, verdict in ["Old enough to cut", "Too young to cut", "Hauling path", "Open ground"] {
     go_to(edit state, Spot { x, y: 0 })
@@ -93,7 +93,7 @@ test "it says whether the stem under the cursor may be cut" {
   }
 }
 
-test "it names an obstacle, and all that shares its square" {
+test "the sidebar names an obstacle, and all that shares its square" {
   (picture, expected) = each(
     ("..\n..", ""),
     ("=.\n..", "Hauling path"),

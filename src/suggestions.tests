@@ -31,7 +31,7 @@ test "a stem that's hemmed in or beside a marked one is passed over" {
   expect suggested_columns("........o.X.......o..o......\n............................") == [18]
 }
 
-test "so is one that obstacles leave no room" {
+test "a stem that obstacles leave no room is passed over" {
   expect suggested_columns("o..#....o.......\n...#............") == [8]
 }
 
@@ -68,7 +68,9 @@ fn expect_nothing_missed(take map: Plot) {
   }
 }
 
-test "it stops short of half only if no other stem could be marked and cut" (sketch: Sketch) {
+test "suggesting stops short of half only if no other stem could be marked and cut" (
+  sketch: Sketch,
+) {
   expect_nothing_missed(sketch.to_plot())
 
   // Stems wait for each other most in a grove that's fairly thick and has few marks.
@@ -86,7 +88,7 @@ fn has_clear_lane(map: Plot, stump: Spot) -> Bool {
 }
 
 // `left` is the plot once every marked or suggested stem that could fall so far is gone.
-test "it takes the oldest stems that can fall and aren't crowded, until half are marked" (
+test "suggesting takes the oldest stems that can fall and aren't crowded, until half are marked" (
   sketch: Sketch,
 ) {
   harvest = Plan.new(sketch.to_plot())

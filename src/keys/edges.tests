@@ -27,7 +27,7 @@ test "g sets the clear ground that a stem needs, and one u takes back all four f
   expect after("j5m" + setting(9, 0, 0, 0), on: patch).falls() == ["N"]
 }
 
-test "the box shows the figures, Enter keeps each as shown, and Esc cancels" {
+test "the box of clear ground shows the figures, Enter keeps each as shown, and Esc cancels" {
   var screen = after(setting(1, 8, 99, 2) + "g")
   for shown in ["North 1 ", "East 8 ", "South 99 ", "West 2 "] { expect screen.shows(shown) }
   screen.press("\r 0\r\r\r")
@@ -81,6 +81,6 @@ test "the screen gives the four figures, even on the largest plot, unless all ar
   expect not screen.shows("Clear ground") and screen.shows("open edges")
 }
 
-test "the figures don't hide the plot's last row" {
+test "the figures of clear ground don't hide the plot's last row" {
   expect after(setting(1, 0, 0, 0) + "JJJJ7").shows("o7")
 }

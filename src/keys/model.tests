@@ -160,7 +160,7 @@ test "each key changes the map as a plain model says" (sketch: Sketch, seed: u64
   expect_keys_as_modelled(sketch, seed, "hjjkllL0369doxmmaasc+-egnbvpuuurr")
 }
 
-test "so do the keys that map stems, however they're undone and redone" (
+test "the keys that map stems do as a plain model says, however they're undone and redone" (
   sketch: Sketch,
   seed: u64,
 ) {

@@ -22,7 +22,7 @@ test "undoing a mistyped stem takes back its year and thickness, and redo brings
   expect after("{mistyped}url5").shows("2022, age 5, 12 mm")
 }
 
-test "so does undoing a correction, but erasing the stem doesn't" {
+test "undoing a correction takes back its thickness, but erasing a stem doesn't" {
   expect after("\r2022\r120\r\r\r12\rul5").shows("2022, age 5, 120 mm")
   expect after("{mistyped}x5").shows("2022, age 5, 12 mm")
 }

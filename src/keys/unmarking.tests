@@ -35,7 +35,7 @@ test "erasing a cut renumbers the rest without a message" {
   expect screen.state.notice is :quiet
 }
 
-test "the warning fits on one line, even for the longest place" {
+test "the warning of new numbers fits on one line, even for the longest place" {
   var screen = Screen.new(Plot.new(2027, 10_000, 10_000))
   go_to(edit screen.state, Spot { x: 19_999, y: 19_999 })
   screen.press("kddj5mH5mLm")
