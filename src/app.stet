@@ -4,7 +4,7 @@ part app/edges, app/marking, app/moving, app/stems, app/year_end
 
 import ./clear_ground { closed_edges, open_edges }
 import ./clear_ground_form { ClearGroundForm }
-import ./clearing
+import ./lane_marks
 import ./draft { Draft, Outlook }
 import ./drawing { Drawing }
 import ./ground { Spot }

@@ -60,10 +60,10 @@ fn lane_cells(scene: Scene, cursor: Spot, shows_all_lanes: Bool, sight: Int) -> 
 
   if last_plan.positions.get(cursor) is some(at) {
     add_lane(edit cells, map, last_plan.cuts[at], chosen_lane_style)
-  } else if not scene.is_plan_behind and last_plan.way_out(cursor) is some(way) {
+  } else if not scene.is_plan_behind and last_plan.best_lane(cursor) is some(best) {
     // `a` marks the stems in this lane, so one that may be out of date isn't shown.
-    add_lane(edit cells, map, way.lane, Style { color: :red })
-    for spot in way.stems {
+    add_lane(edit cells, map, best.lane, Style { color: :red })
+    for spot in best.stems {
       cells[spot] = Cell { ..cell_at(scene, spot), style: in_the_way_style }
     }
   }

@@ -59,7 +59,7 @@ test "every square shows what's there" (sketch: Sketch, tabs: u8, shows_all_lane
   state.shows_all_lanes = shows_all_lanes
   (map, cuts) = (state.plot(), state.plan().cuts)
   var lanes = cuts.filter(_ => shows_all_lanes) + cuts.filter(cut => cut.stump == state.cursor)
-  if state.plan().way_out(state.cursor) is some(way) { lanes.push(way.lane) }
+  if state.plan().best_lane(state.cursor) is some(best) { lanes.push(best.lane) }
 
   cells = cells_of(frame_of(state, 20, 20))
   expect cells.all(

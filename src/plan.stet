@@ -104,7 +104,7 @@ pub fn Plan.new(take map: Plot) -> Plan {
       }
 
       if positions.has(stump) { continue }
-      chosen = best_lane(map, stump, positions) else continue
+      chosen = lane_toward_path(map, stump, positions) else continue
       positions[stump] = cuts.size
       cuts.push(chosen)
     }
@@ -114,7 +114,7 @@ pub fn Plan.new(take map: Plot) -> Plan {
 }
 
 // Of the clear lanes, returns the one that points most nearly at the hauling path.
-fn best_lane(map: Plot, stump: Spot, positions: Map<Spot, Size>) -> Lane? {
+fn lane_toward_path(map: Plot, stump: Spot, positions: Map<Spot, Size>) -> Lane? {
   require map.stems.has(stump)
   proved require every _, at in positions { at < positions.size }
   claim if result is some(cut) {
@@ -125,7 +125,7 @@ fn best_lane(map: Plot, stump: Spot, positions: Map<Spot, Size>) -> Lane? {
     is_hemmed_in(map, stump, positions, positions.size)
   }
 
-  claim if result is some(cut) { is_best_aimed(map, cut, positions) }
+  claim if result is some(cut) { is_aimed_at_path(map, cut, positions) }
 
   length = length_for(map.stems[stump].thickness)
   clear =
@@ -139,7 +139,7 @@ fn best_lane(map: Plot, stump: Spot, positions: Map<Spot, Size>) -> Lane? {
 }
 
 // Whether no clear lane from the same stump points more nearly at the hauling path.
-spec fn is_best_aimed(map: Plot, cut: Lane, positions: Map<Spot, Size>) -> Bool {
+spec fn is_aimed_at_path(map: Plot, cut: Lane, positions: Map<Spot, Size>) -> Bool {
   goal = haul_goal(map, cut.stump)
   (east, south) = (goal.x - cut.stump.x, goal.y - cut.stump.y)
   every direction: Direction {
@@ -222,13 +222,13 @@ pub fn Plan.blocked(self) -> List<Spot> {
 }
 
 // A lane that a blocked stem could take, if these stems were cut as well.
-pub data WayOut { lane: Lane, stems: List<Spot> }
+pub data BestLane { lane: Lane, stems: List<Spot> }
 
-// Returns a blocked stem's least obstructed lane, or none if every lane would meet an obstacle or
-// leave the clear ground.
-pub fn Plan.way_out(self, stump: Spot) -> WayOut? {
-  claim if result is some(way) {
-    way.lane.stump == stump and is_full_length(@plot, way.lane) and has_room(@plot, way.lane)
+// Returns the lane of a blocked stem that has the fewest stems in it, or none if every lane would
+// meet an obstacle or leave the clear ground.
+pub fn Plan.best_lane(self, stump: Spot) -> BestLane? {
+  claim if result is some(best) {
+    best.lane.stump == stump and is_full_length(@plot, best.lane) and has_room(@plot, best.lane)
   } else {
     not @is_blocked(stump) or every direction: Direction {
       not has_room(@plot, Lane {
@@ -239,11 +239,11 @@ pub fn Plan.way_out(self, stump: Spot) -> WayOut? {
     }
   }
 
-  claim if result is some(way) { @is_blocked(stump) and names_its_stems(self, way) }
+  claim if result is some(best) { @is_blocked(stump) and names_its_stems(self, best) }
 
   if not @is_blocked(stump) { return none }
   length = length_for(@plot.stems[stump].thickness)
-  var ways = List<WayOut>()
+  var ways = List<BestLane>()
   for tried, direction in Direction.all {
     invariant every found in ways {
       found.lane.stump == stump and found.lane.length == length and has_room(@plot, found.lane)
@@ -260,17 +260,17 @@ pub fn Plan.way_out(self, stump: Spot) -> WayOut? {
     squares = way.squares()
     if not squares.all(spot => @plot.has_room_at(spot)) { continue }
     stems = squares.filter(spot => @plot.stems.has(spot) and not @positions.has(spot))
-    ways.push(WayOut { lane: way, stems })
+    ways.push(BestLane { lane: way, stems })
   }
 
   ways.min_by(way => way.stems.size)
 }
 
 // Whether it lists just the stems that would still stand in its lane after every cut.
-spec fn names_its_stems(harvest: Plan, way: WayOut) -> Bool {
+spec fn names_its_stems(harvest: Plan, best: BestLane) -> Bool {
   every spot: Spot {
-    way.stems.has(spot)
-      == (crosses(way.lane, spot)
+    best.stems.has(spot)
+      == (crosses(best.lane, spot)
         and harvest.plot.stems.has(spot)
         and not harvest.positions.has(spot))
   }

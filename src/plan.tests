@@ -66,10 +66,10 @@ test "two stems that each block the other are both left standing" {
   expect plan.cuts.is_empty() and plan.blocked() == [Spot { x: 0, y: 0 }, Spot { x: 7, y: 0 }]
 }
 
-test "a blocked stem's way out has the fewest stems in it" {
-  way = Plan.new(drawn("..y.y...X..o....\n................")).way_out(Spot { x: 8, y: 0 })
-  expect way?.lane.direction == :e and way?.stems == some([Spot { x: 11, y: 0 }])
-  expect Plan.new(drawn("X.\n..")).way_out(Spot { x: 0, y: 0 }) is none
+test "a blocked stem's best lane has the fewest stems in it" {
+  best = Plan.new(drawn("..y.y...X..o....\n................")).best_lane(Spot { x: 8, y: 0 })
+  expect best?.lane.direction == :e and best?.stems == some([Spot { x: 11, y: 0 }])
+  expect Plan.new(drawn("X.\n..")).best_lane(Spot { x: 0, y: 0 }) is none
 }
 
 test "a lane leaves the plot only if its edges are open" {
@@ -109,10 +109,11 @@ test "a stem falls away from an obstacle, even if the path is beyond it" {
   expect order("#=......X.......\n................") == [(8, 0, :w)]
 }
 
-test "a way out never goes through an obstacle, even if that lane has fewer stems" {
+test "a best lane never goes through an obstacle, even if that lane has fewer stems" {
   stump = Spot { x: 8, y: 0 }
-  expect Plan.new(drawn("..y.y...X..#....\n................")).way_out(stump)?.lane.direction == :w
-  expect Plan.new(drawn("..y.#...X..#....\n................")).way_out(stump) is none
+  expect Plan.new(drawn("..y.y...X..#....\n................")).best_lane(stump)?.lane.direction
+    == :w
+  expect Plan.new(drawn("..y.#...X..#....\n................")).best_lane(stump) is none
 }
 
 test "next year has the stems that weren't cut, a year older, and a record of those that were" {
@@ -227,7 +228,7 @@ test "the order follows the walk, comes round for stems that waited, and aims at
   expect cuts == expected
 }
 
-test "a way out names just the stems that would still be in it, and no lane has fewer" (
+test "a best lane names just the stems that would still be in it, and no lane has fewer" (
   sketch: Sketch,
 ) {
   plan = Plan.new(sketch.to_plot())
@@ -236,9 +237,9 @@ test "a way out names just the stems that would still be in it, and no lane has 
   expect plan.blocked() == left.marked.keys().sorted_by(spot => (spot.y, spot.x))
   for stump in plan.blocked().first_items(10) {
     lanes = lanes_with_room(left, stump)
-    if plan.way_out(stump) is some(way) {
-      expect lanes.has(way.lane) and way.stems == stems_in(left, way.lane)
-      expect lanes.all(other => stems_in(left, other).size >= way.stems.size)
+    if plan.best_lane(stump) is some(best) {
+      expect lanes.has(best.lane) and best.stems == stems_in(left, best.lane)
+      expect lanes.all(other => stems_in(left, other).size >= best.stems.size)
     } else {
       expect lanes.is_empty()
     }

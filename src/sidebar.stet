@@ -74,8 +74,8 @@ fn under_cursor(scene: Scene, spot: Spot) {
 }
 
 fn why_blocked(last_plan: Plan, spot: Spot) -> Text {
-  way = last_plan.way_out(spot) else return "Blocked. Obstacles or edges leave it no room."
-  "Blocked. Its best lane, {way.lane.direction.label}, has {way.stems.size.with_noun("stem", "stems")} in it."
+  best = last_plan.best_lane(spot) else return "Blocked. Obstacles or edges leave it no room."
+  "Blocked. Its best lane, {best.lane.direction.label}, has {best.stems.size.with_noun("stem", "stems")} in it."
 }
 
 // Scrolls to the cut that's under the cursor.

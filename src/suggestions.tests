@@ -134,7 +134,7 @@ fn digest_of_plans(edges: groves.Edges) -> Text {
     }
 
     harvest = Plan.new(sketch.to_plot())
-    best_lanes = harvest.blocked().filter_map(stump => harvest.way_out(stump)?.lane)
+    best_lanes = harvest.blocked().filter_map(stump => harvest.best_lane(stump)?.lane)
     choices.add("{harvest.cuts} {best_lanes} {suggest(harvest)}\n")
   }
 

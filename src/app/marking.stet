@@ -26,9 +26,9 @@ pub fn App.mark_lane(edit self) {
   claim every spot: Spot {
     @plot().marked.has(spot)
       == ((old self).plot().marked.has(spot)
-        or clearing.is_old_in_lane(
+        or lane_marks.is_old_in_lane(
           (old self).plot(),
-          Plan.new((old self).plot()).way_out(old @cursor),
+          Plan.new((old self).plot()).best_lane(old @cursor),
           spot,
         ))
   }
@@ -43,7 +43,7 @@ pub fn App.mark_lane(edit self) {
   }
 
   @catch_up()
-  found = clearing.for_stem(@plan(), @cursor) catch reason {
+  found = lane_marks.for_stem(@plan(), @cursor) catch reason {
     @notice = :warning(reason.message)
     return
   }

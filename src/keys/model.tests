@@ -82,8 +82,8 @@ fn Model.apply(edit self, key: Char) {
     'x' => @map.erase(@cursor)
     'm' if @map.marked.has(@cursor) => @map.unmark(@cursor)
     'm' => @map.mark(@cursor)
-    'a' => if Plan.new(@map).way_out(@cursor) is some(way) {
-      for spot in way.lane.squares() {
+    'a' => if Plan.new(@map).best_lane(@cursor) is some(best) {
+      for spot in best.lane.squares() {
         if @map.stems.get(spot) is some(stem) and @map.is_old_enough(stem) { @map.mark(spot) }
       }
     }
