@@ -1,4 +1,5 @@
 // What the grower has typed for one stem. A field that's left blank keeps the value that's offered.
+import ./form_field { number_or }
 import ./plot { Millimetres, Stem, Year }
 
 pub data StemForm { year: Text = "", thickness: Text = "" }
@@ -15,10 +16,6 @@ pub fn StemForm.to_stem(self, offered: Stem) -> Stem {
     year: Year.of(year) else fail Mistake.year,
     thickness: Millimetres.of(thickness) else fail Mistake.thickness,
   }
-}
-
-pub fn number_or(typed: Str, offered: Int) -> Int? {
-  if typed.is_blank() { offered } else { typed.trim().to_int() }
 }
 
 const usual = Stem { year: 2020, thickness: 50 }

@@ -17,7 +17,7 @@ pub fn App.toggle_open_edges(edit self) {
 // The form stays open if it has a mistake.
 pub fn App.submit_clear_ground(edit self, form: ClearGroundForm) {
   figures = form.to_clear_ground(@plot().clear_ground) catch mistake {
-    @notice = :warning("Give the clear ground to the {mistake.side} in whole metres, from 0 to 99.")
+    @notice = :warning(mistake.message())
     return
   }
 
