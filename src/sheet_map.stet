@@ -10,9 +10,40 @@ import ./plot { Plot }
 const max_page_metres = 30
 const grid_step = 5 * squares_per_metre
 
-// These are in the drawing's units.
+// These, and all the sizes below, are in the drawing's units.
 const square = 20
 const margin = 50
+
+// A number has to fit in a ring or a box, and a digit is about half as wide as its font's size.
+const max_number_width = square - 3
+const max_font_size = 15
+
+// A ring is a little wider than its square. Its arrowhead starts on the ring's line, so that the
+// two are joined. The head's own size doesn't follow from `square`.
+const ring_radius = square / 2 + 1
+const ring_line_width = 1.5
+const ring_head_start = F64(ring_radius) + 0.5
+const ring_head_length = 12.5
+const ring_head_half_width = 5.0
+
+// A box leaves a little white between it and the next.
+const box_side = square - 1
+
+// What's in a box is fitted by eye, so fit it again if `square` changes. The shifts are from the
+// box's middle. An arrow's shift and its short reach have to add up to less than half of box_side.
+const lone_digit_shift_west = 4
+const arrow_shift_east = 4.6
+const arrow_shift_south = 4.8
+const arrow_short_reach = 4.0
+const arrow_long_reach = 7.0
+const stacked_font_size = 12
+const stacked_digit_width = 7
+
+// The shape of a box's arrow, wherever it's put. Its head has to be shorter than the shortest
+// arrow, which is twice the short reach.
+const small_head_length = 4.8
+const small_head_half_width = 3.0
+const small_shaft_half_width = 0.9
 
 // Draws a part of the plot that's `columns` by `rows` squares, from `corner`.
 data Page { corner: Spot, columns: Int, rows: Int, shapes: List<Html> = [] }
@@ -60,20 +91,29 @@ fn add(edit pages: Map<Spot, Page>, map: Plot, squares: [Spot], shape: Html) {
   }
 }
 
+// Where a square's middle is in the drawing.
+fn middle_on_paper(spot: Spot) -> (Int, Int) { (spot.x * square, spot.y * square) }
+
+// Where its north-west corner is.
+fn corner_on_paper(spot: Spot) -> (Int, Int) {
+  (x, y) = middle_on_paper(spot)
+  (x - square / 2, y - square / 2)
+}
+
 fn Page.to_svg(self) -> Html {
-  (left, top) = (@corner.x * square - square / 2, @corner.y * square - square / 2)
+  (left, top) = corner_on_paper(@corner)
   (width, height) = (@columns * square, @rows * square)
   var grid = List<Html>()
   for column in @corner.x..@corner.x + @columns {
     if column % grid_step != 0 { continue }
-    x = column * square
+    (x, _) = middle_on_paper(Spot { ..@corner, x: column })
     grid.push("<line x1='{x}' y1='{top}' x2='{x}' y2='{top + height}' stroke='#ddd'/>")
     grid.push(label(x, top - 16, 14, "{metres(column)} E"))
   }
 
   for row in @corner.y..@corner.y + @rows {
     if row % grid_step != 0 { continue }
-    y = row * square
+    (_, y) = middle_on_paper(Spot { ..@corner, y: row })
     grid.push("<line x1='{left}' y1='{y}' x2='{left + width}' y2='{y}' stroke='#ddd'/>")
     grid.push(label(left - 26, y, 14, "{metres(row)} S"))
   }
@@ -92,20 +132,20 @@ fn label(x: Int, y: Int, size: Int, text: Str) -> Html {
 }
 
 fn filled_square(spot: Spot, color: Str) -> Html {
-  (x, y) = (spot.x * square - square / 2, spot.y * square - square / 2)
+  (x, y) = corner_on_paper(spot)
   "<rect x='{x}' y='{y}' width='{square}' height='{square}' fill='{color}'/>"
 }
 
 // A frame leaves the path or the stem on its square in sight, and this one is heavy enough to show
 // all round a number's ring.
 fn obstacle_shape(spot: Spot) -> Html {
-  (x, y) = (spot.x * square - square / 2, spot.y * square - square / 2)
+  (x, y) = corner_on_paper(spot)
   "<rect x='{x}' y='{y}' width='{square}' height='{square}' fill='none' stroke='#000' stroke-width='4'/>"
 }
 
 // A thin line as long as the stem.
 fn lane_shape(cut: Lane) -> Html {
-  (x, y) = (cut.stump.x * square, cut.stump.y * square)
+  (x, y) = middle_on_paper(cut.stump)
   tip_x = x + cut.length * square * cut.direction.east / lane.unit
   tip_y = y + cut.length * square * cut.direction.south / lane.unit
   "<line x1='{x}' y1='{y}' x2='{tip_x}' y2='{tip_y}' stroke='#d08c72' stroke-width='1.5'/>"
@@ -115,37 +155,63 @@ fn lane_shape(cut: Lane) -> Html {
 // need the ground within a metre, where no other cut may stand.
 fn cut_shape(harvest: Plan, at: Size) -> Html {
   (cut, number) = (harvest.cuts[at], "{at + 1}")
-  (x, y) = (cut.stump.x * square, cut.stump.y * square)
   is_crowded = gaps.crown(cut.stump).any(near => near != cut.stump and harvest.positions.has(near))
-  if is_crowded { boxed(x, y, number, cut.direction) } else { ringed(x, y, number, cut.direction) }
+  if is_crowded { boxed(cut, number) } else { ringed(cut, number) }
 }
 
-fn ringed(x: Int, y: Int, number: Str, direction: Direction) -> Html {
-  ring: Html = "<circle cx='{x}' cy='{y}' r='11' fill='#fff' stroke='#000' stroke-width='1.5'/>"
-  head = arrow(F64(x), F64(y), direction, [(24.0, 0.0), (11.5, 5.0), (11.5, -5.0)])
-  "{ring}{label(x, y, min(15, 34 / number.size), number)}{head}"
+fn ringed(cut: Lane, number: Str) -> Html {
+  (x, y) = middle_on_paper(cut.stump)
+  ring: Html = "<circle cx='{x}' cy='{y}' r='{ring_radius}' fill='#fff' stroke='#000' stroke-width='{ring_line_width}'/>"
+  head = arrow(F64(x), F64(y), cut.direction, [
+    (ring_head_start + ring_head_length, 0.0),
+    (ring_head_start, ring_head_half_width),
+    (ring_head_start, -ring_head_half_width),
+  ])
+
+  "{ring}{label(x, y, font_size(number, max_font_size), number)}{head}"
 }
 
-// All of this stays inside the cut's own square. One digit has its arrow beside it. More have it
-// below them, and are fitted to the box, since fonts differ in width.
-fn boxed(x: Int, y: Int, number: Str, direction: Direction) -> Html {
-  (left, top) = ((F64(x) - 9.5).to_fixed(1), (F64(y) - 9.5).to_fixed(1))
-  box: Html = "<rect x='{left}' y='{top}' width='19' height='19' rx='4' fill='#fff' stroke='#555' stroke-width='0.6'/>"
+fn font_size(number: Str, largest: Int) -> Int { min(largest, 2 * max_number_width / number.size) }
+
+// All of this stays inside the cut's own square.
+fn boxed(cut: Lane, number: Str) -> Html {
+  (x, y) = middle_on_paper(cut.stump)
+  half_side = F64(box_side) / 2.0
+  (left, top) = ((F64(x) - half_side).to_fixed(1), (F64(y) - half_side).to_fixed(1))
+  box: Html = "<rect x='{left}' y='{top}' width='{box_side}' height='{box_side}' rx='4' fill='#fff' stroke='#555' stroke-width='0.6'/>"
   if number.size == 1 {
-    return "{box}{label(x - 4, y, 15, number)}{small_arrow(F64(x) + 4.6, F64(y), 4.0, 7.0, direction)}"
+    "{box}{side_by_side(x, y, number, cut.direction)}"
+  } else {
+    "{box}{stacked(x, y, number, cut.direction)}"
   }
+}
 
-  (size, width) = (min(12, 34 / number.size), min(7 * number.size, 17))
+// One digit has its arrow beside it.
+fn side_by_side(x: Int, y: Int, digit: Str, direction: Direction) -> Html {
+  middle = F64(x) + arrow_shift_east
+  pointer = small_arrow(middle, F64(y), arrow_short_reach, arrow_long_reach, direction)
+  "{label(x - lone_digit_shift_west, y, max_font_size, digit)}{pointer}"
+}
+
+// More have it below them, and are fitted to the box, since fonts differ in width.
+fn stacked(x: Int, y: Int, number: Str, direction: Direction) -> Html {
+  size = font_size(number, stacked_font_size)
+  width = min(stacked_digit_width * number.size, max_number_width)
   digits: Html = "<text x='{x}' y='{y}' font-size='{size}' text-anchor='middle' textLength='{width}' lengthAdjust='spacingAndGlyphs'>{number}</text>"
-  "{box}{digits}{small_arrow(F64(x), F64(y) + 4.8, 7.0, 4.0, direction)}"
+  middle = F64(y) + arrow_shift_south
+  "{digits}{small_arrow(F64(x), middle, arrow_long_reach, arrow_short_reach, direction)}"
 }
 
 // An arrow through that point, as long as fits in the room to each side of it and above and below.
 fn small_arrow(x: F64, y: F64, sideways: F64, upward: F64, direction: Direction) -> Html {
   (east, south) = step_of(direction)
   reach = 1.0 / (east / sideways).hypot(south / upward)
-  neck = reach - 4.8
-  side = [(neck, 3.0), (neck, 0.9), (-reach, 0.9)]
+  neck = reach - small_head_length
+  side = [
+    (neck, small_head_half_width),
+    (neck, small_shaft_half_width),
+    (-reach, small_shaft_half_width),
+  ]
   other_side = side.reversed().map(((ahead, aside)) => (ahead, -aside))
   arrow(x, y, direction, [(reach, 0.0)] + side + other_side)
 }
@@ -167,7 +233,7 @@ fn step_of(direction: Direction) -> (F64, F64) {
 
 fn stem_shape(harvest: Plan, spot: Spot) -> Html {
   if harvest.positions.get(spot) is some(at) { return cut_shape(harvest, at) }
-  (x, y) = (spot.x * square, spot.y * square)
+  (x, y) = middle_on_paper(spot)
   if harvest.is_blocked(spot) {
     cross = "M{x - 7} {y - 7}l14 14m0 -14l-14 14"
     return "<path d='{cross}' stroke='#c00' stroke-width='3'/>"

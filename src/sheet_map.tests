@@ -436,8 +436,7 @@ test "the arrowheads of two rings never meet, however near they stand and whiche
 
   // Neither could be cut first.
   if first.squares().has(second.stump) and second.squares().has(first.stump) { return }
-  shapes =
-    [first, second].map(cut => ringed(cut.stump.x * 20, cut.stump.y * 20, "88", cut.direction))
+  shapes = [first, second].map(cut => ringed(cut, "88"))
   page = read_drawing(Page { corner: Spot { x: 0, y: 0 }, columns: 10, rows: 10, shapes }.to_svg())
   for cut in [first, second] { expect_number_and_arrow(page, cut) }
 }
