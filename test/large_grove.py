@@ -1,68 +1,39 @@
 #!/usr/bin/env python3
 """Plans large plots with the built program, $PROGRAM, and checks the printed list and next year's
 file against the spec's three rules, the obstacles and the clear ground."""
-import fcntl
-import json
 import math
-import os
-import pty
 import random
 import re
-import struct
-import subprocess
-import termios
+
+from harness import Terminal, as_json, random_stems, read_plot, write_plot
 
 COMPASS = "N NNE NE ENE E ESE SE SSE S SSW SW WSW W WNW NW NNW".split()
 ROW = r"<tr><td>☐</td><td>(\d+)</td><td>([\d.]+) m E, ([\d.]+) m S</td>.*? mm</td><td>(\w+)</td>"
 
 
-def type_keys(file, keys):
-    keyboard, terminal = pty.openpty()
-    fcntl.ioctl(terminal, termios.TIOCSWINSZ, struct.pack("4H", 24, 80, 0, 0))
-    program = subprocess.Popen([os.environ["PROGRAM"], file], stdin=terminal, stdout=terminal)
-    os.close(terminal)
-    screen = b""
-    while b"Plan for" not in screen:
-        screen += os.read(keyboard, 4096)
-
-    os.write(keyboard, keys)
-    try:
-        while os.read(keyboard, 4096):
-            pass
-    except OSError:
-        pass  # On Linux, this is how a read says that the program has closed the terminal.
-    assert program.wait() == 0
+def type_keys(name, keys):
+    with Terminal(name) as terminal:
+        terminal.press(b"", "Plan for")
+        terminal.send(keys)
+        assert terminal.wait_for_exit() == 0
 
 
-def write_plot(name, metres, stems, path, marked=(), obstacles=(), clear=None):
+def write_grove(name, metres, stems, path, marked=(), obstacles=(), clear=None):
     """Without `clear`, this writes the layout from before obstacles and clear ground."""
-    plot = {
-        "year": 2027,
-        "width": metres,
-        "depth": metres,
-        "stems": [[{"x": x, "y": y}, stem] for (x, y), stem in stems.items()],
-        "path": [{"x": x, "y": y} for x, y in path],
-        "cutting_age": 4,
-        "marked": [{"x": x, "y": y} for x, y in marked],
-        "harvested": [],
-        "mapped": len(stems),
-    }
     if clear is None:
-        plot["has_open_edges"] = False
+        layout = {"has_open_edges": False}
     else:
-        plot["clear_ground"] = clear
-        plot["obstacles"] = [{"x": x, "y": y} for x, y in obstacles]
-    with open(f"{name}.json", "w") as file:
-        json.dump(plot, file)
+        layout = {"clear_ground": clear, "obstacles": as_json(obstacles)}
+    write_plot(name, metres, stems, path, cutting_age=4, marked=marked, **layout)
 
 
 def check_harvest(name, metres, stems, path, least_cuts, obstacles=frozenset(), clear=None):
-    write_plot(name, metres, stems, path, obstacles=obstacles, clear=clear)
+    write_grove(name, metres, stems, path, obstacles=obstacles, clear=clear)
     clear = clear or {"north": 0, "east": 0, "south": 0, "west": 0}
     reach = {side: math.inf if figure == 99 else figure * 2 for side, figure in clear.items()}
 
     # Suggest, show every lane, print, go on to next year and quit.
-    type_keys(f"{name}.json", b"svpnyq")
+    type_keys(name, b"svpnyq")
     with open(f"{name}-2027.html", encoding="utf-8") as file:
         sheet = file.read()
     assert sheet.count("stroke-width='4'") == len(obstacles)
@@ -86,8 +57,7 @@ def check_harvest(name, metres, stems, path, least_cuts, obstacles=frozenset(), 
                 assert -reach["west"] <= square[0] < metres * 2 + reach["east"], (number, square)
                 assert -reach["north"] <= square[1] < metres * 2 + reach["south"], (number, square)
 
-    with open(f"{name}.json") as file:
-        after = json.load(file)
+    after = read_plot(name)
     assert after["year"] == 2028 and after["clear_ground"] == clear
     assert {(spot["x"], spot["y"]) for spot in after["obstacles"]} == obstacles
     assert {(spot["x"], spot["y"]): stem for spot, stem in after["stems"]} == standing
@@ -96,15 +66,14 @@ def check_harvest(name, metres, stems, path, least_cuts, obstacles=frozenset(), 
 
 def check_blocked_harvest(name, metres, stems, path):
     marked = {spot for spot, stem in stems.items() if 2027 - stem["year"] >= 4}
-    write_plot(name, metres, stems, path, marked)
+    write_grove(name, metres, stems, path, marked)
 
     # Print, record every marked stem, undo that, redo it and quit.
-    type_keys(f"{name}.json", b"pnburq")
+    type_keys(name, b"pnburq")
     with open(f"{name}-2027.html", encoding="utf-8") as file:
         assert 0 < len(re.findall(ROW, file.read())) < len(marked)
 
-    with open(f"{name}.json") as file:
-        after = json.load(file)
+    after = read_plot(name)
     standing = {(spot["x"], spot["y"]): stem for spot, stem in after["stems"]}
     cut = {(each["spot"]["x"], each["spot"]["y"]): each["stem"] for each in after["harvested"]}
     assert cut.keys() == marked and {**standing, **cut} == stems
@@ -119,24 +88,19 @@ def check_lane_marking(name, metres, stems, path):
     old = {spot for spot, stem in stems.items() if 2027 - stem["year"] >= 4}
     marked = old - lane.keys()
     clear = {"north": 0, "east": 0, "south": 0, "west": 0}
-    write_plot(name, metres, stems, path, marked, {(0, 1), (1, 1), (2, 1)}, clear)
+    write_grove(name, metres, stems, path, marked, {(0, 1), (1, 1), (2, 1)}, clear)
 
     # Mark the lane, try again, undo, redo and quit.
-    type_keys(f"{name}.json", b"aaurq")
-    with open(f"{name}.json") as file:
-        after = json.load(file)
+    type_keys(name, b"aaurq")
+    after = read_plot(name)
     assert {(spot["x"], spot["y"]) for spot in after["marked"]} == old
     assert {(spot["x"], spot["y"]): stem for spot, stem in after["stems"]} == stems
 
 
 rng = random.Random(1)
 path = [(x, y) for y in (100, 300) for x in range(400)]
-four_hectares = {
-    (x, y): {"year": 2027 - rng.randrange(8), "thickness": rng.randrange(20, 130)}
-    for x in range(400)
-    for y in range(400)
-    if y not in (100, 300) and rng.random() < 0.08
-}
+squares = [(x, y) for x in range(400) for y in range(400) if y not in (100, 300)]
+four_hectares = random_stems(rng, squares)
 check_harvest("hectares", 200, four_hectares, path, least_cuts=2500)
 
 # This has the same name, so it replaces that large sheet.
