@@ -418,13 +418,20 @@ test "obstacles and figures are saved, and resizing keeps to both" with scenario
   })
 }
 
-test "the first look in README.md maps three stems, and prints one cut" with scenarios {
+test "the first look in README.md shows what it says, from three stems to next year"
+    with scenarios {
   scenarios.run(main, autostart: false, () => {
     process = start("grove.json --year 2027")
-    press(process, "J5l1L6JdLLdsp", "Wrote grove-2027.html")
+    press(process, "J5l1L6", "3 stems mapped")
+    press(process, "JdLLds", "Marked 1 stem, the oldest first.")
+    press(process, "p", "Wrote grove-2027.html. Open it in a browser to print it.")
     page = read_file("grove-2027.html") else panic("nothing is printed")
     expect table_rows(page) == ["1|5.5 m E, 5 m S|2021|50 mm|S|9.5 m|5.0 m|"]
     expect page.contains("= 3 mapped.") and page.contains("This opens 1 gap, 3.25 m² in all.")
+    press(process, "\t", "Cut 1: falls S, 9.5 m")
+    press(process, "ny", "Harvested 1 stem. The rest are a year older.")
+    process.type_text("q")
+    expect process.wait_for_exit(5s) == 0 and saved_plot().year == 2028
   })
 }
 
