@@ -33,7 +33,7 @@ The sheet says that the harvest opens 1 gap of 3.25 m², and its list has this o
 2. **Map the stems.** Move to each one, press Enter, and give the year that it came up and its thickness. If it's as thick as the last one, just type its age.
 3. **Draw the ground.** Press `d`, move along the hauling path and press `d` again. Draw fences, sheds and wires in the same way with `o`. If stems may fall outside the plot, press `g` and say how far.
 4. **Mark the harvest.** Set the cutting age with `+` and `-`. Then press `s` for a suggestion, or mark stems yourself with `m`.
-5. **Check the plan.** Tab goes through the cuts in order. A marked stem with nowhere to fall is *blocked*. Its *best lane* is the one with the fewest stems in it, and `a` marks those stems too.
+5. **Check the plan.** Tab goes through the cuts in order. A marked stem with nowhere to fall is *blocked*. Its *best lane* is the one with the fewest stems in it, and `a` marks those of them that are old enough.
 6. **Print the sheet.** Press `p`, open the file in a browser and print it. Cut the stems in the sheet's order, and haul each one away before you cut the next.
 7. **Go on to next year.** Open the map again, and unmark any stem that you didn't cut, going by its place and not its number. Then press `n` and `y`.
 
